@@ -1,0 +1,35 @@
+fn owners(text: Str, path: Str) -> Text { owners_of(parse(text), path).keys().sorted().join(" ") }
+
+test "the last rule that matches wins, however specific the others are" {
+  expect owners("** @all\ndocs/** @docs\n", "docs/a.md") == "@docs"
+  expect owners("** @all\ndocs/** @docs\n", "src/a.c") == "@all"
+  expect owners("docs/a.md @ann\n** @all\n", "docs/a.md") == "@all"
+  expect owners("a @ann\na @bob", "a") == "@bob"
+}
+
+test "a file has no owner if no rule matches, or if the winner names nobody" {
+  expect owners(each("", "b @bob", "** @all\na\n", "** @all\na # @ann\n"), "a") == ""
+}
+
+test "an owner counts once, and case matters" {
+  expect owners("a @bob @ann @bob @Ann", "a") == "@Ann @ann @bob"
+}
+
+test "a word that begins with # starts a comment" {
+  expect parse("# a @ann\n  #b @bob\n\n \t\n").is_empty()
+  expect owners("a @ann # and not @bob", "a") == "@ann"
+  expect owners("a#1 team#2", "a#1") == "team#2"
+  expect owners(`\#a @ann`, "#a") == "@ann"
+}
+
+test "tabs, indentation, CR LF and a byte-order mark are accepted" {
+  expect owners("\u{feff}a\t@ann\r\n  b  @bob \r\n", "a") == "@ann"
+  expect owners("\u{feff}a\t@ann\r\n  b  @bob \r\n", "b") == "@bob"
+}
+
+test "an escaped space is part of the pattern" {
+  expect owners(`my\ café.txt @ann`, "my café.txt") == "@ann"
+  expect owners(`a\\ @ann`, `a\`) == "@ann"
+}
+
+test "any text can be read as rules" (text: Text, path: Text) { _ = owners(text, path) }
