@@ -1,14 +1,17 @@
 // Opens a rules file in the maintainer's editor, and previews whose ownership the edit changes.
 import cli
 import error
+import file_changes
 import io
 import user
-import ./preview
+import ./preview { Preview }
+import ./question
 import ./report
 import ./rules
 import ./tree
 
-// Opens RULES in your editor, and lists the files in TREE whose owners the edit would change.
+// Opens RULES in your editor, lists the files in TREE whose owners the edit would change, and asks
+// whether to save it. An edit can't be saved while any file would have no owner.
 data Options {
   rules: cli.File,  // the rules file
   tree: cli.File,   // the folder that the patterns start from
@@ -25,18 +28,49 @@ fn open_editor(text: Str) -> Text {
   }
 }
 
-fn run(rules_path: Path, top: Path) {
+fn show(preview: Preview) {
+  io.write_stdout(preview.changes.map(change => "{report.change_line(change)}\n").join(""))
+  io.print_error(report.summary(preview))
+  if not preview.unowned.is_empty() { io.print_error(report.refusal(preview.unowned)) }
+}
+
+// Previews the draft until the maintainer makes a choice that's allowed.
+fn review(top: Path, original: Str, draft: Str) -> question.Choice {
+  shown = Preview.of(tree.list_files(top), rules.parse(original), rules.parse(draft))
+  show(shown)
+  loop {
+    choice = question.ask()
+    if choice is not :save or shown.unowned.is_empty() { return choice }
+    io.print_error(report.refusal(shown.unowned))
+  }
+}
+
+// Fails if someone else has changed the file, since the preview didn't show their change undone.
+fn save(rules_path: Path, original: Str, draft: Str) {
+  file_changes.Snapshot { bytes: original.bytes }.replace_if_unchanged(rules_path, draft)
+}
+
+// Returns whether the edit was saved. The editor only ever gets a copy of the rules.
+fn edit_rules(rules_path: Path, top: Path) -> Bool {
   original = io.read_text(rules_path)
-  draft = open_editor(original)
-  changes = preview.changes(tree.list_files(top), rules.parse(original), rules.parse(draft))
-  io.write_stdout(changes.map(change => "{report.change_line(change)}\n").join(""))
+  var draft = open_editor(original)
+  loop {
+    match review(top, original, draft) {
+      :edit_again => draft = open_editor(draft)
+      :discard => return false
+      :save => {
+        save(rules_path, original, draft)
+        return true
+      }
+    }
+  }
 }
 
 fn main() -> u8 {
   options = cli.read<Options>("ownership-preview") catch e { return cli.report(e) }
-  run(options.rules.path(), options.tree.path()) catch e {
+  is_saved = edit_rules(options.rules.path(), options.tree.path()) catch e {
     return io.report(2, "ownership-preview: {e}")
   }
 
-  0
+  if is_saved { io.report(0, "Saved.") } else { io.report(1, "Discarded.") }
 }

@@ -1,10 +1,16 @@
 // These tests run the real main on a simulated machine.
 import file_details
 import system
-import server/scenarios { CommandResult, main_host, read_file, run_command, write_file }
+import server/scenarios {
+  CommandResult, HostProcess, becomes_true, main_host, read_file, run_command, start_command,
+  write_file,
+}
 
 const original = "# Who owns what\r\n**   @all"
 const command = "repo/OWNERS repo"
+const asked = "Save, edit again or discard? [s/e/d]\n"
+const good_edit = "** @all\ndocs/* @docs\n"
+const bad_edit = "** @all\nsrc/**\n"
 
 // Stands in for the shell that runs the editor. It saves the first text left in edits/, and keeps
 // what it was given in opened/. It exits with 1 if there's no text, or if that ends with ":cq".
@@ -80,5 +86,87 @@ test "an editor that's missing or fails is reported" with scenarios {
 
     expect run_command(command)
       == CommandResult { exit_code: 2, stderr: "ownership-preview: the editor failed\n" }
+  })
+}
+
+test "saving writes exactly what was edited" with scenarios {
+  with_edits([good_edit], () => {
+    expect run_command(command, input: each("s\n", " Save \r\n", "s")) == CommandResult {
+      stdout: "docs/a.md: @all -> @docs\n",
+      stderr: "1 file would change owners.\n{asked}Saved.\n",
+    }
+
+    expect read_file("repo/OWNERS") == good_edit
+  })
+}
+
+test "discarding leaves the rules as they were" with scenarios {
+  with_edits([good_edit], () => {
+    expect run_command(command, input: "d\n") == CommandResult {
+      exit_code: 1,
+      stdout: "docs/a.md: @all -> @docs\n",
+      stderr: "1 file would change owners.\n{asked}Discarded.\n",
+    }
+
+    expect read_file("repo/OWNERS") == original
+  })
+}
+
+test "a save is refused while a file would have no owner" with scenarios {
+  with_edits([bad_edit], () => {
+    refusal = "Can't save, because 1 file would have no owner:\n  src/a.c\n"
+    expect run_command(command, input: "s\nd\n") == CommandResult {
+      exit_code: 1,
+      stdout: "src/a.c: @all -> (no owner)\n",
+      stderr: "1 file would change owners.\n{refusal}{asked}{refusal}{asked}Discarded.\n",
+    }
+
+    expect read_file("repo/OWNERS") == original
+  })
+}
+
+test "editing again starts from the draft, and is compared with the saved rules" with scenarios {
+  with_edits([bad_edit, good_edit], () => {
+    expect run_command(command, input: "e\ns\n").stdout
+      == "src/a.c: @all -> (no owner)\ndocs/a.md: @all -> @docs\n"
+    expect read_file("opened/1") == bad_edit
+    expect read_file("repo/OWNERS") == good_edit
+  })
+}
+
+test "an unclear answer is asked for again, and no answer saves nothing" with scenarios {
+  with_edits([good_edit], () => {
+    outcome = run_command(command, input: "\nsure\n")
+    expect outcome.exit_code == 2
+    expect outcome.stderr.count("Please answer s, e or d.\n{asked}") == 2
+    expect read_file("repo/OWNERS") == original
+  })
+}
+
+// Starts the tool at a terminal, and waits for its question.
+fn start_until_asked() -> HostProcess {
+  process = start_command(command, has_terminal: true)
+  expect becomes_true(10s, () => process.terminal_output().contains("[s/e/d]"))
+  process
+}
+
+test "at a terminal, only a save changes the rules" with scenarios {
+  (keys, exit_code) = each(("s\r", 0), ("d\r", 1), ("\u{3}", 2), ("\u{4}", 2))
+  with_edits([good_edit], () => {
+    process = start_until_asked()
+    process.type_text(keys)
+    expect process.wait_for_exit(10s) == exit_code
+    expect read_file("repo/OWNERS") == if exit_code == 0 { good_edit } else { original }
+  })
+}
+
+test "of two maintainers who save at once, one is refused" with scenarios {
+  edits: List<Text> = ["** @ann", "** @bob"]
+  with_edits(edits, () => {
+    processes = [start_until_asked(), start_until_asked()]
+    for process in processes { process.type_text("s\r") }
+    exit_codes = processes.map(process => process.wait_for_exit(10s) else panic("it exits"))
+    expect exit_codes.sorted() == [0, 2]
+    expect read_file("repo/OWNERS") == edits[if exit_codes[0] == 0 { 0 } else { 1 }]
   })
 }

@@ -3,14 +3,19 @@ import ./rules { Rule, owners_of }
 
 pub data Change { path: Text, was: Set<Text>, now: Set<Text> }
 
-// Returns the files whose owners differ between the two sets of rules, in the order given.
-pub fn changes(files: [Text], old_rules: [Rule], new_rules: [Rule]) -> List<Change> {
-  files.filter_map(path => {
-    (was, now) = (owners_of(old_rules, path), owners_of(new_rules, path))
-    if was == now { none } else { Change { path, was, now } }
-  })
+pub data Preview {
+  changes: List<Change>,
+  unowned: List<Text>,  // under the new rules, whether or not they had an owner before
 }
 
-pub fn unowned(files: [Text], new_rules: [Rule]) -> List<Text> {
-  files.filter(path => owners_of(new_rules, path).is_empty())
+// Both lists keep the order of `files`.
+pub fn Preview.of(files: [Text], old_rules: [Rule], new_rules: [Rule]) -> Preview {
+  var changes = List<Change>(), unowned = List<Text>()
+  for path in files {
+    (was, now) = (owners_of(old_rules, path), owners_of(new_rules, path))
+    if now.is_empty() { unowned.push(path) }
+    if was != now { changes.push(Change { path, was, now }) }
+  }
+
+  Preview { changes, unowned }
 }

@@ -1,11 +1,15 @@
 const files: List<Text> = ["README.md", "docs/a.md", "docs/api/b.md"]
 
+fn preview_of(old_text: Str, new_text: Str) -> Preview {
+  Preview.of(files, rules.parse(old_text), rules.parse(new_text))
+}
+
 fn changed_paths(old_text: Str, new_text: Str) -> List<Text> {
-  changes(files, rules.parse(old_text), rules.parse(new_text)).map(change => change.path)
+  preview_of(old_text, new_text).changes.map(change => change.path)
 }
 
 test "a change has the owners before and after" {
-  expect changes(files, rules.parse("** @all"), rules.parse("** @all\ndocs/* @ann @bob"))
+  expect preview_of("** @all", "** @all\ndocs/* @ann @bob").changes
     == [Change { path: "docs/a.md", was: Set.of(["@all"]), now: Set.of(["@ann", "@bob"]) }]
 }
 
@@ -27,7 +31,7 @@ test "swapping two rules changes the files that both match" {
 
 test "a file that never had an owner is unowned, but isn't a change" {
   expect changed_paths("docs/** @docs", "docs/* @docs") == ["docs/api/b.md"]
-  expect unowned(files, rules.parse("docs/* @docs")) == ["README.md", "docs/api/b.md"]
+  expect preview_of("docs/** @docs", "docs/* @docs").unowned == ["README.md", "docs/api/b.md"]
 }
 
-test "an empty tree has nothing unowned" { expect unowned([], []).is_empty() }
+test "an empty tree has nothing unowned" { expect Preview.of([], [], []).unowned.is_empty() }

@@ -1,9 +1,27 @@
 // The preview as the maintainer reads it.
 import system
-import ./preview { Change }
+import ./preview { Change, Preview }
+
+const unowned_files_named = 10
 
 pub fn change_line(change: Change) -> Text {
   "{printable(change.path)}: {owner_names(change.was)} -> {owner_names(change.now)}"
+}
+
+pub fn summary(preview: Preview) -> Text {
+  "{preview.changes.size.with_noun("file", "files")} would change owners."
+}
+
+// Names only the first few files, so that it doesn't push the list of changes off the screen.
+pub fn refusal(unowned: [Text]) -> Text {
+  var text = "Can't save, because {unowned.size.with_noun("file", "files")} would have no owner:"
+  named = unowned.first_items(unowned_files_named)
+  for path in named { text.add("\n  {printable(path)}") }
+  if unowned.size > named.size {
+    text.add("\n  and {(unowned.size - named.size).with_commas()} more")
+  }
+
+  text
 }
 
 fn owner_names(owners: Set<Text>) -> Text {

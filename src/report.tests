@@ -14,3 +14,10 @@ test "different names are printed differently" {
   expect printable(system.decode_file_name([0x61, 0xff])) == `a\xff`
   expect printable("my café") == "my café"
 }
+
+test "a refusal names ten files, and counts the rest" {
+  paths: List<Text> = List.filled_by(11, index => "f{index}")
+  expect refusal(paths[..1]) == "Can't save, because 1 file would have no owner:\n  f0"
+  expect refusal(paths[..10]).ends_with("\n  f8\n  f9")
+  expect refusal(paths).ends_with("\n  f9\n  and 1 more")
+}

@@ -23,8 +23,12 @@ touch repo/docs/a.md
 echo '** @all' > repo/OWNERS
 
 export VISUAL="sh -c 'echo docs/\* @docs >> \"\$0\"'"
-expect_exit 0 "$PROGRAM" repo/OWNERS repo
+echo discard | expect_exit 1 "$PROGRAM" repo/OWNERS repo
 echo 'docs/a.md: @all -> @docs' | diff - out
+echo '** @all' | cmp - repo/OWNERS
+
+echo save | expect_exit 0 "$PROGRAM" repo/OWNERS repo
+printf '** @all\ndocs/* @docs\n' | cmp - repo/OWNERS
 
 expect_exit 2 "$PROGRAM" missing repo
 expect_text err 'no such file or folder'
