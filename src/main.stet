@@ -36,12 +36,24 @@ fn show(preview: Preview) {
 
 // Previews the draft until the maintainer makes a choice that's allowed.
 fn review(top: Path, original: Str, draft: Str) -> question.Choice {
-  shown = Preview.of(tree.list_files(top), rules.parse(original), rules.parse(draft))
+  (old_rules, new_rules) = (rules.parse(original), rules.parse(draft))
+  var shown = Preview.of(tree.list_files(top), old_rules, new_rules)
   show(shown)
   loop {
     choice = question.ask()
-    if choice is not :save or shown.unowned.is_empty() { return choice }
-    io.print_error(report.refusal(shown.unowned))
+    if choice is not :save { return choice }
+
+    // The question may have waited for hours, so look at the tree again.
+    current = Preview.of(tree.list_files(top), old_rules, new_rules)
+    if current != shown {
+      io.print_error("Not saved yet, because the tree has changed since that preview.")
+      shown = current
+      show(shown)
+    } else if current.unowned.is_empty() {
+      return :save
+    } else {
+      io.print_error(report.refusal(current.unowned))
+    }
   }
 }
 

@@ -2,8 +2,8 @@
 import file_details
 import system
 import server/scenarios {
-  CommandResult, HostProcess, becomes_true, main_host, read_file, run_command, start_command,
-  write_file,
+  CommandResult, HostProcess, becomes_true, main_host, read_file, remove_file, run_command,
+  start_command, write_file,
 }
 
 const original = "# Who owns what\r\n**   @all"
@@ -168,5 +168,51 @@ test "of two maintainers who save at once, one is refused" with scenarios {
     exit_codes = processes.map(process => process.wait_for_exit(10s) else panic("it exits"))
     expect exit_codes.sorted() == [0, 2]
     expect read_file("repo/OWNERS") == edits[if exit_codes[0] == 0 { 0 } else { 1 }]
+  })
+}
+
+// Types the keys, and waits for the terminal to show the text.
+fn answer(process: HostProcess, keys: Str, expected: Str) {
+  seen = process.terminal_output().size
+  process.type_text(keys)
+  expect becomes_true(10s, () => process.terminal_output()[seen..].contains(expected))
+}
+
+test "an unowned file that appears during the question blocks the save until it's gone"
+    with scenarios {
+  edited = "* @all\n*/* @all\n"
+  with_edits([edited], () => {
+    process = start_until_asked()
+    write_file("repo/src/net/tcp.c", "")
+    answer(process, "s\r", "src/net/tcp.c: @all -> (no owner)")
+    answer(process, "s\r", "Can't save")
+    expect read_file("repo/OWNERS") == original
+
+    remove_file("repo/src/net/tcp.c")
+    answer(process, "s\r", "0 files would change owners.")
+    answer(process, "s\r", "Saved.")
+    expect read_file("repo/OWNERS") == edited
+  })
+}
+
+test "a new file is shown before the save only if it would change owners" with scenarios {
+  with_edits([good_edit], () => {
+    process = start_until_asked()
+    write_file("repo/docs/b.md", "")
+    answer(process, "s\r", "docs/b.md: @all -> @docs")
+    expect read_file("repo/OWNERS") == original
+
+    write_file("repo/src/b.c", "")
+    answer(process, "s\r", "Saved.")
+  })
+}
+
+test "a folder that can't be read blocks the save" with scenarios {
+  with_edits([good_edit], () => {
+    process = start_until_asked()
+    main_host().edit_disk((edit disk) => disk.denied = ["repo/src/a.c"])
+    answer(process, "s\r", "\"repo/src\": access is denied")
+    expect process.wait_for_exit(10s) == 2
+    expect read_file("repo/OWNERS") == original
   })
 }
