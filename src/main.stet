@@ -63,12 +63,11 @@ fn save(rules_path: Path, original: Str, draft: Str) {
 }
 
 // Returns whether the edit was saved. The editor only ever gets a copy of the rules.
-fn edit_rules(rules_path: Path, top: Path) -> Bool {
-  original = io.read_text(rules_path)
-  var draft = open_editor(original)
+fn edit_rules(rules_path: Path, top: Path, original: Str, edit draft: Text) -> Bool {
   loop {
+    draft = open_editor(draft)
     match review(top, original, draft) {
-      :edit_again => draft = open_editor(draft)
+      :edit_again => {}
       :discard => return false
       :save => {
         save(rules_path, original, draft)
@@ -78,10 +77,33 @@ fn edit_rules(rules_path: Path, top: Path) -> Bool {
   }
 }
 
+// Keeps an edit that the maintainer didn't choose to lose, and says where it is.
+fn keep_draft(draft: Str) {
+  folder = io.temp_folder()
+  {
+    (name, file) = file_changes.create_temp(folder)
+    file.add(draft)
+    io.print_error("Your edit is kept in {folder}/{name}")
+  } catch e {
+    io.print_error("Your edit couldn't be kept ({e}), so here it is:\n{draft}")
+  }
+}
+
+fn report_failure(reason: any Shown) -> u8 { io.report(2, "ownership-preview: {reason}") }
+
 fn main() -> u8 {
   options = cli.read<Options>("ownership-preview") catch e { return cli.report(e) }
-  is_saved = edit_rules(options.rules.path(), options.tree.path()) catch e {
-    return io.report(2, "ownership-preview: {e}")
+  (rules_path, top) = (options.rules.path(), options.tree.path())
+
+  // A mistyped argument is reported before any work goes into an edit.
+  original = io.read_text(rules_path) catch e { return report_failure(e) }
+  _ = io.list_names(top) catch e { return report_failure(e) }
+
+  var draft = copy original
+  is_saved = edit_rules(rules_path, top, original, edit draft) catch e {
+    exit_code = io.report(2, "ownership-preview: {e}")
+    if draft != original { as_cleanup(() => keep_draft(draft)) }
+    return exit_code
   }
 
   if is_saved { io.report(0, "Saved.") } else { io.report(1, "Discarded.") }

@@ -1,9 +1,10 @@
 // These tests run the real main on a simulated machine.
 import file_details
+import sim
 import system
 import server/scenarios {
-  CommandResult, HostProcess, becomes_true, main_host, read_file, remove_file, run_command,
-  start_command, write_file,
+  CommandResult, HostProcess, becomes_true, check_all_or_nothing, main_host, read_file, remove_file,
+  run_command, start_command, write_file,
 }
 
 const original = "# Who owns what\r\n**   @all"
@@ -12,11 +13,15 @@ const asked = "Save, edit again or discard? [s/e/d]\n"
 const good_edit = "** @all\ndocs/* @docs\n"
 const bad_edit = "** @all\nsrc/**\n"
 
+fn edited_file() -> Path {
+  "{Env.get("APP_FILE") else panic("the editor is given a file")}"
+}
+
 // Stands in for the shell that runs the editor. It saves the first text left in edits/, and keeps
 // what it was given in opened/. It exits with 1 if there's no text, or if that ends with ":cq".
 fn fake_editor(_program: Str) -> u8 {
   {
-    file: Path = "{Env.get("APP_FILE") else panic("the editor is given a file")}"
+    file = edited_file()
     name = io.list_names("edits").first() else return 1
     text = io.read_text("edits/{name}")
     io.make_folders("opened")
@@ -64,11 +69,16 @@ test "the tree has hidden files and links, but no folders and nothing of git's" 
   })
 }
 
-test "the editor isn't opened if the rules can't be read" with scenarios {
+test "the editor isn't opened if the rules or the tree can't be read" with scenarios {
   with_edits(["** @new"], () => {
     expect run_command("repo/none repo") == CommandResult {
       exit_code: 2,
       stderr: "ownership-preview: \"repo/none\": no such file or folder\n",
+    }
+
+    expect run_command("repo/OWNERS none") == CommandResult {
+      exit_code: 2,
+      stderr: "ownership-preview: \"none\": no such file or folder\n",
     }
 
     write_file("repo/OWNERS", [0xff])
@@ -215,4 +225,56 @@ test "a folder that can't be read blocks the save" with scenarios {
     expect process.wait_for_exit(10s) == 2
     expect read_file("repo/OWNERS") == original
   })
+}
+
+// Returns what's in the file that a message says has the edit.
+fn kept_edit(messages: Str) -> Text? {
+  path = try messages.cut_last_text(" in ").1
+  read_file(path.trim())
+}
+
+test "the edit is kept if the question isn't answered, or the editor fails later" with scenarios {
+  with_edits([good_edit], () => {
+    outcome = run_command(command, input: each("", "e\n"))
+    expect outcome.exit_code == 2
+    expect kept_edit(outcome.stderr) == good_edit
+    expect read_file("repo/OWNERS") == original
+  })
+}
+
+test "an edit that's saved by an editor that then fails is kept, and not used" with scenarios {
+  with_edits(["** @new :cq"], () => {
+    outcome = run_command(command, input: "s\n")
+    expect outcome.exit_code == 2
+    expect kept_edit(outcome.stderr) == "** @new :cq"
+    expect read_file("repo/OWNERS") == original
+  })
+}
+
+test "a colleague's change to the rules survives, and so does the edit" with scenarios {
+  with_edits([good_edit], () => {
+    process = start_until_asked()
+    write_file("repo/OWNERS", "** @colleague")
+    process.type_text("s\r")
+    expect process.wait_for_exit(10s) == 2
+    expect read_file("repo/OWNERS") == "** @colleague"
+    expect kept_edit(process.terminal_output()) == good_edit
+  })
+}
+
+fn editor_that_always_edits(_program: Str) -> u8 {
+  io.save(edited_file(), good_edit) catch _ { return 1 }
+  0
+}
+
+test "after a crash or a disk failure, the rules are the old ones or the new" with scenarios {
+  set_time_limit(120s)
+  scenarios.run(
+    main,
+    autostart: false,
+    settings: ["EDITOR=ed"],
+    files: [("repo/OWNERS", original), ("repo/docs/a.md", "")],
+    other_programs: editor_that_always_edits,
+    () => check_all_or_nothing(command, input: "s\n", ignored_files: ["/tmp"]),
+  )
 }
