@@ -4,6 +4,7 @@ import error
 import file_changes
 import io
 import user
+import ./output
 import ./preview { Preview }
 import ./question
 import ./report
@@ -29,7 +30,7 @@ fn open_editor(text: Str) -> Text {
 }
 
 fn show(preview: Preview) {
-  io.write_stdout(preview.changes.map(change => "{report.change_line(change)}\n").join(""))
+  output.print_list(preview.changes.map(report.change_line))
   io.print_error(report.summary(preview))
   if not preview.unowned.is_empty() { io.print_error(report.refusal(preview.unowned)) }
 }

@@ -1,0 +1,44 @@
+// Prints a list, through the maintainer's pager if it's long.
+import io
+import unicode
+import user
+
+// The summary and the question come after the list.
+const rows_after_list = 3
+
+pub fn print_list(lines: [Text]) {
+  text = lines.map(line => "{line}\n").join("")
+  if needs_pager(lines) {
+    // Nobody should be asked about a list that they couldn't see.
+    user.any_pager(add => add(text)) catch e {
+      io.write_stdout(text)
+      io.print_error("The list is printed here, because the pager failed: {e}")
+    }
+  } else {
+    io.write_stdout(text)
+  }
+}
+
+fn needs_pager(lines: [Text]) -> Bool {
+  if not Terminal.is_terminal(:output) { return false }
+  match Terminal.size(:output) {
+    :ok(columns, rows) if columns > 0 and rows > 0 => is_long(lines, columns, rows)
+    else => is_long(lines, columns: 80, rows: 24)
+  }
+}
+
+fn is_long(lines: [Text], columns: Int, rows: Int) -> Bool {
+  list_rows = lines.sum(line => unicode.display_width(line).ceil_div(columns))
+  list_rows > 0 and list_rows + rows_after_list > rows
+}
+
+test "a list is long if it doesn't fit on the screen with the question" {
+  expect not is_long(List.filled(21, "a"), columns: 80, rows: 24)
+  expect is_long(List.filled(22, "a"), columns: 80, rows: 24)
+  expect not is_long([], columns: 80, rows: 1)
+}
+
+test "a line that wraps counts as several" {
+  expect not is_long(List.filled(11, "a".repeat(80)), columns: 80, rows: 24)
+  expect is_long(List.filled(11, "a".repeat(81)), columns: 80, rows: 24)
+}
