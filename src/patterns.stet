@@ -1,4 +1,5 @@
 // Path patterns, such as `docs/**/*.md`, and the paths that they match.
+part proofs/patterns
 
 type Piece =
   | literal(List<u8>)
@@ -7,6 +8,26 @@ type Piece =
   | folders      // `**/`, where a name begins
 
 pub type Pattern { pieces: List<Piece> }
+
+// Whether one piece can stand for `path[start..end]`.
+spec fn covers(piece: Piece, path: [u8], start: Int, end: Int) -> Bool {
+  0 <= start <= end <= path.size and match piece {
+    :literal(bytes) => path[start..end] == bytes
+    :star => every at in start..end { path[at] != '/' }
+    :double_star => true
+    :folders => end == start or path[end - 1] == '/'
+  }
+}
+
+// What matching means: `path[start..]` can be cut into one part for each piece.
+spec fn spells(pieces: [Piece], path: [u8], start: Int) -> Bool {
+  decreases pieces.size
+
+  if pieces.size == 0 { return start == path.size }
+  any end in start..path.size + 1 {
+    covers(pieces[0], path, start, end) and spells(pieces[1..], path, end)
+  }
+}
 
 // Reads a pattern, which always starts at the top of the tree. Every text is a pattern, though one
 // such as `docs/` matches no file.
@@ -50,15 +71,36 @@ fn read_literal(text: [u8], start: Size) -> (Piece, Size) {
 // Takes time in proportion to the pattern's length times the path's at worst, since it never
 // backtracks.
 pub fn Pattern.matches(self, path: [u8]) -> Bool {
+  claim result == spells(@pieces, path, 0)
+
   if lacks_a_literal(@pieces, path) { return false }
 
   var matches_from = List.filled_by(path.size + 1, at => at == path.size)
-  for piece in reverse @pieces { matches_from = match_before(piece, path, matches_from) }
+  for index, piece in reverse @pieces {
+    invariant matches_from.size == path.size + 1
+    invariant every at in 0..path.size + 1 {
+      matches_from[at] == spells(@pieces[index..], path, at)
+    }
+
+    spec rest = matches_from
+    prove @pieces[index..][1..] == @pieces[index + 1..]
+    matches_from = match_before(piece, path, matches_from)
+    prove every at in 0..path.size + 1 {
+      matches_from[at] == spells(@pieces[index..], path, at)
+    } by {
+      one_more_piece(@pieces[index..], path, rest, at)
+    }
+  }
+
   matches_from[0]
 }
 
 // Most rules don't match most files, and this finds that out without allocating.
 fn lacks_a_literal(pieces: [Piece], path: [u8]) -> Bool {
+  claim if result { not spells(pieces, path, 0) }
+
+  proof literals_appear(pieces, path, 0)
+
   if pieces.first() is some(:literal(prefix)) and not path.starts_with(prefix) { return true }
   pieces.any(piece => piece is :literal(bytes) and not path.contains(bytes))
 }
@@ -67,21 +109,52 @@ fn lacks_a_literal(pieces: [Piece], path: [u8]) -> Bool {
 // with this piece in front of them.
 fn match_before(piece: Piece, path: [u8], rest: [Bool]) -> List<Bool> {
   require rest.size == path.size + 1
+  claim result.size == rest.size
+  claim every at in 0..rest.size { result[at] == reaches(piece, path, rest, at) }
 
   var matches_from = copy rest
+  prove if piece is not :literal(_) {
+    rest[path.size] == reaches(piece, path, rest, path.size)
+  } by {
+    reaches_step(piece, path, rest, path.size)
+  }
+
   match piece {
     :literal(bytes) => for at in 0..rest.size {
+      invariant matches_from.size == rest.size
+      invariant every done in 0..at { matches_from[done] == reaches(piece, path, rest, done) }
+
+      proof reaches_step(piece, path, rest, at)
       matches_from[at] = path[at..].starts_with(bytes) and rest[at + bytes.size]
     }
     :star => for at in reverse 0..path.size {
+      invariant matches_from.size == rest.size
+      invariant every done in at..rest.size {
+        matches_from[done] == reaches(piece, path, rest, done)
+      }
+
+      proof reaches_step(piece, path, rest, at)
       matches_from[at] = rest[at] or (path[at] != '/' and matches_from[at + 1])
     }
     :double_star => for at in reverse 0..path.size {
+      invariant matches_from.size == rest.size
+      invariant every done in at..rest.size {
+        matches_from[done] == reaches(piece, path, rest, done)
+      }
+
+      proof reaches_step(piece, path, rest, at)
       matches_from[at] = rest[at] or matches_from[at + 1]
     }
     :folders => {
       var matches_after_slash = false
       for at in reverse 0..path.size {
+        invariant matches_from.size == rest.size
+        invariant matches_after_slash == reaches_past_slash(path, rest, at)
+        invariant every done in at..rest.size {
+          matches_from[done] == reaches(piece, path, rest, done)
+        }
+
+        proof reaches_step(piece, path, rest, at)
         if path[at] == '/' and rest[at + 1] { matches_after_slash = true }
         matches_from[at] = rest[at] or matches_after_slash
       }

@@ -1,0 +1,50 @@
+// Lemmas for the claims about patterns.
+part of patterns
+
+// Whether the piece covers the path from `start` to some place that `rest` marks.
+spec fn reaches(piece: Piece, path: [u8], rest: [Bool], start: Int) -> Bool {
+  any end in start..rest.size { covers(piece, path, start, end) and rest[end] }
+}
+
+spec fn reaches_past_slash(path: [u8], rest: [Bool], start: Int) -> Bool {
+  any end in start + 1..rest.size { 0 < end <= path.size and path[end - 1] == '/' and rest[end] }
+}
+
+// The recurrence that `match_before` computes.
+proof fn reaches_step(piece: Piece, path: [u8], rest: [Bool], at: Int) {
+  require rest.size == path.size + 1, 0 <= at <= path.size
+  claim reaches(piece, path, rest, at) == match piece {
+    :literal(bytes) =>
+      at + bytes.size <= path.size and path[at..at + bytes.size] == bytes and rest[at + bytes.size]
+    :star => rest[at] or (at < path.size and path[at] != '/' and reaches(piece, path, rest, at + 1))
+    :double_star => rest[at] or (at < path.size and reaches(piece, path, rest, at + 1))
+    :folders => rest[at] or reaches_past_slash(path, rest, at)
+  }
+}
+
+proof fn one_more_piece(pieces: [Piece], path: [u8], rest: [Bool], start: Int) {
+  require pieces.size > 0, rest.size == path.size + 1, 0 <= start <= path.size
+  require every at in 0..rest.size { rest[at] == spells(pieces[1..], path, at) }
+  claim reaches(pieces[0], path, rest, start) == spells(pieces, path, start)
+}
+
+proof fn literals_appear(pieces: [Piece], path: [u8], start: Int) {
+  decreases pieces.size
+  claim if spells(pieces, path, start) {
+    every piece in pieces {
+      if piece is :literal(bytes) { path.contains(bytes) }
+    }
+  }
+
+  if pieces.size == 0 { return }
+  prove every end in start..path.size + 1 {
+    if covers(pieces[0], path, start, end) and spells(pieces[1..], path, end) {
+      every piece in pieces {
+        if piece is :literal(bytes) { path.contains(bytes) }
+      }
+    }
+  } by {
+    literals_appear(pieces[1..], path, end)
+    prove if pieces[0] is :literal(bytes) { appears_at(path, bytes, start) }
+  }
+}
