@@ -29,6 +29,31 @@ spec fn spells(pieces: [Piece], path: [u8], start: Int) -> Bool {
   }
 }
 
+// A pattern with no wildcard matches the path that it names, and no other.
+pub proof fn plain_pattern_names_one_path(text: Str, path: [u8]) {
+  require not text.has('*'), not text.has('\\')
+  claim Pattern.parse(text).matches(path)
+    == (path == (text.bytes.strip_prefix("/") else text.bytes))
+
+  spec pieces = Pattern.parse(text).pieces
+  if pieces.size == 1 { lone_literal(pieces, path) }
+}
+
+// Unless a pattern has a double star, each slash in a path that it matches is one that it spells
+// out. So a single star never matches across a slash.
+pub proof fn single_stars_match_no_slash(text: Str, path: [u8]) {
+  require not has_double_star(text.bytes)
+  claim if Pattern.parse(text).matches(path) {
+    path.count_of('/') == (text.bytes.strip_prefix("/") else text.bytes).count_of('/')
+  }
+
+  slashes_are_literal(Pattern.parse(text).pieces, path, 0)
+}
+
+spec fn has_double_star(text: [u8]) -> Bool {
+  any at in 1..text.size { text[at - 1] == '*' and text[at] == '*' }
+}
+
 // Reads a pattern, which always starts at the top of the tree. Every text is a pattern, though one
 // such as `docs/` matches no file.
 pub fn Pattern.parse(text: Str) -> Pattern {
@@ -36,8 +61,22 @@ pub fn Pattern.parse(text: Str) -> Pattern {
 }
 
 fn parse_pieces(text: [u8]) -> List<Piece> {
+  claim if is_plain(text) { is_just(result, text) }
+  claim if not has_double_star(text) {
+    is_narrow(result) and literal_slashes(result) == text.count_of('/')
+  }
+
   var pieces = List<Piece>(), at = 0
   while at < text.size {
+    invariant 0 <= at <= text.size
+    invariant if is_plain(text) {
+      (at == 0 and pieces.size == 0) or (at == text.size and is_just(pieces, text))
+    }
+
+    invariant if not has_double_star(text) {
+      is_narrow(pieces) and literal_slashes(pieces) == text[..at].count_of('/')
+    }
+
     (piece, end) = if text[at] == '*' { read_wildcard(text, at) } else { read_literal(text, at) }
     pieces.push(piece)
     at = end
@@ -48,8 +87,18 @@ fn parse_pieces(text: [u8]) -> List<Piece> {
 
 // Returns the wildcard at `start`, and where it ends. A longer run of stars is the same as two.
 fn read_wildcard(text: [u8], start: Size) -> (Piece, Size) {
+  require start < text.size and text[start] == '*'
+  claim start < result.1 <= text.size
+  claim if not has_double_star(text) { result.0 is :star and result.1 == start + 1 }
+
   var end = start + 1
-  while text.get(end) == '*' { end += 1 }
+  while text.get(end) == '*' {
+    invariant start < end <= text.size
+    invariant if not has_double_star(text) { end == start + 1 }
+
+    end += 1
+  }
+
   if end == start + 1 { return (:star, end) }
 
   begins_name = start == 0 or text[start - 1] == '/'
@@ -58,8 +107,19 @@ fn read_wildcard(text: [u8], start: Size) -> (Piece, Size) {
 
 // Returns the text from `start` to the next wildcard, without its escapes, and where it ends.
 fn read_literal(text: [u8], start: Size) -> (Piece, Size) {
+  require start < text.size
+  claim start <= result.1 <= text.size
+  claim result.0 is :literal(found) and found.count_of('/') == text[start..result.1].count_of('/')
+  claim if is_plain(text) {
+    result.1 == text.size and result.0 is :literal(found) and found == text[start..]
+  }
+
   var bytes = List<u8>(), end = start
   while end < text.size and text[end] != '*' {
+    invariant start <= end <= text.size
+    invariant bytes.count_of('/') == text[start..end].count_of('/')
+    invariant if is_plain(text) { bytes == text[start..end] }
+
     if text[end] == '\\' and end + 1 < text.size { end += 1 }
     bytes.push(text[end])
     end += 1

@@ -48,3 +48,47 @@ proof fn literals_appear(pieces: [Piece], path: [u8], start: Int) {
     prove if pieces[0] is :literal(bytes) { appears_at(path, bytes, start) }
   }
 }
+
+spec fn is_plain(text: [u8]) -> Bool { not text.has('*') and not text.has('\\') }
+
+// Whether the pieces are this text as one literal, and nothing else.
+spec fn is_just(pieces: [Piece], text: [u8]) -> Bool {
+  if text.size == 0 { return pieces.size == 0 }
+  pieces.size == 1 and pieces[0] is :literal(bytes) and bytes == text
+}
+
+proof fn lone_literal(pieces: [Piece], path: [u8]) {
+  require pieces.size == 1
+  claim if pieces[0] is :literal(bytes) { spells(pieces, path, 0) == (path == bytes) }
+
+  prove spells(pieces[1..], path, path.size)
+}
+
+// Whether the only wildcards are single stars.
+spec fn is_narrow(pieces: [Piece]) -> Bool {
+  every piece in pieces { piece is :literal(_) | :star }
+}
+
+spec fn slashes_in(piece: Piece) -> Int {
+  if piece is :literal(bytes) { bytes.count_of('/') } else { 0 }
+}
+
+spec fn literal_slashes(pieces: [Piece]) -> Int { pieces.sum(piece => slashes_in(piece)) }
+
+proof fn slashes_are_literal(pieces: [Piece], path: [u8], start: Int) {
+  require 0 <= start <= path.size
+  decreases pieces.size
+  claim if is_narrow(pieces) and spells(pieces, path, start) {
+    path[start..].count_of('/') == literal_slashes(pieces)
+  }
+
+  if pieces.size == 0 or not is_narrow(pieces) { return }
+  prove every end in start..path.size + 1 {
+    if covers(pieces[0], path, start, end) and spells(pieces[1..], path, end) {
+      path[start..].count_of('/') == literal_slashes(pieces)
+    }
+  } by {
+    slashes_are_literal(pieces[1..], path, end)
+    prove path[start..end].count_of('/') == slashes_in(pieces[0])
+  }
+}
