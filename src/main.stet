@@ -20,6 +20,20 @@ data Options {
 
 Options is cli.Cli { rules as "RULES", tree as "TREE" }
 
+// The rules are saved only on request, and only if every file in the latest listing has an owner.
+claim before save(_, _, draft) {
+  last question.ask returned :save
+    and last tree.list_files returned files
+    and owns_all(draft, files)
+}
+
+// Nothing else writes, apart from a new temporary file and the maintainer's own programs.
+claim never uses files except [files.read, save, keep_draft, user.any_editor, user.any_pager]
+
+spec fn owns_all(text: Str, files: [Text]) -> Bool {
+  every path in files { not rules.owners_of(rules.parse(text), path).is_empty() }
+}
+
 fn open_editor(text: Str) -> Text {
   match user.any_editor(text, io.temp_folder(), ".txt") {
     :saved(edited) => edited
@@ -60,11 +74,21 @@ fn review(top: Path, original: Str, draft: Str) -> question.Choice {
 
 // Fails if someone else has changed the file, since the preview didn't show their change undone.
 fn save(rules_path: Path, original: Str, draft: Str) {
+  claim before file_changes.Snapshot.replace_if_unchanged(expected, _, contents) {
+    expected.bytes is some(bytes) and bytes == original.bytes and contents == draft.bytes
+  }
+
+  claim never uses files except [file_changes.Snapshot.replace_if_unchanged]
+
   file_changes.Snapshot { bytes: original.bytes }.replace_if_unchanged(rules_path, draft)
 }
 
 // Returns whether the edit was saved. The editor only ever gets a copy of the rules.
 fn edit_rules(rules_path: Path, top: Path, original: Str, edit draft: Text) -> Bool {
+  claim if succeeds {
+    if result { save returned _ } else { save never called }
+  }
+
   loop {
     draft = open_editor(draft)
     match review(top, original, draft) {

@@ -32,6 +32,15 @@ fn cut_pattern(line: Str) -> (Str, Str) {
 
 // Returns an empty set if no rule matches, or if the last one that does names nobody.
 pub fn owners_of(rules: [Rule], path: Str) -> Set<Text> {
+  claim every index, rule in rules {
+    if rule.pattern.matches(path)
+        and rules[index + 1..].all(later => not later.pattern.matches(path)) {
+      result == rule.owners
+    }
+  }
+
+  claim if rules.all(rule => not rule.pattern.matches(path)) { result.is_empty() }
+
   winner = rules.find_last_where(rule => rule.pattern.matches(path)) else return Set()
   rules[winner].owners
 }
