@@ -278,3 +278,55 @@ test "after a crash or a disk failure, the rules are the old ones or the new" wi
     () => check_all_or_nothing(command, input: "s\n", ignored_files: ["/tmp"]),
   )
 }
+
+const all_files: List<Text> = ["OWNERS", "docs/a.md", "src/a.c"]
+
+// Patterns, with the files that each one matches worked out by hand.
+table Sample | pattern: Str | matched: Str {
+  everything | "**"         | "OWNERS docs/a.md src/a.c"
+  top        | "*"          | "OWNERS"
+  nested     | "*/a.*"      | "docs/a.md src/a.c"
+  markdown   | "**/*.md"    | "docs/a.md"
+  one_file   | "/src/a.c"   | "src/a.c"
+  folder     | "docs"       | ""
+}
+
+table Team | written: Str | printed: Str {
+  nobody   | ""           | "(no owner)"
+  ann      | "@ann"       | "@ann"
+  both     | "@ann @bob"  | "@ann @bob"
+  reversed | "@bob @ann"  | "@ann @bob"
+}
+
+fn rules_text(lines: [(Sample, Team)]) -> Text {
+  lines.map(((sample, team)) => "{sample.pattern} {team.written}\n").join("")
+}
+
+fn model_owners(lines: [(Sample, Team)], path: Str) -> Text {
+  var owners = "(no owner)"
+  for (sample, team) in lines {
+    if sample.matched.words().has(path) { owners = team.printed }
+  }
+
+  owners
+}
+
+test "the list and the save agree with a simple model" (
+  old_lines: List<(Sample, Team)>,
+  new_lines: List<(Sample, Team)>,
+) with scenarios {
+  var expected = ""
+  for path in all_files {
+    (was, now) = (model_owners(old_lines, path), model_owners(new_lines, path))
+    if was != now { expected.add("{path}: {was} -> {now}\n") }
+  }
+
+  can_save = all_files.all(path => model_owners(new_lines, path) != "(no owner)")
+  with_edits([rules_text(new_lines)], () => {
+    write_file("repo/OWNERS", rules_text(old_lines))
+    outcome = run_command(command, input: "s\nd\n")
+    expect outcome.stdout == expected
+    expect outcome.exit_code == if can_save { 0 } else { 1 }
+    expect read_file("repo/OWNERS") == rules_text(if can_save { new_lines } else { old_lines })
+  })
+}
