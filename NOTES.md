@@ -18,3 +18,26 @@
 5. The rules are never saved while a file in the tree would have no owner.
 6. Unless I choose to save and the save is allowed, my rules file stays byte for byte as it was.
 7. My save doesn't wipe out a change that a colleague made to the rules while I was editing.
+
+Rules 5 and 7 are checked just before the write. Nothing locks the tree, so another program can
+still add a file, or write the rules, in the moment between.
+
+## Other rules
+- The tree is everything that isn't a folder, including hidden files and the rules file itself.
+  A link counts as a file, and isn't followed.
+- A folder that can't be read stops the run, since it might hold a file with no owner.
+- The rules file has to exist and be UTF-8. An empty one will do to start from. If the editor saves
+  bytes that aren't UTF-8, they become U+FFFD before the preview.
+- Any word can be an owner. Case matters in owners and paths, and the order or repetition of a
+  rule's owners doesn't.
+- Standard output has only the list, sorted by path. Control characters and invalid bytes in it are
+  written as `\xhh`, and a backslash is doubled.
+- A refusal names the first ten files that would have no owner, and counts the rest.
+- The question is always asked, even if nothing changed, and has no default answer. Without a
+  terminal, answers are read as lines from standard input.
+- Editing again starts from the last edit, and the next list still compares with the saved rules.
+- If the tree changes during the question so that the preview would differ, choosing to save shows
+  the new preview and asks again.
+- If the pager fails, the list is printed instead.
+- After a failure, or Ctrl-C or the end of input at the question, the edit is kept in a temporary
+  file, and a message names it. A discarded edit isn't kept.
