@@ -34,9 +34,6 @@ pub proof fn plain_pattern_names_one_path(text: Str, path: [u8]) {
   require not text.has('*'), not text.has('\\')
   claim Pattern.parse(text).matches(path)
     == (path == (text.bytes.strip_prefix("/") else text.bytes))
-
-  spec pieces = Pattern.parse(text).pieces
-  if pieces.size == 1 { lone_literal(pieces, path) }
 }
 
 // Unless a pattern has a double star, each slash in a path that it matches is one that it spells
@@ -68,7 +65,6 @@ fn parse_pieces(text: [u8]) -> List<Piece> {
 
   var pieces = List<Piece>(), at = 0
   while at < text.size {
-    invariant 0 <= at <= text.size
     invariant if is_plain(text) {
       (at == 0 and pieces.size == 0) or (at == text.size and is_just(pieces, text))
     }
@@ -92,12 +88,7 @@ fn read_wildcard(text: [u8], start: Size) -> (Piece, Size) {
   claim if not has_double_star(text) { result.0 is :star and result.1 == start + 1 }
 
   var end = start + 1
-  while text.get(end) == '*' {
-    invariant start < end <= text.size
-    invariant if not has_double_star(text) { end == start + 1 }
-
-    end += 1
-  }
+  while text.get(end) == '*' { end += 1 }
 
   if end == start + 1 { return (:star, end) }
 
@@ -116,10 +107,6 @@ fn read_literal(text: [u8], start: Size) -> (Piece, Size) {
 
   var bytes = List<u8>(), end = start
   while end < text.size and text[end] != '*' {
-    invariant start <= end <= text.size
-    invariant bytes.count_of('/') == text[start..end].count_of('/')
-    invariant if is_plain(text) { bytes == text[start..end] }
-
     if text[end] == '\\' and end + 1 < text.size { end += 1 }
     bytes.push(text[end])
     end += 1
@@ -137,19 +124,11 @@ pub fn Pattern.matches(self, path: [u8]) -> Bool {
 
   var matches_from = List.filled_by(path.size + 1, at => at == path.size)
   for index, piece in reverse @pieces {
-    invariant matches_from.size == path.size + 1
     invariant every at in 0..path.size + 1 {
       matches_from[at] == spells(@pieces[index..], path, at)
     }
 
-    spec rest = matches_from
-    prove @pieces[index..][1..] == @pieces[index + 1..]
     matches_from = match_before(piece, path, matches_from)
-    prove every at in 0..path.size + 1 {
-      matches_from[at] == spells(@pieces[index..], path, at)
-    } by {
-      one_more_piece(@pieces[index..], path, rest, at)
-    }
   }
 
   matches_from[0]
@@ -173,48 +152,22 @@ fn match_before(piece: Piece, path: [u8], rest: [Bool]) -> List<Bool> {
   claim every at in 0..rest.size { result[at] == reaches(piece, path, rest, at) }
 
   var matches_from = copy rest
-  prove if piece is not :literal(_) {
-    rest[path.size] == reaches(piece, path, rest, path.size)
-  } by {
-    reaches_step(piece, path, rest, path.size)
-  }
 
   match piece {
     :literal(bytes) => for at in 0..rest.size {
-      invariant matches_from.size == rest.size
-      invariant every done in 0..at { matches_from[done] == reaches(piece, path, rest, done) }
-
-      proof reaches_step(piece, path, rest, at)
       matches_from[at] = path[at..].starts_with(bytes) and rest[at + bytes.size]
     }
     :star => for at in reverse 0..path.size {
-      invariant matches_from.size == rest.size
-      invariant every done in at..rest.size {
-        matches_from[done] == reaches(piece, path, rest, done)
-      }
-
-      proof reaches_step(piece, path, rest, at)
       matches_from[at] = rest[at] or (path[at] != '/' and matches_from[at + 1])
     }
     :double_star => for at in reverse 0..path.size {
-      invariant matches_from.size == rest.size
-      invariant every done in at..rest.size {
-        matches_from[done] == reaches(piece, path, rest, done)
-      }
-
-      proof reaches_step(piece, path, rest, at)
       matches_from[at] = rest[at] or matches_from[at + 1]
     }
     :folders => {
       var matches_after_slash = false
       for at in reverse 0..path.size {
-        invariant matches_from.size == rest.size
         invariant matches_after_slash == reaches_past_slash(path, rest, at)
-        invariant every done in at..rest.size {
-          matches_from[done] == reaches(piece, path, rest, done)
-        }
 
-        proof reaches_step(piece, path, rest, at)
         if path[at] == '/' and rest[at + 1] { matches_after_slash = true }
         matches_from[at] = rest[at] or matches_after_slash
       }

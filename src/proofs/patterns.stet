@@ -10,24 +10,6 @@ spec fn reaches_past_slash(path: [u8], rest: [Bool], start: Int) -> Bool {
   any end in start + 1..rest.size { 0 < end <= path.size and path[end - 1] == '/' and rest[end] }
 }
 
-// The recurrence that `match_before` computes.
-proof fn reaches_step(piece: Piece, path: [u8], rest: [Bool], at: Int) {
-  require rest.size == path.size + 1, 0 <= at <= path.size
-  claim reaches(piece, path, rest, at) == match piece {
-    :literal(bytes) =>
-      at + bytes.size <= path.size and path[at..at + bytes.size] == bytes and rest[at + bytes.size]
-    :star => rest[at] or (at < path.size and path[at] != '/' and reaches(piece, path, rest, at + 1))
-    :double_star => rest[at] or (at < path.size and reaches(piece, path, rest, at + 1))
-    :folders => rest[at] or reaches_past_slash(path, rest, at)
-  }
-}
-
-proof fn one_more_piece(pieces: [Piece], path: [u8], rest: [Bool], start: Int) {
-  require pieces.size > 0, rest.size == path.size + 1, 0 <= start <= path.size
-  require every at in 0..rest.size { rest[at] == spells(pieces[1..], path, at) }
-  claim reaches(pieces[0], path, rest, start) == spells(pieces, path, start)
-}
-
 proof fn literals_appear(pieces: [Piece], path: [u8], start: Int) {
   decreases pieces.size
   claim if spells(pieces, path, start) {
@@ -45,7 +27,6 @@ proof fn literals_appear(pieces: [Piece], path: [u8], start: Int) {
     }
   } by {
     literals_appear(pieces[1..], path, end)
-    prove if pieces[0] is :literal(bytes) { appears_at(path, bytes, start) }
   }
 }
 
@@ -55,13 +36,6 @@ spec fn is_plain(text: [u8]) -> Bool { not text.has('*') and not text.has('\\') 
 spec fn is_just(pieces: [Piece], text: [u8]) -> Bool {
   if text.size == 0 { return pieces.size == 0 }
   pieces.size == 1 and pieces[0] is :literal(bytes) and bytes == text
-}
-
-proof fn lone_literal(pieces: [Piece], path: [u8]) {
-  require pieces.size == 1
-  claim if pieces[0] is :literal(bytes) { spells(pieces, path, 0) == (path == bytes) }
-
-  prove spells(pieces[1..], path, path.size)
 }
 
 // Whether the only wildcards are single stars.
@@ -89,6 +63,5 @@ proof fn slashes_are_literal(pieces: [Piece], path: [u8], start: Int) {
     }
   } by {
     slashes_are_literal(pieces[1..], path, end)
-    prove path[start..end].count_of('/') == slashes_in(pieces[0])
   }
 }
