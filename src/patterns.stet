@@ -1,5 +1,5 @@
 // Path patterns, such as `docs/**/*.md`, and the paths that they match.
-part proofs/patterns
+part meaning, proofs/patterns
 
 type Piece =
   | literal(List<u8>)
@@ -19,7 +19,7 @@ spec fn covers(piece: Piece, path: [u8], start: Int, end: Int) -> Bool {
   }
 }
 
-// What matching means: `path[start..]` can be cut into one part for each piece.
+// Whether `path[start..]` can be cut into one part for each piece.
 spec fn spells(pieces: [Piece], path: [u8], start: Int) -> Bool {
   decreases pieces.size
 
@@ -27,6 +27,14 @@ spec fn spells(pieces: [Piece], path: [u8], start: Int) -> Bool {
   any end in start..path.size + 1 {
     covers(pieces[0], path, start, end) and spells(pieces[1..], path, end)
   }
+}
+
+// Every pattern matches just the paths that its text describes, as meaning.stet defines that.
+pub proof fn matches_what_it_describes(text: Str, path: [u8]) {
+  spec pattern = from_top(text)
+  claim Pattern.parse(text).matches(path) == describes(pattern, 0, pattern.size, path, 0, path.size)
+
+  pieces_keep_meaning(Pattern.parse(text).pieces, pattern, 0, path, 0)
 }
 
 // A pattern with no wildcard matches the path that it names, and no other.
@@ -58,6 +66,7 @@ pub fn Pattern.parse(text: Str) -> Pattern {
 }
 
 fn parse_pieces(text: [u8]) -> List<Piece> {
+  claim are_pieces(result, text, 0, text.size)
   claim if is_plain(text) { is_just(result, text) }
   claim if not has_double_star(text) {
     is_narrow(result) and literal_slashes(result) == text.count_of('/')
@@ -65,6 +74,7 @@ fn parse_pieces(text: [u8]) -> List<Piece> {
 
   var pieces = List<Piece>(), at = 0
   while at < text.size {
+    invariant are_pieces(pieces, text, 0, at)
     invariant if is_plain(text) {
       (at == 0 and pieces.size == 0) or (at == text.size and is_just(pieces, text))
     }
@@ -74,6 +84,7 @@ fn parse_pieces(text: [u8]) -> List<Piece> {
     }
 
     (piece, end) = if text[at] == '*' { read_wildcard(text, at) } else { read_literal(text, at) }
+    proof one_more_piece(pieces, piece, text, 0, at)
     pieces.push(piece)
     at = end
   }
@@ -85,6 +96,7 @@ fn parse_pieces(text: [u8]) -> List<Piece> {
 fn read_wildcard(text: [u8], start: Size) -> (Piece, Size) {
   require start < text.size and text[start] == '*'
   claim start < result.1 <= text.size
+  claim is_piece(result.0, text, start) and result.1 == piece_end(text, start)
   claim if not has_double_star(text) { result.0 is :star and result.1 == start + 1 }
 
   var end = start + 1
@@ -100,6 +112,8 @@ fn read_wildcard(text: [u8], start: Size) -> (Piece, Size) {
 fn read_literal(text: [u8], start: Size) -> (Piece, Size) {
   require start < text.size
   claim start <= result.1 <= text.size
+  claim result.0 is :literal(found) and found == literal_at(text, start)
+  claim result.1 == literal_end(text, start)
   claim result.0 is :literal(found) and found.count_of('/') == text[start..result.1].count_of('/')
   claim if is_plain(text) {
     result.1 == text.size and result.0 is :literal(found) and found == text[start..]
@@ -107,6 +121,9 @@ fn read_literal(text: [u8], start: Size) -> (Piece, Size) {
 
   var bytes = List<u8>(), end = start
   while end < text.size and text[end] != '*' {
+    invariant bytes + literal_at(text, end) == literal_at(text, start)
+    invariant literal_end(text, end) == literal_end(text, start)
+
     if text[end] == '\\' and end + 1 < text.size { end += 1 }
     bytes.push(text[end])
     end += 1

@@ -65,3 +65,102 @@ proof fn slashes_are_literal(pieces: [Piece], path: [u8], start: Int) {
     slashes_are_literal(pieces[1..], path, end)
   }
 }
+
+// The bytes that the symbols from `at` to the next wildcard stand for.
+spec fn literal_at(text: [u8], at: Int) -> [u8] {
+  decreases text.size - at
+
+  if not (0 <= at < text.size) or text[at] == '*' { return [] }
+  [text[symbol_end(text, at) - 1]] + literal_at(text, symbol_end(text, at))
+}
+
+spec fn literal_end(text: [u8], at: Int) -> Int {
+  decreases text.size - at
+  claim at <= result
+  claim if 0 <= at <= text.size { result <= text.size }
+
+  if 0 <= at < text.size and text[at] != '*' { literal_end(text, symbol_end(text, at)) } else { at }
+}
+
+// Whether this is the piece that begins at `at`.
+spec fn is_piece(piece: Piece, text: [u8], at: Int) -> Bool {
+  0 <= at < text.size and match piece {
+    :literal(bytes) => text[at] != '*' and bytes == literal_at(text, at)
+    :star => stars_end(text, at) == at + 1
+    :double_star => stars_end(text, at) > at + 1 and not is_any_folders(text, at)
+    :folders => is_any_folders(text, at)
+  }
+}
+
+spec fn piece_end(text: [u8], at: Int) -> Int {
+  if text.get(at) == '*' { symbol_end(text, at) } else { literal_end(text, at) }
+}
+
+// Whether these are the pieces of `text[from..to]`.
+spec fn are_pieces(pieces: [Piece], text: [u8], from: Int, to: Int) -> Bool {
+  decreases pieces.size
+
+  if pieces.size == 0 { return from == to }
+  is_piece(pieces[0], text, from) and are_pieces(pieces[1..], text, piece_end(text, from), to)
+}
+
+proof fn one_more_piece(pieces: [Piece], piece: Piece, text: [u8], from: Int, to: Int) {
+  require are_pieces(pieces, text, from, to), is_piece(piece, text, to)
+  decreases pieces.size
+  claim are_pieces(pieces + [piece], text, from, piece_end(text, to))
+
+  if pieces.size == 0 { return }
+  one_more_piece(pieces[1..], piece, text, piece_end(text, from), to)
+  prove (pieces + [piece])[1..] == pieces[1..] + [piece]
+}
+
+// Whether `text[at..]` describes `path[start..]`.
+spec fn describes_rest(text: [u8], at: Int, path: [u8], start: Int) -> Bool {
+  describes(text, at, text.size, path, start, path.size)
+}
+
+proof fn literal_keeps_meaning(text: [u8], at: Int, path: [u8], start: Int) {
+  require 0 <= at <= text.size, 0 <= start <= path.size
+  decreases text.size - at
+
+  spec end = start + literal_at(text, at).size
+  claim describes_rest(text, at, path, start)
+    == (end <= path.size
+      and path[start..end] == literal_at(text, at)
+      and describes_rest(text, literal_end(text, at), path, end))
+
+  if at == text.size or text[at] == '*' { return }
+  prove describes_rest(text, at, path, start)
+    == (stands_for(text, at, path, start, start + 1)
+      and describes_rest(text, symbol_end(text, at), path, start + 1))
+
+  if start < path.size {
+    literal_keeps_meaning(text, symbol_end(text, at), path, start + 1)
+    prove if end <= path.size { path[start..end] == [path[start]] + path[start + 1..end] }
+  }
+}
+
+proof fn pieces_keep_meaning(pieces: [Piece], text: [u8], at: Int, path: [u8], start: Int) {
+  require are_pieces(pieces, text, at, text.size), 0 <= start <= path.size
+  decreases pieces.size
+  claim spells(pieces, path, start) == describes_rest(text, at, path, start)
+
+  if pieces.size == 0 { return }
+  spec next = piece_end(text, at)
+  prove every end in start..path.size + 1 {
+    spells(pieces[1..], path, end) == describes_rest(text, next, path, end)
+  } by {
+    pieces_keep_meaning(pieces[1..], text, next, path, end)
+  }
+
+  if pieces[0] is :literal(bytes) {
+    literal_keeps_meaning(text, at, path, start)
+    spec end = start + bytes.size
+    prove spells(pieces, path, start)
+      == (covers(pieces[0], path, start, end) and spells(pieces[1..], path, end))
+  } else {
+    prove every end in start..path.size + 1 {
+      covers(pieces[0], path, start, end) == stands_for(text, at, path, start, end)
+    }
+  }
+}
