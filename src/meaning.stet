@@ -57,3 +57,24 @@ spec fn stars_end(text: [u8], at: Int) -> Int {
 
   if 0 <= at < text.size and text[at] == '*' { stars_end(text, at + 1) } else { at }
 }
+
+// Whether the byte at `at` comes after a backslash that isn't itself escaped.
+pub spec fn is_escaped(text: [u8], at: Int) -> Bool {
+  decreases at
+
+  0 < at <= text.size and text[at - 1] == '\\' and not is_escaped(text, at - 1)
+}
+
+// Whether there's a star at `at` that isn't escaped.
+spec fn is_wild(text: [u8], at: Int) -> Bool {
+  0 <= at < text.size and text[at] == '*' and not is_escaped(text, at)
+}
+
+// `text[at..]`, without each backslash that escapes a byte.
+spec fn unescaped(text: [u8], at: Int) -> [u8] {
+  decreases text.size - at
+
+  if not (0 <= at < text.size) { return [] }
+  rest = unescaped(text, at + 1)
+  if at + 1 < text.size and is_escaped(text, at + 1) { rest } else { [text[at]] + rest }
+}

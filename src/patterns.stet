@@ -39,9 +39,41 @@ pub proof fn matches_what_it_describes(text: Str, path: [u8]) {
 
 // A pattern with no wildcard matches the path that it names, and no other.
 pub proof fn plain_pattern_names_one_path(text: Str, path: [u8]) {
-  require not text.has('*'), not text.has('\\')
-  claim Pattern.parse(text).matches(path)
-    == (path == (text.bytes.strip_prefix("/") else text.bytes))
+  spec pattern = from_top(text)
+
+  require every at in 0..pattern.size { not is_wild(pattern, at) }
+
+  claim Pattern.parse(text).matches(path) == (path == unescaped(pattern, 0))
+  claim if not text.has('\\') { Pattern.parse(text).matches(path) == (path == pattern) }
+
+  matches_what_it_describes(text, path)
+  literal_keeps_meaning(pattern, 0, path, 0)
+  plain_text_is_one_literal(pattern, 0)
+}
+
+// A single star never matches across a slash, whatever else is in the pattern. The path has to be
+// what comes before the star, then some bytes with no slash, and then what comes after it.
+pub proof fn single_star_stays_in_a_name(text: Str, star: Int, path: [u8]) {
+  spec pattern = from_top(text)
+
+  require is_wild(pattern, star), not is_wild(pattern, star - 1), not is_wild(pattern, star + 1)
+
+  claim Pattern.parse(text).matches(path) == any start in 0..path.size + 1 {
+    describes(pattern, 0, star, path, 0, start) and any end in start..path.size + 1 {
+      not path[start..end].has('/')
+        and describes(pattern, star + 1, pattern.size, path, end, path.size)
+    }
+  }
+
+  matches_what_it_describes(text, path)
+  cuts_at_star(pattern, 0, star, path, 0)
+  prove every start in 0..path.size + 1 {
+    every end in start..path.size + 1 {
+      stands_for(pattern, star, path, start, end) == not path[start..end].has('/')
+    }
+  }
+
+  prove symbol_end(pattern, star) == star + 1
 }
 
 // Unless a pattern has a double star, each slash in a path that it matches is one that it spells
@@ -67,7 +99,6 @@ pub fn Pattern.parse(text: Str) -> Pattern {
 
 fn parse_pieces(text: [u8]) -> List<Piece> {
   claim are_pieces(result, text, 0, text.size)
-  claim if is_plain(text) { is_just(result, text) }
   claim if not has_double_star(text) {
     is_narrow(result) and literal_slashes(result) == text.count_of('/')
   }
@@ -75,10 +106,6 @@ fn parse_pieces(text: [u8]) -> List<Piece> {
   var pieces = List<Piece>(), at = 0
   while at < text.size {
     invariant are_pieces(pieces, text, 0, at)
-    invariant if is_plain(text) {
-      (at == 0 and pieces.size == 0) or (at == text.size and is_just(pieces, text))
-    }
-
     invariant if not has_double_star(text) {
       is_narrow(pieces) and literal_slashes(pieces) == text[..at].count_of('/')
     }
@@ -115,9 +142,6 @@ fn read_literal(text: [u8], start: Size) -> (Piece, Size) {
   claim result.0 is :literal(found) and found == literal_at(text, start)
   claim result.1 == literal_end(text, start)
   claim result.0 is :literal(found) and found.count_of('/') == text[start..result.1].count_of('/')
-  claim if is_plain(text) {
-    result.1 == text.size and result.0 is :literal(found) and found == text[start..]
-  }
 
   var bytes = List<u8>(), end = start
   while end < text.size and text[end] != '*' {

@@ -14,6 +14,14 @@ test "a single star stays within one name" {
   expect is_match("*/*/*", "src/net/tcp.c")
 }
 
+test "a single star stays within one name beside a double star, or an escaped one" {
+  expect is_match("docs/**/*.md", each("docs/a.md", "docs/api/v1/a.md"))
+  expect is_match("**/docs/*.md", "old/docs/a.md")
+  expect not is_match(each("**/docs/*.md", "old/*.md**"), "old/docs/api/a.md")
+  expect is_match(`a\**`, "a*b")
+  expect not is_match(`a\**`, "a*/b")
+}
+
 test "a double star crosses slashes" {
   expect is_match(each("**", "***", "src/**", "**.c", "s**p.c"), "src/net/tcp.c")
   expect not is_match("src/**", each("src", "srcs/a", "old/src/a"))
@@ -49,7 +57,9 @@ fn model_matches(pattern: Str, path: Str, begins_name: Bool) -> Bool {
   rest = pattern.trim_start_chars("*")
   stars = pattern.size - rest.size
   if stars == 0 {
-    return path.starts_with(pattern[..1]) and model_matches(rest[1..], path[1..], rest[0] == '/')
+    literal = if pattern.size > 1 { pattern.trim_prefix(`\`) } else { pattern }
+    return path.starts_with(literal[..1])
+      and model_matches(literal[1..], path[1..], literal[0] == '/')
   }
 
   for size in 0..=path.size {
@@ -79,8 +89,9 @@ fn all_texts(alphabet: Str, max_size: Int) -> List<Text> {
 
 test "every short pattern agrees with a slow matcher on every short path" {
   set_time_limit(120s)
-  paths = all_texts("ab/", 4)
-  for text in all_texts("ab/*", 6) {
+  (pattern_alphabet, max_size, path_alphabet) = each(("ab/*", 6, "ab/"), (`a/*\`, 5, `a/*\`))
+  paths = all_texts(path_alphabet, 4)
+  for text in all_texts(pattern_alphabet, max_size) {
     pattern = Pattern.parse(text)
     for path in paths {
       expected = model_matches(text.trim_prefix("/"), path, true)

@@ -30,14 +30,6 @@ proof fn literals_appear(pieces: [Piece], path: [u8], start: Int) {
   }
 }
 
-spec fn is_plain(text: [u8]) -> Bool { not text.has('*') and not text.has('\\') }
-
-// Whether the pieces are this text as one literal, and nothing else.
-spec fn is_just(pieces: [Piece], text: [u8]) -> Bool {
-  if text.size == 0 { return pieces.size == 0 }
-  pieces.size == 1 and pieces[0] is :literal(bytes) and bytes == text
-}
-
 // Whether the only wildcards are single stars.
 spec fn is_narrow(pieces: [Piece]) -> Bool {
   every piece in pieces { piece is :literal(_) | :star }
@@ -162,5 +154,52 @@ proof fn pieces_keep_meaning(pieces: [Piece], text: [u8], at: Int, path: [u8], s
     prove every end in start..path.size + 1 {
       covers(pieces[0], path, start, end) == stands_for(text, at, path, start, end)
     }
+  }
+}
+
+proof fn plain_text_is_one_literal(text: [u8], at: Int) {
+  require 0 <= at <= text.size, at == text.size or not is_escaped(text, at)
+  require every other in 0..text.size { not is_wild(text, other) }
+  decreases text.size - at
+  claim literal_end(text, at) == text.size and literal_at(text, at) == unescaped(text, at)
+  claim if not text.has('\\') { unescaped(text, at) == text[at..] }
+
+  if at == text.size { return }
+  prove not is_wild(text, at)
+  plain_text_is_one_literal(text, symbol_end(text, at))
+}
+
+proof fn stars_are_wild(text: [u8], at: Int) {
+  require is_wild(text, at)
+  decreases text.size - at
+  claim every star in at..stars_end(text, at) { is_wild(text, star) }
+  claim not is_escaped(text, stars_end(text, at))
+
+  if text.get(at + 1) == '*' { stars_are_wild(text, at + 1) }
+}
+
+// A symbol begins at the first of a run of stars, so a match can be cut in two there.
+proof fn cuts_at_star(text: [u8], at: Int, star: Int, path: [u8], start: Int) {
+  require 0 <= at <= star, not is_escaped(text, at), 0 <= start <= path.size
+  require is_wild(text, star), not is_wild(text, star - 1)
+  decreases star - at
+  claim describes_rest(text, at, path, start) == any cut in start..path.size + 1 {
+    describes(text, at, star, path, start, cut) and describes_rest(text, star, path, cut)
+  }
+
+  if at == star {
+    prove describes(text, at, star, path, start, start)
+    return
+  }
+
+  if text[at] == '*' { stars_are_wild(text, at) }
+  spec next = symbol_end(text, at)
+  prove next <= star and not is_escaped(text, next)
+  prove every end in start..path.size + 1 {
+    describes_rest(text, next, path, end) == any cut in end..path.size + 1 {
+      describes(text, next, star, path, end, cut) and describes_rest(text, star, path, cut)
+    }
+  } by {
+    cuts_at_star(text, next, star, path, end)
   }
 }
