@@ -20,6 +20,25 @@ data Options {
 
 Options is cli.Cli { rules as "RULES", tree as "TREE" }
 
+// The question always follows the list for the latest edit and the latest listing of the tree.
+claim before question.ask {
+  last open_editor returned draft
+    and last tree.list_files returned files
+    and last show(shown) returned _
+    and any io.read_text returned original {
+      shown == Preview.of(files, rules.parse(original), rules.parse(draft))
+    }
+}
+
+// What's saved is what that list was about.
+claim before save(_, original, draft) {
+  last tree.list_files returned files
+    and last show(shown) returned _
+    and shown == Preview.of(files, rules.parse(original), rules.parse(draft))
+}
+
+claim never uses output.print_list except [show]
+
 // The rules are saved only on request, and only if every file in the latest listing has an owner.
 claim before save(_, _, draft) {
   last question.ask returned :save
@@ -44,6 +63,11 @@ fn open_editor(text: Str) -> Text {
 }
 
 fn show(preview: Preview) {
+  claim if succeeds { output.print_list returned _ }
+  claim before output.print_list(lines) {
+    lines == preview.changes.map(report.change_line) and output.print_list never called
+  }
+
   output.print_list(preview.changes.map(report.change_line))
   io.print_error(report.summary(preview))
   if not preview.unowned.is_empty() { io.print_error(report.refusal(preview.unowned)) }
@@ -55,6 +79,10 @@ fn review(top: Path, original: Str, draft: Str) -> question.Choice {
   var shown = Preview.of(tree.list_files(top), old_rules, new_rules)
   show(shown)
   loop {
+    invariant last show(latest) returned _ and identical(latest, shown)
+    invariant last tree.list_files returned files
+      and shown == Preview.of(files, old_rules, new_rules)
+
     choice = question.ask()
     if choice is not :save { return choice }
 

@@ -6,11 +6,21 @@ import user
 // The summary and the question come after the list.
 const rows_after_list = 3
 
+// The whole list reaches the pager or standard output, and nothing else does.
 pub fn print_list(lines: [Text]) {
-  text = lines.map(line => "{line}\n").join("")
+  claim if succeeds { page returned _ or io.write_stdout returned _ }
+  claim before page(text) { text.bytes == listing(lines) and page never called }
+  claim before io.write_stdout(text) {
+    text == listing(lines) and io.write_stdout never called and page never returned _
+  }
+
+  claim never uses Stdout except [page, io.write_stdout]
+
+  var text = ""
+  for line in lines { text.add("{line}\n") }
   if needs_pager(lines) {
     // Nobody should be asked about a list that they couldn't see.
-    user.any_pager(add => add(text)) catch e {
+    page(text) catch e {
       io.write_stdout(text)
       io.print_error("The list is printed here, because the pager failed: {e}")
     }
@@ -18,6 +28,10 @@ pub fn print_list(lines: [Text]) {
     io.write_stdout(text)
   }
 }
+
+spec fn listing(lines: [Text]) -> [u8] { lines.flat_map(line => line.bytes + ['\n']) }
+
+fn page(text: Str) { user.any_pager(add => add(text)) }
 
 fn needs_pager(lines: [Text]) -> Bool {
   if not Terminal.is_terminal(:output) { return false }

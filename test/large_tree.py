@@ -1,6 +1,7 @@
 #!/usr/bin/env python3
 """Runs the built program, $PROGRAM, on 50,000 files and 2,000 rules, and checks its whole list."""
 import os
+import pty
 import subprocess
 from pathlib import Path
 
@@ -9,30 +10,63 @@ TEAMS, FILES_PER_TEAM = 2000, 25
 rules = ["** @all"]
 rules += [f"services/team{team}/** @team{team}" for team in range(TEAMS)]
 rules += [f"**/vendor{number}/** @legal" for number in range(100)]
-added = "**/*0.go @go\n"
+original = "\n".join(rules) + "\n"
 
-expected = []
+owners = {"OWNERS": "@all"}
 for team in range(TEAMS):
     folder = f"services/team{team}/internal/handlers"
     Path("repo", folder).mkdir(parents=True)
     for number in range(FILES_PER_TEAM):
         path = f"{folder}/request_{number}.go"
         Path("repo", path).touch()
-        if number % 10 == 0:
-            expected.append(f"{path}: @team{team} -> @go")
+        owners[path] = f"@team{team}"
 
-original = "\n".join(rules) + "\n"
-Path("repo/OWNERS").write_text(original)
-Path("edited").write_text(original + added)
 
-run = subprocess.run(
-    [os.environ["PROGRAM"], "repo/OWNERS", "repo"],
-    env={**os.environ, "VISUAL": "cp edited"},
-    input="s\n",
-    capture_output=True,
-    text=True,
-    timeout=120,
-)
-assert run.returncode == 0, run.stderr
-assert run.stdout.splitlines() == sorted(expected)
-assert Path("repo/OWNERS").read_text() == original + added
+def run(added, keys, stdout=subprocess.PIPE, pager=""):
+    """Adds a rule to the original ones, and answers the question with these keys."""
+    Path("repo/OWNERS").write_text(original)
+    Path("edited").write_text(original + added)
+    return subprocess.run(
+        [os.environ["PROGRAM"], "repo/OWNERS", "repo"],
+        env={**os.environ, "VISUAL": "cp edited", "PAGER": pager, "TERM": "xterm"},
+        input=keys,
+        stdout=stdout,
+        stderr=subprocess.PIPE,
+        start_new_session=True,
+        text=True,
+        timeout=120,
+    )
+
+
+def expect_save(outcome, added):
+    assert outcome.returncode == 0, outcome.stderr
+    assert Path("repo/OWNERS").read_text() == original + added
+
+
+def changes(paths, owner):
+    return [f"{path}: {owners[path]} -> {owner}" for path in sorted(paths)]
+
+
+# Some of the files change owners.
+outcome = run("**/*0.go @go\n", "s\n")
+expect_save(outcome, "**/*0.go @go\n")
+assert outcome.stdout.splitlines() == changes([p for p in owners if p.endswith("0.go")], "@go")
+
+# Every file does, and the whole list is printed, or reaches the pager.
+outcome = run("** @new\n", "s\n")
+expect_save(outcome, "** @new\n")
+assert outcome.stdout.splitlines() == changes(owners, "@new")
+
+_, terminal = pty.openpty()
+expect_save(run("** @new\n", "s\n", stdout=terminal, pager="cat > paged"), "** @new\n")
+assert Path("paged").read_text().splitlines() == changes(owners, "@new")
+
+# The maintainer can quit the pager long before the end, and still save.
+expect_save(run("** @new\n", "s\n", stdout=terminal, pager="head -n 1 > paged"), "** @new\n")
+assert Path("paged").read_text() == "OWNERS: @all -> @new\n"
+
+# One unowned file at the very end of the tree blocks the save.
+outcome = run(f"{max(owners)}\n", "s\nd\n")
+assert outcome.returncode == 1, outcome.stderr
+assert outcome.stdout.splitlines() == changes([max(owners)], "(no owner)")
+assert Path("repo/OWNERS").read_text() == original

@@ -27,6 +27,11 @@ echo discard | expect_exit 1 "$PROGRAM" repo/OWNERS repo
 echo 'docs/a.md: @all -> @docs' | diff - out
 echo '** @all' | cmp - repo/OWNERS
 
+# Nobody is asked about a list that couldn't be printed.
+echo save | expect_exit 2 sh -c 'TMPDIR=$PWD "$PROGRAM" repo/OWNERS repo > /dev/full'
+expect_text err 'the disk is full'
+echo '** @all' | cmp - repo/OWNERS
+
 echo save | expect_exit 0 "$PROGRAM" repo/OWNERS repo
 printf '** @all\ndocs/* @docs\n' | cmp - repo/OWNERS
 
