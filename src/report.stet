@@ -3,6 +3,7 @@ import system
 import ./preview { Change, Preview }
 
 const unowned_files_named = 10
+const nobody = "(no owner)"
 
 pub fn change_line(change: Change) -> Text {
   "{printable(change.path)}: {owner_names(change.was)} -> {owner_names(change.now)}"
@@ -25,7 +26,13 @@ pub fn refusal(unowned: [Text]) -> Text {
 }
 
 fn owner_names(owners: Set<Text>) -> Text {
-  if owners.is_empty() { "(no owner)" } else { printable(owners.keys().sorted().join(" ")) }
+  claim (result == "(no owner)") == owners.is_empty()
+
+  if owners.is_empty() { return nobody }
+  names = printable(owners.keys().sorted().join(" "))
+
+  // Any word can be an owner, even these two.
+  if names == nobody { `\x28no owner)` } else { names }
 }
 
 // Escapes whatever could forge a line of the list or control the terminal. Backslashes are doubled,

@@ -15,6 +15,11 @@ test "different names are printed differently" {
   expect printable("my café") == "my café"
 }
 
+test "owners who are called (no and owner) aren't printed as nobody" {
+  expect change_line(Change { path: "a", was: Set(), now: Set.of(["(no", "owner)"]) })
+    == `a: (no owner) -> \x28no owner)`
+}
+
 test "a refusal names ten files, and counts the rest" {
   paths: List<Text> = List.filled_by(11, index => "f{index}")
   expect refusal(paths[..1]) == "Can't save, because 1 file would have no owner:\n  f0"
