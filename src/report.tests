@@ -26,3 +26,33 @@ test "a refusal names ten files, and counts the rest" {
   expect refusal(paths[..10]).ends_with("\n  f8\n  f9")
   expect refusal(paths).ends_with("\n  f9\n  and 1 more")
 }
+
+// Undoes the escapes that NOTES.md describes.
+fn read_back(printed: [u8]) -> List<u8> {
+  var name = List<u8>(), at = 0
+  while at < printed.size {
+    if printed[at..].starts_with(`\x`) {
+      name.push(u8(printed[at + 2..at + 4].parse_digits(16) else panic("two digits follow")))
+      at += 4
+    } else {
+      name.push(printed[at])
+      at += if printed[at..].starts_with(`\\`) { 2 } else { 1 }
+    }
+  }
+
+  name
+}
+
+test "any file's name is safe to print, and can be read back" (start: Text, end: List<u8>) {
+  name = concat([start, `\x41\`, end])
+  printed = printable(system.decode_file_name(name))
+  expect read_back(printed) == name
+  expect printed.char_list().all(char => not char.is_unsafe_to_print())
+}
+
+test "a long path and a long list of owners are printed whole" {
+  path = "folder/".repeat(1000) + "file"
+  owners: List<Text> = List.filled_by(1000, index => "@team{index.zero_pad(3)}")
+  change = Change { path, was: Set.of(owners.reversed()), now: Set.of(owners[1..]) }
+  expect change_line(change) == "{path}: {owners.join(" ")} -> {owners[1..].join(" ")}"
+}
