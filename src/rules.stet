@@ -1,33 +1,76 @@
 // The rules file, and the owners that it gives to each path.
-import ./patterns { Pattern }
+import ./patterns { Pattern, is_escaped }
 
 pub type Rule { pub readonly pattern: Pattern, pub readonly owners: Set<Text> }
 
 // Returns the file's rules in order. Any line that isn't blank or a comment is a rule.
-pub fn parse(text: Str) -> List<Rule> { text.lines().filter_map(parse_line) }
+pub fn parse(text: Str) -> List<Rule> {
+  claim identical(result, text.lines().filter_map(parse_line))
+
+  text.lines().filter_map(parse_line)
+}
 
 fn parse_line(line: Str) -> Rule? {
+  spec text = line.trim_start()
+  spec end = pattern_end(text, 0)
+  claim (result is none) == (text.is_empty() or text[0] == '#')
+  claim if result is some(rule) {
+    identical(rule.pattern, Pattern.parse(text[..end])) and every owner: Text {
+      rule.owners.has(owner) == names(text.bytes[end..].word_list(), owner)
+    }
+  }
+
   (pattern, rest) = cut_pattern(line.trim_start())
   if pattern.is_empty() or pattern.starts_with("#") { return none }
 
+  Rule { pattern: Pattern.parse(pattern), owners: parse_owners(rest) }
+}
+
+// Where the first white space is, from `at` on, that no backslash escapes.
+spec fn pattern_end(line: [u8], at: Int) -> Int {
+  decreases line.size - at
+
+  if not (0 <= at < line.size) or (line[at].is_space() and not is_escaped(line, at)) { return at }
+  pattern_end(line, at + 1)
+}
+
+// Whether the owner is one of the words before any comment.
+spec fn names(words: [List<u8>], owner: [u8]) -> Bool {
+  any at, word in words {
+    word == owner and every earlier in words[..at + 1] { not earlier.starts_with("#") }
+  }
+}
+
+fn cut_pattern(line: Str) -> (Str, Str) {
+  claim result.0.bytes == line.bytes[..pattern_end(line, 0)]
+  claim result.1.bytes == line.bytes[pattern_end(line, 0)..]
+
+  var follows_escape = false
+  for at, byte in line.bytes {
+    invariant follows_escape == is_escaped(line, at)
+      and pattern_end(line, at) == pattern_end(line, 0)
+
+    if byte.is_space() and not follows_escape { return (line[..at], line[at..]) }
+    follows_escape = byte == '\\' and not follows_escape
+  }
+
+  (line, "")
+}
+
+fn parse_owners(text: Str) -> Set<Text> {
+  claim every owner: Text { result.has(owner) == names(text.word_list(), owner) }
+
+  words = text.words().list()
   var owners = Set<Text>()
-  for word in rest.words() {
+  for at, word in words {
+    invariant every earlier in words[..at] { not earlier.starts_with("#") }
+    invariant every owner: Text { owners.has(owner) == words[..at].has(owner) }
+
     if word.starts_with("#") { break }
     owners.add(word)
   }
 
-  Rule { pattern: Pattern.parse(pattern), owners }
-}
-
-// Splits a line at the first white space that no backslash escapes.
-fn cut_pattern(line: Str) -> (Str, Str) {
-  var is_escaped = false
-  for at, byte in line.bytes {
-    if byte.is_space() and not is_escaped { return (line[..at], line[at..]) }
-    is_escaped = byte == '\\' and not is_escaped
-  }
-
-  (line, "")
+  owners
 }
 
 // Returns an empty set if no rule matches, or if the last one that does names nobody.
