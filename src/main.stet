@@ -46,6 +46,27 @@ claim before save(_, _, draft) {
     and owns_all(draft, files)
 }
 
+// That listing is of the tree that was named, and is made after the last answer.
+claim before tree.list_files(top) {
+  any cli.read<Options>(_, _, _, _, _) returned options { top == options.tree.path() }
+}
+
+claim before save {
+  after question.ask returned _ { tree.list_files returned _ }
+}
+
+// A save replaces the rules that were read at the start, with what the editor last saved.
+claim before io.read_text { open_editor never called and io.read_text never called }
+
+claim before save(rules_path, original, draft) {
+  last io.read_text(from) returned text
+    and from == rules_path
+    and text == original
+    and last user.any_editor returned :saved(edited)
+    and edited == draft
+    and any cli.read<Options>(_, _, _, _, _) returned options { rules_path == options.rules.path() }
+}
+
 // Nothing else writes, apart from a new temporary file and the maintainer's own programs.
 claim never uses files except [files.read, save, keep_draft, user.any_editor, user.any_pager]
 
@@ -102,9 +123,14 @@ fn review(top: Path, original: Str, draft: Str) -> question.Choice {
 
 // Fails if someone else has changed the file, since the preview didn't show their change undone.
 fn save(rules_path: Path, original: Str, draft: Str) {
-  claim before file_changes.Snapshot.replace_if_unchanged(expected, _, contents) {
-    expected.bytes is some(bytes) and bytes == original.bytes and contents == draft.bytes
+  claim before file_changes.Snapshot.replace_if_unchanged(expected, path, contents) {
+    expected.bytes is some(bytes)
+      and bytes == original.bytes
+      and contents == draft.bytes
+      and path == rules_path
   }
+
+  claim if succeeds { file_changes.Snapshot.replace_if_unchanged returned _ }
 
   claim never uses files except [file_changes.Snapshot.replace_if_unchanged]
 
@@ -132,6 +158,8 @@ fn edit_rules(rules_path: Path, top: Path, original: Str, edit draft: Text) -> B
 
 // Keeps an edit that the maintainer didn't choose to lose, and says where it is.
 fn keep_draft(draft: Str) {
+  claim never uses files except [file_changes.create_temp, io.File.add]
+
   folder = io.temp_folder()
   {
     (name, file) = file_changes.create_temp(folder)
@@ -145,6 +173,9 @@ fn keep_draft(draft: Str) {
 fn report_failure(reason: any Shown) -> u8 { io.report(2, "ownership-preview: {reason}") }
 
 fn main() -> u8 {
+  claim if open_editor called { (result == 0) == save returned _ }
+  claim if result == 1 { save never called }
+
   options = cli.read<Options>("ownership-preview") catch e { return cli.report(e) }
   (rules_path, top) = (options.rules.path(), options.tree.path())
 

@@ -17,6 +17,12 @@ pub Unanswered is Shown {
 // Asks until it gets an answer. There's no default, so a stray Enter neither saves an edit nor
 // loses it.
 pub fn ask() -> Choice {
+  claim if succeeds {
+    last read_answer returned some(typed)
+      and (result is :save) == (typed.trim().lower_ascii() is "s" | "save")
+      and (result is :discard) == (typed.trim().lower_ascii() is "d" | "discard")
+  }
+
   loop {
     answer = read_answer("Save, edit again or discard? [s/e/d] ") else fail Unanswered {}
     if parse_choice(answer.trim().lower_ascii()) is some(choice) { return choice }
