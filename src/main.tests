@@ -135,6 +135,30 @@ test "a save is refused while a file would have no owner" with scenarios {
   })
 }
 
+test "a file that never had an owner blocks the save, even in a folder such as lib.git"
+    with scenarios {
+  with_edits(["* @all\n*/*.* @all\n# a new comment"], () => {
+    rules_before = "* @all\n*/*.* @all\n"
+    write_file("repo/OWNERS", rules_before)
+    write_file("repo/vendor/lib.git/a.c", "")
+    outcome = run_command(command, input: "s\nd\n")
+    expect (outcome.exit_code, outcome.stdout) == (1, "")
+    expect outcome.stderr.contains("1 file would have no owner:\n  vendor/lib.git/a.c\n")
+    expect read_file("repo/OWNERS") == rules_before
+  })
+}
+
+fn names_in(folder: Path) -> List<Text> { main_host().run_function(() => io.list_names(folder)) }
+
+test "neither a save nor a discard leaves a file behind" with scenarios {
+  (input, exit_code) = each(("e\ns\n", 0), ("e\nd\n", 1))
+  with_edits([bad_edit, good_edit], () => {
+    expect run_command(command, input: input).exit_code == exit_code
+    expect names_in("repo") == ["OWNERS", "docs", "src"]
+    expect names_in("/tmp").is_empty()
+  })
+}
+
 test "editing again starts from the draft, and is compared with the saved rules" with scenarios {
   with_edits([bad_edit, good_edit], () => {
     expect run_command(command, input: "e\ns\n").stdout
@@ -259,6 +283,18 @@ test "a colleague's change to the rules survives, and so does the edit" with sce
     expect process.wait_for_exit(10s) == 2
     expect read_file("repo/OWNERS") == "** @colleague"
     expect kept_edit(process.terminal_output()) == good_edit
+  })
+}
+
+test "a colleague's change survives editing again, even if it removed the rules" with scenarios {
+  theirs: Text? = each("** @colleague", "", none)
+  with_edits([bad_edit, good_edit], () => {
+    process = start_until_asked()
+    if theirs is some(text) { write_file("repo/OWNERS", text) } else { remove_file("repo/OWNERS") }
+    answer(process, "e\r", "docs/a.md: @all -> @docs")
+    process.type_text("s\r")
+    expect process.wait_for_exit(10s) == 2
+    expect read_file("repo/OWNERS") == theirs
   })
 }
 

@@ -35,6 +35,16 @@ echo '** @all' | cmp - repo/OWNERS
 echo save | expect_exit 0 "$PROGRAM" repo/OWNERS repo
 printf '** @all\ndocs/* @docs\n' | cmp - repo/OWNERS
 
+# A save follows a link to the rules, and keeps their permissions. An invalid byte becomes U+FFFD.
+ln -s repo/OWNERS link
+chmod 640 repo/OWNERS
+printf '** @\377\n' > edited
+echo save | expect_exit 0 env VISUAL='cp edited' "$PROGRAM" link repo
+printf '** @\357\277\275\n' | cmp - repo/OWNERS
+test -L link
+ls -l repo/OWNERS > out
+expect_text out '-rw-r-----'
+
 expect_exit 2 "$PROGRAM" missing repo
 expect_text err 'no such file or folder'
 
