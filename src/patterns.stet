@@ -67,13 +67,6 @@ pub proof fn single_star_stays_in_a_name(text: Str, star: Int, path: [u8]) {
 
   matches_what_it_describes(text, path)
   cuts_at_star(pattern, 0, star, path, 0)
-  prove every start in 0..path.size + 1 {
-    every end in start..path.size + 1 {
-      stands_for(pattern, star, path, start, end) == not path[start..end].has('/')
-    }
-  }
-
-  prove symbol_end(pattern, star) == star + 1
 }
 
 // Unless a pattern has a double star, each slash in a path that it matches is one that it spells
@@ -105,7 +98,7 @@ fn parse_pieces(text: [u8]) -> List<Piece> {
 
   var pieces = List<Piece>(), at = 0
   while at < text.size {
-    invariant are_pieces(pieces, text, 0, at)
+    invariant are_pieces(pieces, text, 0, at)  // All that's before `at` has been read.
     invariant if not has_double_star(text) {
       is_narrow(pieces) and literal_slashes(pieces) == text[..at].count_of('/')
     }
@@ -145,6 +138,7 @@ fn read_literal(text: [u8], start: Size) -> (Piece, Size) {
 
   var bytes = List<u8>(), end = start
   while end < text.size and text[end] != '*' {
+    // What's been read and what's left make up the whole literal.
     invariant bytes + literal_at(text, end) == literal_at(text, start)
     invariant literal_end(text, end) == literal_end(text, start)
 

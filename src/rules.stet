@@ -63,7 +63,6 @@ fn parse_owners(text: Str) -> Set<Text> {
   words = text.words().list()
   var owners = Set<Text>()
   for at, word in words {
-    invariant every earlier in words[..at] { not earlier.starts_with("#") }
     invariant every owner: Text { owners.has(owner) == words[..at].has(owner) }
 
     if word.starts_with("#") { break }

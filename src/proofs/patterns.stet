@@ -103,7 +103,6 @@ proof fn one_more_piece(pieces: [Piece], piece: Piece, text: [u8], from: Int, to
 
   if pieces.size == 0 { return }
   one_more_piece(pieces[1..], piece, text, piece_end(text, from), to)
-  prove (pieces + [piece])[1..] == pieces[1..] + [piece]
 }
 
 // Whether `text[at..]` describes `path[start..]`.
@@ -122,13 +121,9 @@ proof fn literal_keeps_meaning(text: [u8], at: Int, path: [u8], start: Int) {
       and describes_rest(text, literal_end(text, at), path, end))
 
   if at == text.size or text[at] == '*' { return }
-  prove describes_rest(text, at, path, start)
-    == (stands_for(text, at, path, start, start + 1)
-      and describes_rest(text, symbol_end(text, at), path, start + 1))
 
   if start < path.size {
     literal_keeps_meaning(text, symbol_end(text, at), path, start + 1)
-    prove if end <= path.size { path[start..end] == [path[start]] + path[start + 1..end] }
   }
 }
 
@@ -145,16 +140,7 @@ proof fn pieces_keep_meaning(pieces: [Piece], text: [u8], at: Int, path: [u8], s
     pieces_keep_meaning(pieces[1..], text, next, path, end)
   }
 
-  if pieces[0] is :literal(bytes) {
-    literal_keeps_meaning(text, at, path, start)
-    spec end = start + bytes.size
-    prove spells(pieces, path, start)
-      == (covers(pieces[0], path, start, end) and spells(pieces[1..], path, end))
-  } else {
-    prove every end in start..path.size + 1 {
-      covers(pieces[0], path, start, end) == stands_for(text, at, path, start, end)
-    }
-  }
+  if pieces[0] is :literal(bytes) { literal_keeps_meaning(text, at, path, start) }
 }
 
 proof fn plain_text_is_one_literal(text: [u8], at: Int) {
@@ -165,7 +151,6 @@ proof fn plain_text_is_one_literal(text: [u8], at: Int) {
   claim if not text.has('\\') { unescaped(text, at) == text[at..] }
 
   if at == text.size { return }
-  prove not is_wild(text, at)
   plain_text_is_one_literal(text, symbol_end(text, at))
 }
 
@@ -187,14 +172,10 @@ proof fn cuts_at_star(text: [u8], at: Int, star: Int, path: [u8], start: Int) {
     describes(text, at, star, path, start, cut) and describes_rest(text, star, path, cut)
   }
 
-  if at == star {
-    prove describes(text, at, star, path, start, start)
-    return
-  }
+  if at == star { return }
 
   if text[at] == '*' { stars_are_wild(text, at) }
   spec next = symbol_end(text, at)
-  prove next <= star and not is_escaped(text, next)
   prove every end in start..path.size + 1 {
     describes_rest(text, next, path, end) == any cut in end..path.size + 1 {
       describes(text, next, star, path, end, cut) and describes_rest(text, star, path, cut)
