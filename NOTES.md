@@ -6,9 +6,11 @@
   matches only at the top of the tree. GitHub's CODEOWNERS reads all three more widely, so this
   preview isn't a guide to what GitHub would do.
 - **Is a file that git ignores part of the tree?** Here it is, so build output needs an owner too.
-  Only `.git` is left out.
+  Only a file or folder named exactly `.git` is left out, at any depth.
 - **Does a file that had no owner before the edit block the save?** Here it does, since the spec
   says "any file". It isn't in the list of changes, because its owners don't change.
+- **Should an owner have to look like a name?** Here any word will do, so a typo, or even a stray
+  no-break space after a pattern, counts as an owner and lets the save through.
 
 ## Rules that must always hold
 1. A file belongs to the owners in the last rule that matches it.

@@ -34,20 +34,45 @@ names nobody.
 - A backslash makes a pattern's next character literal. A word that begins with `#` starts a comment.
 
 ## What's proved
-- A pattern with no star and no backslash matches the path it names, and no other.
-- In a pattern with no `**`, a star never matches across a slash. For any pattern, once it's been
-  read into stars and literal text, matching follows the definitions above.
+Patterns and rules:
+- Every pattern matches just the paths that its text describes, by the definitions above, which
+  src/meaning.stet spells out.
+- A single star never matches across a slash, whatever else is in the pattern.
+- A pattern with no wildcard matches the path it names, and no other, even if it has escapes.
+- Each line that isn't blank or a comment is a rule. Its pattern ends at the first white space that
+  isn't escaped, and its owners are the words from there to any comment.
 - A file's owners come from the last rule that matches it.
-- Of the files that were found, the list of changes has exactly those whose owner set differs, each
-  with its owners before and after.
-- The rules are saved only if your last answer was to save, and every file in the latest listing of
-  the tree has an owner under the very text that's written. A run that ends in a discard never tries
-  to save.
+
+The list:
+- Of all that the walk of the tree finds, only folders and entries named exactly `.git` are left
+  out. The walk is told to enter every folder but `.git`. The walk itself is only tested.
+- Among those files, the list has one line for each whose owner set differs, and no other line. A
+  line has no line break in it, and if the file's name is printable ASCII with no backslash, the
+  line begins with that name. The rest of its wording is only tested.
+- You're asked, and the rules are saved, only after the whole list for your latest edit and the
+  latest walk has been written to standard output, or passed to the function that runs your pager.
+  That this function passes all of it on is only tested.
+
+Saving:
+- The rules are saved only if your last answer was `s` or `save`, the tree was walked again after
+  it, and every file in that walk has an owner under the very text that's written.
+- That text is what your editor last saved. It's written to the file that you named, by a call that
+  replaces the file only if it still holds the rules that were read at the start. That comparison
+  is made at run time, by Stet's library.
+- Apart from that, the program writes only temporary files. What your editor and pager do is up to
+  them.
+- Once the editor has been opened, the exit code is 0 only after a save. A run that exits with 1
+  never tried to save.
+
+The proofs assume the claims of Stet's library. Those about a result cover the calls that return,
+so they don't rule out a crash.
 
 ## What's only tested
-- Reading lines, escapes and `**` from the rules file, and reading your answer.
-- Finding the files, and finding them again after you choose to save.
-- Printing and paging the list, and running the editor, which gets only a copy of the rules.
+- That the walk finds every file, sorts them, follows no link and stops at a folder it can't read.
+- How a line shows the owners before and after, and an unusual name. The summary and the refusal.
+- Choosing and feeding the pager, reading your answer from the terminal, and running the editor,
+  which gets only a copy of the rules.
 - That an allowed save goes through, leaves the old rules or the new after a crash, and is refused
-  if someone else has changed the rules meanwhile.
-- A tree of 50,000 files with 2,000 rules, whose preview takes about a second.
+  if someone else has changed the rules meanwhile. That your edit is kept after a failure.
+- A tree of 50,000 files with 2,000 rules, whose preview takes about a second. Its whole list is
+  checked, both printed and paged, when every file changes owners.
