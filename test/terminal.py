@@ -4,24 +4,31 @@ import os
 import pty
 import select
 import signal
+import tempfile
 from pathlib import Path
 
 ORIGINAL = "** @all\n"
 QUESTION = "[s/e/d]"
 RULES = Path("repo/OWNERS")
 PAGED = Path("paged")
+STOP_SIGNALS = [signal.SIGINT, signal.SIGHUP, signal.SIGTERM]
 
 
 class Session:
     """One run, whose editor reads a line from the terminal and adds it to the rules."""
 
-    def __init__(self, pager):
+    def __init__(self, pager, term="xterm"):
         RULES.write_text(ORIGINAL)
         PAGED.unlink(missing_ok=True)
+        self.temp_folder = Path(tempfile.mkdtemp(dir=os.getcwd()))
         self.unread = b""
         self.pid, self.terminal = pty.fork()
         if self.pid == 0:
-            os.environ.update(TERM="xterm", VISUAL="sh editor", PAGER=pager, TMPDIR=os.getcwd())
+            # The program would go on ignoring any signal that this script was started to ignore.
+            for number in STOP_SIGNALS:
+                signal.signal(number, signal.SIG_DFL)
+            os.environ.update(TERM=term, VISUAL="sh editor", PAGER=pager)
+            os.environ.update(TMPDIR=str(self.temp_folder))
             os.execv(os.environ["PROGRAM"], ["ownership-preview", str(RULES), "repo"])
 
     def answer(self, question, keys):
@@ -36,6 +43,9 @@ class Session:
     def finish(self, last_words):
         self.answer(last_words, "")
         return os.waitstatus_to_exitcode(os.waitpid(self.pid, 0)[1])
+
+    def kept_edits(self):
+        return {path.read_text() for path in self.temp_folder.iterdir()}
 
 
 signal.alarm(120)
@@ -68,4 +78,12 @@ session = Session(pager="cat")
 session.answer("rule? ", "src/* @bob\r")
 session.answer(QUESTION, "\x03")
 assert session.finish("Your edit is kept") == 2
+assert RULES.read_text() == ORIGINAL
+
+# The edit is kept on a plain terminal too, where Ctrl-C is a signal and not a key.
+session = Session(pager="cat", term="dumb")
+session.answer("rule? ", "src/* @bob\r")
+session.answer(QUESTION, "\x03")
+assert session.finish("Your edit is kept") == -signal.SIGINT
+assert session.kept_edits() == {ORIGINAL + "src/* @bob\n"}
 assert RULES.read_text() == ORIGINAL
