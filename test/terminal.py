@@ -1,10 +1,13 @@
 #!/usr/bin/env python3
 """Runs the built program, $PROGRAM, on a real terminal with a real editor and pager."""
+import contextlib
 import os
 import pty
 import select
 import signal
 import tempfile
+import time
+from itertools import product
 from pathlib import Path
 
 ORIGINAL = "** @all\n"
@@ -17,7 +20,7 @@ STOP_SIGNALS = [signal.SIGINT, signal.SIGHUP, signal.SIGTERM]
 class Session:
     """One run, whose editor reads a line from the terminal and adds it to the rules."""
 
-    def __init__(self, pager, term="xterm"):
+    def __init__(self, pager, term="xterm", editor="sh editor"):
         RULES.write_text(ORIGINAL)
         PAGED.unlink(missing_ok=True)
         self.temp_folder = Path(tempfile.mkdtemp(dir=os.getcwd()))
@@ -27,7 +30,7 @@ class Session:
             # The program would go on ignoring any signal that this script was started to ignore.
             for number in STOP_SIGNALS:
                 signal.signal(number, signal.SIG_DFL)
-            os.environ.update(TERM=term, VISUAL="sh editor", PAGER=pager)
+            os.environ.update(TERM=term, VISUAL=editor, PAGER=pager)
             os.environ.update(TMPDIR=str(self.temp_folder))
             os.execv(os.environ["PROGRAM"], ["ownership-preview", str(RULES), "repo"])
 
@@ -46,6 +49,16 @@ class Session:
 
     def kept_edits(self):
         return {path.read_text() for path in self.temp_folder.iterdir()}
+
+    def stop(self, number):
+        """Sends a signal that has to end the run, and returns what's in the files that it names."""
+        os.kill(self.pid, number)
+        with contextlib.suppress(OSError):  # Reading fails once the terminal has closed.
+            while shown := os.read(self.terminal, 65536):
+                self.unread += shown
+        assert os.waitstatus_to_exitcode(os.waitpid(self.pid, 0)[1]) == -number
+        named = [path for path in self.temp_folder.iterdir() if path.name.encode() in self.unread]
+        return {path.read_text() for path in named}
 
 
 signal.alarm(120)
@@ -87,3 +100,65 @@ session.answer(QUESTION, "\x03")
 assert session.finish("Your edit is kept") == -signal.SIGINT
 assert session.kept_edits() == {ORIGINAL + "src/* @bob\n"}
 assert RULES.read_text() == ORIGINAL
+
+# Whichever signal stops a run, and wherever it has got to, a message names a file with the edit.
+EDIT = ORIGINAL + "src/* @bob\n"
+WAIT = "printf waiting; read -r _ < /dev/tty"
+
+
+def edited(session):
+    session.answer("rule? ", "src/* @bob\r")
+    return session
+
+
+def in_the_editor():
+    session = edited(Session(pager="cat", editor=f'edit() {{ sh editor "$1"; {WAIT}; }}; edit'))
+    session.answer("waiting", "")
+    return session, EDIT
+
+
+def in_a_slow_preview():
+    # Trying every file against all of these would take longer than a run is given to clean up.
+    rules = ORIGINAL + f"src/*{'c*' * 100} @bob\n" * 50_000
+    Path("slow").write_text(rules)
+    session = Session(pager="cat", editor='edit() { cp slow "$1"; printf copied; }; edit')
+    session.answer("copied", "")
+    time.sleep(1)
+    return session, rules
+
+
+def in_the_pager():
+    session = edited(Session(pager=f"cat > paged; {WAIT}"))
+    session.answer("waiting", "")
+    return session, EDIT
+
+
+def at_the_question(term="xterm"):
+    session = edited(Session(pager="cat", term=term))
+    session.answer(QUESTION, "")
+    return session, EDIT
+
+
+def at_the_plain_question():
+    return at_the_question(term="dumb")
+
+
+def in_the_editor_again():
+    session = edited(Session(pager="cat"))
+    session.answer(QUESTION, "e\r")
+    session.answer("rule? ", "")
+    return session, EDIT
+
+
+# While the editor or the pager runs, Ctrl-C is for that program alone.
+cases = [
+    *product([in_the_editor, in_the_pager, in_the_editor_again], [signal.SIGHUP, signal.SIGTERM]),
+    *product([at_the_question, at_the_plain_question, in_a_slow_preview], STOP_SIGNALS),
+]
+lost = []
+for stage, number in cases:
+    session, edit = stage()
+    if edit not in session.stop(number):
+        lost.append(f"{number.name} {stage.__name__}")
+    assert RULES.read_text() == ORIGINAL
+assert not lost, lost
