@@ -42,5 +42,9 @@ still add a file, or write the rules, in the moment between.
 - If the tree changes during the question so that the preview would differ, choosing to save shows
   the new preview and asks again.
 - If the pager fails, the list is printed instead.
-- After a failure, or Ctrl-C or the end of input at the question, the edit is kept in a temporary
-  file, and a message names it. A discarded edit isn't kept.
+- After a failure, the end of input, Ctrl-C, a lost connection or a plain `kill`, the edit is kept
+  in a temporary file, and a message names it. A discarded edit isn't kept, nor is one whose run is
+  ended by `kill -9`, `Ctrl-\` or a second Ctrl-C. In the editor or the pager, Ctrl-C goes to that
+  program alone.
+- If the editor saves a change and then fails, its own file is kept too. So after editing again
+  there can be two files: the first one named is the newer, and the second is the last one previewed.

@@ -3,6 +3,7 @@ import cli
 import error
 import file_changes
 import io
+import sockets
 import user
 import ./output
 import ./preview { Preview }
@@ -10,6 +11,9 @@ import ./question
 import ./report
 import ./rules
 import ./tree
+
+// How long a run has, after a signal, to close the editor and keep the edit.
+const cleanup_time = 5s
 
 // Opens RULES in your editor, lists the files in TREE whose owners the edit would change, and asks
 // whether to save it. An edit can't be saved while any file would have no owner.
@@ -26,7 +30,7 @@ claim before question.ask {
     and last tree.list_files returned files
     and last show(shown) returned _
     and any io.read_text returned original {
-      shown == Preview.of(files, rules.parse(original), rules.parse(draft))
+      shown.is_of(files, rules.parse(original), rules.parse(draft))
     }
 }
 
@@ -34,7 +38,7 @@ claim before question.ask {
 claim before save(_, original, draft) {
   last tree.list_files returned files
     and last show(shown) returned _
-    and shown == Preview.of(files, rules.parse(original), rules.parse(draft))
+    and shown.is_of(files, rules.parse(original), rules.parse(draft))
 }
 
 claim never uses output.print_list except [show]
@@ -101,8 +105,7 @@ fn review(top: Path, original: Str, draft: Str) -> question.Choice {
   show(shown)
   loop {
     invariant last show(latest) returned _ and identical(latest, shown)
-    invariant last tree.list_files returned files
-      and shown == Preview.of(files, old_rules, new_rules)
+    invariant last tree.list_files returned files and shown.is_of(files, old_rules, new_rules)
 
     choice = question.ask()
     if choice is not :save { return choice }
@@ -172,6 +175,21 @@ fn keep_draft(draft: Str) {
 
 fn report_failure(reason: any Shown) -> u8 { io.report(2, "ownership-preview: {reason}") }
 
+// Returns the exit code.
+fn edit_and_report(rules_path: Path, top: Path, original: Str) -> u8 {
+  claim (result == 0) == save returned _
+  claim if result == 1 { save never called }
+
+  var draft = copy original
+  is_saved = edit_rules(rules_path, top, original, edit draft) catch e {
+    exit_code = io.report(2, "ownership-preview: {e}")
+    if draft != original { as_cleanup(() => keep_draft(draft)) }
+    return exit_code
+  }
+
+  if is_saved { io.report(0, "Saved.") } else { io.report(1, "Discarded.") }
+}
+
 fn main() -> u8 {
   claim if open_editor called { (result == 0) == save returned _ }
   claim if result == 1 { save never called }
@@ -183,12 +201,11 @@ fn main() -> u8 {
   original = io.read_text(rules_path) catch e { return report_failure(e) }
   _ = io.list_names(top) catch e { return report_failure(e) }
 
-  var draft = copy original
-  is_saved = edit_rules(rules_path, top, original, edit draft) catch e {
-    exit_code = io.report(2, "ownership-preview: {e}")
-    if draft != original { as_cleanup(() => keep_draft(draft)) }
-    return exit_code
-  }
+  // A signal makes the step in hand fail, so the edit is kept as it is after any other failure.
+  (exit_code, received) = sockets.until_signal([:int, :term, :hup], cleanup_time, () => {
+    edit_and_report(rules_path, top, original)
+  })
 
-  if is_saved { io.report(0, "Saved.") } else { io.report(1, "Discarded.") }
+  if received is some(signal) { Signals.exit_with_signal(signal) }
+  exit_code
 }

@@ -1,4 +1,6 @@
 // What an edit of the rules would do to the files in the tree.
+import error
+import tasks
 import ./rules { Rule, owners_of }
 
 pub data Change { path: Text, was: Set<Text>, now: Set<Text> }
@@ -8,28 +10,36 @@ pub data Preview {
   unowned: List<Text>,  // under the new rules, whether or not they had an owner before
 }
 
-// Both lists keep the order of `files`.
-pub fn Preview.of(files: [Text], old_rules: [Rule], new_rules: [Rule]) -> Preview {
-  claim result.changes.map(change => change.path)
-    == files.filter(path => owners_of(old_rules, path) != owners_of(new_rules, path))
-  claim every change in result.changes {
-    change.was == owners_of(old_rules, change.path)
-      and change.now == owners_of(new_rules, change.path)
-  }
+// Whether it lists just the files that change owners, and just those that would have none. Both
+// lists keep the order of `files`.
+pub spec fn Preview.is_of(self, files: [Text], old_rules: [Rule], new_rules: [Rule]) -> Bool {
+  @changes.map(change => change.path)
+      == files.filter(path => owners_of(old_rules, path) != owners_of(new_rules, path))
+    and @unowned == files.filter(path => owners_of(new_rules, path).is_empty())
+    and every change in @changes {
+      change.was == owners_of(old_rules, change.path)
+        and change.now == owners_of(new_rules, change.path)
+    }
+}
 
-  claim result.unowned == files.filter(path => owners_of(new_rules, path).is_empty())
+// Fails if it's canceled, since a large tree takes a while.
+pub fn Preview.of(files: [Text], old_rules: [Rule], new_rules: [Rule]) -> Preview {
+  claim if succeeds { result.is_of(files, old_rules, new_rules) }
 
   // Nobody gains or loses a file without its being listed.
-  claim every path in files {
-    every owner: Text {
-      if owners_of(old_rules, path).has(owner) != owners_of(new_rules, path).has(owner) {
-        any change in result.changes { change.path == path }
+  claim if succeeds {
+    every path in files {
+      every owner: Text {
+        if owners_of(old_rules, path).has(owner) != owners_of(new_rules, path).has(owner) {
+          any change in result.changes { change.path == path }
+        }
       }
     }
   }
 
   var changes = List<Change>(), unowned = List<Text>()
   for path in files {
+    if not tasks.yield_now() { fail error.other("the preview was interrupted") }
     (was, now) = (owners_of(old_rules, path), owners_of(new_rules, path))
     if now.is_empty() { unowned.push(path) }
     if was != now { changes.push(Change { path, was, now }) }

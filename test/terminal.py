@@ -151,6 +151,13 @@ def in_the_editor_again():
 
 
 # While the editor or the pager runs, Ctrl-C is for that program alone.
+session = Session(pager=f"trap '' INT; {WAIT}", editor="trap '' INT; sh editor")
+session.answer("rule? ", "\x03src/* @bob\r")
+session.answer("waiting", "\x03\r")
+session.answer(QUESTION, "s\r")
+assert session.finish("Saved.") == 0
+assert RULES.read_text() == EDIT
+
 cases = [
     *product([in_the_editor, in_the_pager, in_the_editor_again], [signal.SIGHUP, signal.SIGTERM]),
     *product([at_the_question, at_the_plain_question, in_a_slow_preview], STOP_SIGNALS),
