@@ -135,6 +135,14 @@ test "a save is refused while a file would have no owner" with scenarios {
   })
 }
 
+test "a stray no-break space isn't an owner, and doesn't let a save through" with scenarios {
+  with_edits([each("** @all\nsrc/** \u{a0}\n", "** @all\nsrc/** \u{a0}# nobody yet\n")], () => {
+    outcome = run_command(command, input: "s\nd\n")
+    expect (outcome.exit_code, outcome.stdout) == (1, "src/a.c: @all -> (no owner)\n")
+    expect read_file("repo/OWNERS") == original
+  })
+}
+
 test "a file that never had an owner blocks the save, even in a folder such as lib.git"
     with scenarios {
   with_edits(["* @all\n*/*.* @all\n# a new comment"], () => {
