@@ -1,7 +1,16 @@
 // The rules file, and the owners that it gives to each path.
+import unicode
 import ./patterns { Pattern, is_escaped }
 
 pub type Rule { pub readonly pattern: Pattern, pub readonly owners: Set<Text> }
+  // No file is ever left to an owner that's just a blank.
+  claim every owner in @owners { can_be_seen(owner) }
+
+spec fn can_be_seen(name: Str) -> Bool {
+  any char in name.chars {
+    not char.is_space() and not unicode.is_default_ignorable(char)
+  }
+}
 
 // Returns the file's rules in order. Any line that isn't blank or a comment is a rule.
 pub fn parse(text: Str) -> List<Rule> {

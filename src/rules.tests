@@ -33,3 +33,32 @@ test "an escaped space is part of the pattern" {
 }
 
 test "any text can be read as rules" (text: Text, path: Text) { _ = owners(text, path) }
+
+// Every character that has a Unicode property, but for the line feed that would end the rule.
+fn chars_with(property: Str) -> List<Char> {
+  ranges = unicode.property_ranges(property) else panic("Unicode has that property")
+  var chars = List<Char>()
+  for at in 0..ranges.size by 2 {
+    for code in ranges[at]..=ranges[at + 1] {
+      if code != '\n' {
+        chars.push(Char.of(u32(code)) else panic("it's no surrogate"))
+      }
+    }
+  }
+
+  chars
+}
+
+test "any kind of space separates owners, and can come before a comment" {
+  for space in chars_with("White_Space") {
+    expect owners("a {space}@bob{space}@ann{space}#{space}@cy", "a") == "@ann @bob"
+    expect owners("a {space}", "a") == ""
+  }
+}
+
+test "an invisible character isn't an owner, but can be part of one's name" {
+  for char in chars_with("Default_Ignorable_Code_Point") {
+    expect owners("a {char} {char}\u{a0}{char}{char}", "a") == ""
+    expect owners("a {char} x{char}y", "a") == "x{char}y"
+  }
+}
