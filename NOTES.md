@@ -9,8 +9,8 @@
   Only a file or folder named exactly `.git` is left out, at any depth.
 - **Does a file that had no owner before the edit block the save?** Here it does, since the spec
   says "any file". It isn't in the list of changes, because its owners don't change.
-- **Should an owner have to look like a name?** Here any word will do, so a typo, or even a stray
-  no-break space after a pattern, counts as an owner and lets the save through.
+- **Should an owner have to look like a name?** Here any word that can be seen will do, so a typo,
+  or a lone `@`, counts as an owner and lets the save through.
 
 ## Rules that must always hold
 1. A file belongs to the owners in the last rule that matches it.
@@ -30,8 +30,10 @@ still add a file, or write the rules, in the moment between.
 - A folder that can't be read stops the run, since it might hold a file with no owner.
 - The rules file has to exist and be UTF-8. An empty one will do to start from. If the editor saves
   bytes that aren't UTF-8, they become U+FFFD before the preview.
-- Any word can be an owner. Case matters in owners and paths, and the order or repetition of a
-  rule's owners doesn't.
+- Any word can be an owner, unless it has only invisible characters. Case matters in owners and
+  paths, and the order or repetition of a rule's owners doesn't.
+- Any kind of space separates owners, even a no-break space. Only an ASCII one ends a pattern, since
+  files' names can have the others.
 - Standard output has only the list, sorted by path. Control characters and invalid bytes in it are
   written as `\xhh`, and a backslash is doubled. The owners `(no` and `owner)` are written as
   `\x28no owner)`, so that `(no owner)` always means nobody.

@@ -25,7 +25,7 @@ fn parse_line(line: Str) -> Rule? {
   claim (result is none) == (text.is_empty() or text[0] == '#')
   claim if result is some(rule) {
     identical(rule.pattern, Pattern.parse(text[..end])) and every owner: Text {
-      rule.owners.has(owner) == names(text.bytes[end..].word_list(), owner)
+      rule.owners.has(owner) == names(unicode.words(text[end..]), owner)
     }
   }
 
@@ -43,9 +43,9 @@ spec fn pattern_end(line: [u8], at: Int) -> Int {
   pattern_end(line, at + 1)
 }
 
-// Whether the owner is one of the words before any comment.
-spec fn names(words: [List<u8>], owner: [u8]) -> Bool {
-  any at, word in words {
+// Whether the owner can be seen, and is one of the words before any comment.
+spec fn names(words: [Str], owner: Str) -> Bool {
+  can_be_seen(owner) and any at, word in words {
     word == owner and every earlier in words[..at + 1] { not earlier.starts_with("#") }
   }
 }
@@ -67,19 +67,23 @@ fn cut_pattern(line: Str) -> (Str, Str) {
 }
 
 fn parse_owners(text: Str) -> Set<Text> {
-  claim every owner: Text { result.has(owner) == names(text.word_list(), owner) }
+  claim every owner: Text { result.has(owner) == names(unicode.words(text), owner) }
 
-  words = text.words().list()
+  words = unicode.words(text)
   var owners = Set<Text>()
   for at, word in words {
-    invariant every owner: Text { owners.has(owner) == words[..at].has(owner) }
+    invariant every owner: Text {
+      owners.has(owner) == (can_be_seen(owner) and words[..at].has(owner))
+    }
 
     if word.starts_with("#") { break }
-    owners.add(word)
+    if not word.chars.all(is_blank) { owners.add(word) }
   }
 
   owners
 }
+
+fn is_blank(char: Char) -> Bool { char.is_space() or unicode.is_default_ignorable(char) }
 
 // Returns an empty set if no rule matches, or if the last one that does names nobody.
 pub fn owners_of(rules: [Rule], path: Str) -> Set<Text> {
