@@ -20,7 +20,7 @@ STOP_SIGNALS = [signal.SIGINT, signal.SIGHUP, signal.SIGTERM]
 class Session:
     """One run, whose editor reads a line from the terminal and adds it to the rules."""
 
-    def __init__(self, pager, term="xterm", editor="sh editor"):
+    def __init__(self, pager, term="xterm", editor="sh editor", stdout=None):
         RULES.write_text(ORIGINAL)
         PAGED.unlink(missing_ok=True)
         self.temp_folder = Path(tempfile.mkdtemp(dir=os.getcwd()))
@@ -32,6 +32,8 @@ class Session:
                 signal.signal(number, signal.SIG_DFL)
             os.environ.update(TERM=term, VISUAL=editor, PAGER=pager)
             os.environ.update(TMPDIR=str(self.temp_folder))
+            if stdout:
+                os.dup2(os.open(stdout, os.O_WRONLY | os.O_CREAT | os.O_TRUNC), 1)
             os.execv(os.environ["PROGRAM"], ["ownership-preview", str(RULES), "repo"])
 
     def answer(self, question, keys):
@@ -78,6 +80,15 @@ assert "->" not in session.answer(QUESTION, "s\r")
 assert session.finish("Saved.") == 0
 assert PAGED.read_text().splitlines() == [f"{path}: @all -> @bob" for path in sources]
 assert RULES.read_text() == ORIGINAL + "src/00.c @ann\nsrc/* @bob\n"
+
+# If the list is sent to a file, the editor is still on the screen, and the file has only the list.
+session = Session(pager="cat", stdout="list")
+session.answer("rule? ", "src/00.c @ann\r")
+session.answer(QUESTION, "e\r")
+session.answer("rule? ", "src/00.c @bob\r")
+session.answer(QUESTION, "s\r")
+assert session.finish("Saved.") == 0
+assert Path("list").read_text() == "src/00.c: @all -> @ann\nsrc/00.c: @all -> @bob\n"
 
 # If the pager fails, the list is printed instead.
 session = Session(pager="no-such-pager")
