@@ -37,6 +37,8 @@ still add a file, or write the rules, in the moment between.
 - Standard output has only the list, sorted by path. Control characters and invalid bytes in it are
   written as `\xhh`, and a backslash is doubled. The owners `(no` and `owner)` are written as
   `\x28no owner)`, so that `(no owner)` always means nobody.
+- The editor draws on the terminal, even if the list goes to a file. With no terminal at all, what
+  the editor prints goes to standard output too.
 - A refusal names the first ten files that would have no owner, and counts the rest.
 - The question is always asked, even if nothing changed, and has no default answer. Without a
   terminal, answers are read as lines from standard input.

@@ -4,6 +4,7 @@ import error
 import file_changes
 import io
 import sockets
+import terminal
 import user
 import ./output
 import ./preview { Preview }
@@ -78,8 +79,15 @@ spec fn owns_all(text: Str, files: [Text]) -> Bool {
   every path in files { not rules.owners_of(rules.parse(text), path).is_empty() }
 }
 
+fn run_editor(text: Str) -> user.EditResult { user.any_editor(text, io.temp_folder(), ".txt") }
+
 fn open_editor(text: Str) -> Text {
-  match user.any_editor(text, io.temp_folder(), ".txt") {
+  // The editor draws on the terminal, even if the list goes to a file or a pipe.
+  outcome = terminal.take_over_output(() => run_editor(text)) catch terminal.NoTerminal(_) {
+    run_editor(text)
+  }
+
+  match outcome {
     :saved(edited) => edited
     :no_editor => fail error.other("set VISUAL or EDITOR to your editor")
     :failed(_) => fail error.other("the editor failed")
