@@ -11,6 +11,12 @@
   says "any file". It isn't in the list of changes, because its owners don't change.
 - **Should an owner have to look like a name?** Here any word that can be seen will do, so a typo,
   or a lone `@`, counts as an owner and lets the save through.
+- **Should a rule that matches no file get a warning?** Here it gets none, so `docs/ @writers`, or
+  `my notes.txt @ann` without its backslash, is saved and does nothing.
+- **Should an edit that isn't UTF-8 be refused?** Here its invalid bytes become U+FFFD, with no
+  warning. So an editor that saves Latin-1 spoils `# José`, and the list doesn't show comments.
+- **Does a pager that shows nothing count as showing the list?** Here it does if it exits with 0, as
+  with `PAGER=true`. The count of changed files is still printed.
 
 ## Rules that must always hold
 1. A file belongs to the owners in the last rule that matches it.
@@ -21,15 +27,15 @@
 6. Unless I choose to save and the save is allowed, my rules file stays byte for byte as it was.
 7. My save doesn't wipe out a change that a colleague made to the rules while I was editing.
 
-Rules 5 and 7 are checked just before the write. Nothing locks the tree, so another program can
-still add a file, or write the rules, in the moment between.
+Nothing locks the tree. Rule 5 is checked on a walk that's made after the answer, so it misses a
+file that's added while that walk's owners are worked out, which can take seconds in a large tree.
+Rule 7 is checked just before the write, and misses another program's write in the moment between.
 
 ## Other rules
 - The tree is everything that isn't a folder, including hidden files and the rules file itself.
   A link counts as a file, and isn't followed.
 - A folder that can't be read stops the run, since it might hold a file with no owner.
-- The rules file has to exist and be UTF-8. An empty one will do to start from. If the editor saves
-  bytes that aren't UTF-8, they become U+FFFD before the preview.
+- The rules file has to exist and be UTF-8. An empty one will do to start from.
 - Any word can be an owner, unless it has only invisible characters. Case matters in owners and
   paths, and the order or repetition of a rule's owners doesn't.
 - Any kind of space separates owners, even a no-break space. Only an ASCII one ends a pattern, since
@@ -50,5 +56,5 @@ still add a file, or write the rules, in the moment between.
   in a temporary file, and a message names it. A discarded edit isn't kept, nor is one whose run is
   ended by `kill -9`, `Ctrl-\` or a second Ctrl-C. In the editor or the pager, Ctrl-C goes to that
   program alone.
-- If the editor saves a change and then fails, its own file is kept too. So after editing again
-  there can be two files: the first one named is the newer, and the second is the last one previewed.
+- If the editor saves a change and then fails, its own file is kept too. So after editing again, two
+  files can be named. The first is the newer, and the second is the one that was last previewed.

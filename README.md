@@ -16,6 +16,7 @@ that the patterns start from. Here the rules were `** @core`, and the edit adds 
 
 It uses the editor in `VISUAL` or `EDITOR`, and the pager in `PAGER` (or `less`) if the list doesn't
 fit on the screen. It exits with 0 if you save, 1 if you discard, and 2 if something fails.
+After a failure or Ctrl-C, it tells you where it has kept your edit.
 
 ## The rules file
 Each line has a pattern and then its owners. The last rule that matches a file wins, even if it
@@ -39,8 +40,9 @@ Patterns and rules:
   src/meaning.stet spells out.
 - A single star never matches across a slash, whatever else is in the pattern.
 - A pattern with no wildcard matches the path it names, and no other, even if it has escapes.
-- Each line that isn't blank or a comment is a rule. Its pattern ends at the first white space that
-  isn't escaped, and its owners are the words from there to any comment.
+- Each line that isn't blank or a comment is a rule. Its pattern ends at the first ASCII white
+  space that isn't escaped, and its owners are the visible words from there to any comment.
+- An owner is never just spaces or invisible characters. Nothing checks that it's a real name.
 - A file's owners come from the last rule that matches it.
 
 The list:
@@ -55,24 +57,27 @@ The list:
 
 Saving:
 - The rules are saved only if your last answer was `s` or `save`, the tree was walked again after
-  it, and every file in that walk has an owner under the very text that's written.
-- That text is what your editor last saved. It's written to the file that you named, by a call that
-  replaces the file only if it still holds the rules that were read at the start. That comparison
-  is made at run time, by Stet's library.
+  it, and every file in that walk has an owner under the very text that's written. A file that's
+  added after that walk isn't checked.
+- That text is what your editor last saved, except that bytes that aren't UTF-8 become U+FFFD.
+- It's written to the file that you named, by a call that replaces the file only if it still holds
+  the rules that were read at the start. That comparison is made at run time, by Stet's library.
 - Apart from that, the program writes only temporary files. What your editor and pager do is up to
   them.
 - Once the editor has been opened, the exit code is 0 only after a save. A run that exits with 1
   never tried to save.
 
-The proofs assume the claims of Stet's library. Those about a result cover the calls that return,
-so they don't rule out a crash.
+The proofs rely on Stet's library, such as for splitting lines and words. They don't rule out a
+crash, and they say when a save may happen, but not that it will.
 
 ## What's only tested
 - That the walk finds every file, sorts them, follows no link and stops at a folder it can't read.
 - How a line shows the owners before and after, and an unusual name. The summary and the refusal.
 - Choosing and feeding the pager, reading your answer from the terminal, and running the editor,
-  which gets only a copy of the rules.
+  which gets only a copy of the rules, and draws on the terminal even if the list goes to a file.
 - That an allowed save goes through, leaves the old rules or the new after a crash, and is refused
-  if someone else has changed the rules meanwhile. That your edit is kept after a failure.
+  if someone else has changed the rules meanwhile. That your edit is kept after a failure, Ctrl-C, a
+  lost connection or a plain `kill`.
 - A tree of 50,000 files with 2,000 rules, whose preview takes about a second. Its whole list is
-  checked, both printed and paged, when every file changes owners.
+  checked, both printed and paged, when every file changes owners. Most of those rules begin with a
+  team's own folder. With several wildcards in every rule, the same size took about ten seconds.
