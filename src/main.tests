@@ -143,6 +143,127 @@ test "a stray no-break space isn't an owner, and doesn't let a save through" wit
   })
 }
 
+test "a lone @ isn't an owner, and both refusals come again after a save" with scenarios {
+  with_edits(["** @all\ndocs/** @\n"], () => {
+    refusals = """
+      Can't save, because 1 line has a mistake:
+        line 2: "@" isn't an owner's name
+      Can't save, because 1 file would have no owner:
+        docs/a.md
+      """
+
+    expect run_command(command, input: "s\nd\n") == CommandResult {
+      exit_code: 1,
+      stdout: "docs/a.md: @all -> (no owner)\n",
+      stderr: "1 file would change owners.\n{refusals}\n{asked}{refusals}\n{asked}Discarded.\n",
+    }
+
+    expect read_file("repo/OWNERS") == original
+  })
+}
+
+fn one_mistake(entry: Str) -> Text { "Can't save, because 1 line has a mistake:\n  {entry}\n" }
+
+// What standard error has if a preview is shown, and then a save is refused.
+fn refused(summary: Str, refusal: Str) -> Text { "{summary}\n{refusal}{asked}{refusal}{asked}" }
+
+test "a comma after a name blocks the save until it's removed" with scenarios {
+  mended = "** @all\ndocs/** @ann @bob\n"
+  with_edits(["** @all\ndocs/** @ann, @bob\n", mended], () => {
+    refusal = one_mistake(`line 2: "@ann," isn't an owner's name`)
+    expect run_command(command, input: "s\ne\ns\n") == CommandResult {
+      stdout: "docs/a.md: @all -> @bob\ndocs/a.md: @all -> @ann @bob\n",
+      stderr: refused("1 file would change owners.", refusal)
+        + "1 file would change owners.\n{asked}Saved.\n",
+    }
+
+    expect read_file("repo/OWNERS") == mended
+  })
+}
+
+test "addresses and teams are names, and a comment can have any words" with scenarios {
+  edited = "** @all\ndocs/** ann.lee+docs@example.com @org/web/docs-team # ask José, or (me)\n"
+  with_edits([edited], () => {
+    expect run_command(command, input: "s\n") == CommandResult {
+      stdout: "docs/a.md: @all -> @org/web/docs-team ann.lee+docs@example.com\n",
+      stderr: "1 file would change owners.\n{asked}Saved.\n",
+    }
+
+    expect read_file("repo/OWNERS") == edited
+  })
+}
+
+test "a word that isn't a name blocks the save, even if its rule matches no file" with scenarios {
+  word = each("TODO", "@org/", "@a//b", "@-", "@docs#why", "ann@", "a@b@c", "a@b/c", "@bob\u{200b}")
+  with_edits(["** @all\n\n# a comment\ngone/** @ann {word}\n"], () => {
+    printed = word.replace("\u{200b}", `\xe2\x80\x8b`)
+    refusal = one_mistake("line 4: \"{printed}\" isn't an owner's name")
+    expect run_command(command, input: "s\nd\n") == CommandResult {
+      exit_code: 1,
+      stderr: refused("0 files would change owners.", refusal) + "Discarded.\n",
+    }
+
+    expect read_file("repo/OWNERS") == original
+  })
+}
+
+test "a word that can't be seen is no mistake" with scenarios {
+  edited = "** @all\n\n# a comment\ngone/** @ann \u{200b}\n"
+  with_edits([edited], () => {
+    expect run_command(command, input: "s\n")
+      == CommandResult { stderr: "0 files would change owners.\n{asked}Saved.\n" }
+    expect read_file("repo/OWNERS") == edited
+  })
+}
+
+const rules_with_a_mistake = "** @all\ndocs/** (no owner)\n"
+
+test "a mistake that was there before blocks the save" with scenarios {
+  with_edits([rules_with_a_mistake], () => {
+    write_file("repo/OWNERS", rules_with_a_mistake)
+    refusals = one_mistake(`line 2: "(no" isn't an owner's name`)
+      + "Can't save, because 1 file would have no owner:\n  docs/a.md\n"
+
+    expect run_command(command, input: "s\nd\n") == CommandResult {
+      exit_code: 1,
+      stderr: refused("0 files would change owners.", refusals) + "Discarded.\n",
+    }
+
+    expect read_file("repo/OWNERS") == rules_with_a_mistake
+  })
+}
+
+test "a mistake in the saved rules owns nothing, and can be mended" with scenarios {
+  mended = "** @all\ndocs/** @docs\n"
+  with_edits([mended], () => {
+    write_file("repo/OWNERS", rules_with_a_mistake)
+    expect run_command(command, input: "s\n") == CommandResult {
+      stdout: "docs/a.md: (no owner) -> @docs\n",
+      stderr: "1 file would change owners.\n{asked}Saved.\n",
+    }
+
+    expect read_file("repo/OWNERS") == mended
+  })
+}
+
+test "a refusal has the first bad word of ten lines, and counts the rest" with scenarios {
+  with_edits(["** @all\n" + "src/** @dev x y\n".repeat(12)], () => {
+    var refusal = "Can't save, because 12 lines have mistakes:\n"
+    for number in 2..=11 {
+      refusal.add("  line {number}: \"x\" isn't an owner's name\n")
+    }
+
+    refusal.add("  and 2 more\n")
+    expect run_command(command, input: "s\nd\n") == CommandResult {
+      exit_code: 1,
+      stdout: "src/a.c: @all -> @dev\n",
+      stderr: refused("1 file would change owners.", refusal) + "Discarded.\n",
+    }
+
+    expect read_file("repo/OWNERS") == original
+  })
+}
+
 test "a file that never had an owner blocks the save, even in a folder such as lib.git"
     with scenarios {
   with_edits(["* @all\n*/*.* @all\n# a new comment"], () => {
