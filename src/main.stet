@@ -51,6 +51,9 @@ claim before save(_, _, draft) {
     and owns_all(draft, files)
 }
 
+// Nor are they saved while any line has a mistake.
+claim before save(_, _, draft) { draft.lines().all(rules.lists_only_names) }
+
 // That listing is of the tree that was named, and is made after the last answer.
 claim before tree.list_files(top) {
   any cli.read<Options>(_, _, _, _, _) returned options { top == options.tree.path() }

@@ -1,9 +1,10 @@
 // What an edit of the rules would do to the files in the tree.
 import error
 import tasks
+import ./names { Owner }
 import ./rules { Rule, owners_of }
 
-pub data Change { path: Text, was: Set<Text>, now: Set<Text> }
+pub data Change { path: Text, was: Set<Owner>, now: Set<Owner> }
 
 pub data Preview {
   changes: List<Change>,

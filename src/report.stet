@@ -1,5 +1,6 @@
 // The preview as the maintainer reads it.
 import system
+import ./names { Owner }
 import ./preview { Change, Preview }
 
 const unowned_files_named = 10
@@ -30,7 +31,7 @@ pub fn refusal(unowned: [Text]) -> Text {
   text
 }
 
-fn owner_names(owners: Set<Text>) -> Text {
+fn owner_names(owners: Set<Owner>) -> Text {
   claim (result == "(no owner)") == owners.is_empty()
   claim is_one_line(result)
 

@@ -4,8 +4,8 @@ test "a line has the path, and the sorted owners before and after" {
 }
 
 test "a name can't add a line or control the terminal" {
-  expect change_line(Change { path: "a\nb", was: Set(), now: Set.of(["\u{1b}[2J"]) })
-    == `a\x0ab: (no owner) -> \x1b[2J`
+  expect change_line(Change { path: "a\nb\u{1b}[2J", was: Set(), now: Set.of(["@ann"]) })
+    == `a\x0ab\x1b[2J: (no owner) -> @ann`
   expect printable("a\u{202e}b") == `a\xe2\x80\xaeb`
 }
 
@@ -13,11 +13,6 @@ test "different names are printed differently" {
   expect printable(`a\x0ab`) == `a\\x0ab`
   expect printable(system.decode_file_name([0x61, 0xff])) == `a\xff`
   expect printable("my café") == "my café"
-}
-
-test "owners who are called (no and owner) aren't printed as nobody" {
-  expect change_line(Change { path: "a", was: Set(), now: Set.of(["(no", "owner)"]) })
-    == `a: (no owner) -> \x28no owner)`
 }
 
 test "a refusal names ten files, and counts the rest" {
@@ -52,7 +47,7 @@ test "any file's name is safe to print, and can be read back" (start: Text, end:
 
 test "a long path and a long list of owners are printed whole" {
   path = "folder/".repeat(1000) + "file"
-  owners: List<Text> = List.filled_by(1000, index => "@team{index.zero_pad(3)}")
+  owners: List<Owner> = List.filled_by(1000, index => "@team{index.zero_pad(3)}")
   change = Change { path, was: Set.of(owners.reversed()), now: Set.of(owners[1..]) }
   expect change_line(change) == "{path}: {owners.join(" ")} -> {owners[1..].join(" ")}"
 }

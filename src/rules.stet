@@ -1,8 +1,9 @@
 // The rules file, and the owners that it gives to each path.
 import unicode
+import ./names { Owner, is_name }
 import ./patterns { Pattern, is_escaped }
 
-pub type Rule { pub readonly pattern: Pattern, pub readonly owners: Set<Text> }
+pub type Rule { pub readonly pattern: Pattern, pub readonly owners: Set<Owner> }
   // No file is ever left to an owner that's just a blank.
   claim every owner in @owners { can_be_seen(owner) }
 
@@ -25,7 +26,7 @@ fn parse_line(line: Str) -> Rule? {
   claim (result is none) == (text.is_empty() or text[0] == '#')
   claim if result is some(rule) {
     identical(rule.pattern, Pattern.parse(text[..end])) and every owner: Text {
-      rule.owners.has(owner) == names(unicode.words(text[end..]), owner)
+      rule.owners.has(owner) == lists(unicode.words(text[end..]), owner)
     }
   }
 
@@ -43,11 +44,18 @@ spec fn pattern_end(line: [u8], at: Int) -> Int {
   pattern_end(line, at + 1)
 }
 
-// Whether the owner can be seen, and is one of the words before any comment.
-spec fn names(words: [Str], owner: Str) -> Bool {
-  can_be_seen(owner) and any at, word in words {
-    word == owner and every earlier in words[..at + 1] { not earlier.starts_with("#") }
+// Whether the word can be seen, and comes before any comment.
+spec fn lists(words: [Str], word: Str) -> Bool {
+  can_be_seen(word) and any at, found in words {
+    found == word and every earlier in words[..at + 1] { not earlier.starts_with("#") }
   }
+}
+
+// Whether each word that's listed between the line's pattern and its comment is a name.
+pub spec fn lists_only_names(line: Str) -> Bool {
+  text = line.trim_start()
+  words = unicode.words(text[pattern_end(text, 0)..])
+  text.starts_with("#") or every word in words { not lists(words, word) or is_name(word) }
 }
 
 fn cut_pattern(line: Str) -> (Str, Str) {
@@ -66,11 +74,11 @@ fn cut_pattern(line: Str) -> (Str, Str) {
   (line, "")
 }
 
-fn parse_owners(text: Str) -> Set<Text> {
-  claim every owner: Text { result.has(owner) == names(unicode.words(text), owner) }
+fn parse_owners(text: Str) -> Set<Owner> {
+  claim every owner: Text { result.has(owner) == lists(unicode.words(text), owner) }
 
   words = unicode.words(text)
-  var owners = Set<Text>()
+  var owners = Set<Owner>()
   for at, word in words {
     invariant every owner: Text {
       owners.has(owner) == (can_be_seen(owner) and words[..at].has(owner))
@@ -86,7 +94,7 @@ fn parse_owners(text: Str) -> Set<Text> {
 fn is_blank(char: Char) -> Bool { char.is_space() or unicode.is_default_ignorable(char) }
 
 // Returns an empty set if no rule matches, or if the last one that does names nobody.
-pub fn owners_of(rules: [Rule], path: Str) -> Set<Text> {
+pub fn owners_of(rules: [Rule], path: Str) -> Set<Owner> {
   claim every index, rule in rules {
     if rule.pattern.matches(path)
         and rules[index + 1..].all(later => not later.pattern.matches(path)) {
