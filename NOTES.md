@@ -9,8 +9,6 @@
   Only a file or folder named exactly `.git` is left out, at any depth.
 - **Does a file that had no owner before the edit block the save?** Here it does, since the spec
   says "any file". It isn't in the list of changes, because its owners don't change.
-- **Should an owner have to look like a name?** Here any word that can be seen will do, so a typo,
-  or a lone `@`, counts as an owner and lets the save through.
 - **Should a rule that matches no file get a warning?** Here it gets none, so `docs/ @writers`, or
   `my notes.txt @ann` without its backslash, is saved and does nothing.
 - **Should an edit that isn't UTF-8 be refused?** Here its invalid bytes become U+FFFD, with no
@@ -26,6 +24,8 @@
 5. The rules are never saved while a file in the tree would have no owner.
 6. Unless I choose to save and the save is allowed, my rules file stays byte for byte as it was.
 7. My save doesn't wipe out a change that a colleague made to the rules while I was editing.
+8. Every owner that the list shows, or that lets a save through, is a name.
+9. The rules are never saved while a line has a mistake.
 
 Nothing locks the tree. Rule 5 is checked on a walk that's made after the answer, so it misses a
 file that's added while that walk's owners are worked out, which can take seconds in a large tree.
@@ -36,16 +36,20 @@ Rule 7 is checked just before the write, and misses another program's write in t
   A link counts as a file, and isn't followed.
 - A folder that can't be read stops the run, since it might hold a file with no owner.
 - The rules file has to exist and be UTF-8. An empty one will do to start from.
-- Any word can be an owner, unless it has only invisible characters. Case matters in owners and
-  paths, and the order or repetition of a rule's owners doesn't.
+- A word that has only invisible characters is passed over. Case matters in owners and paths, and
+  the order or repetition of a rule's owners doesn't.
 - Any kind of space separates owners, even a no-break space. Only an ASCII one ends a pattern, since
   files' names can have the others.
 - Standard output has only the list, sorted by path. Control characters and invalid bytes in it are
-  written as `\xhh`, and a backslash is doubled. The owners `(no` and `owner)` are written as
-  `\x28no owner)`, so that `(no owner)` always means nobody.
+  written as `\xhh`, and a backslash is doubled.
 - The editor draws on the terminal, even if the list goes to a file. With no terminal at all, what
   the editor prints goes to standard output too.
-- A refusal names the first ten files that would have no owner, and counts the rest.
+- Refusals come after the count of changed files, and again each time I choose to save. The one for
+  mistakes is first, and then the one for files that would have no owner. Each has ten entries at
+  most, and counts the rest.
+- Lines with mistakes are in order, and are numbered from 1, counting blank lines and comments. Each
+  gets one entry, for its first bad word. In that word a backslash is doubled, and each byte outside
+  printable ASCII is written as `\xhh`.
 - The question is always asked, even if nothing changed, and has no default answer. Without a
   terminal, answers are read as lines from standard input.
 - Editing again starts from the last edit, and the next list still compares with the saved rules.

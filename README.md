@@ -2,7 +2,7 @@
 
 Opens a repository's ownership rules in your editor, lists the files whose owners your edit would
 change, and asks whether to save, edit again or discard. It won't save while any file would have no
-owner.
+owner, or any line has a mistake.
 
 ## Running it
 Build it with `stet release -o out/ownership-preview`. Then give it the rules file, and the folder
@@ -34,6 +34,17 @@ names nobody.
 - A folder's name doesn't cover what's in it, so write `docs/**`, and not `docs` or `docs/`.
 - A backslash makes a pattern's next character literal. A word that begins with `#` starts a comment.
 
+An owner has to be a name. That's `@` and then one or more parts joined by single slashes (`@ann`,
+`@org/docs-team`), or an address: a part, `@` and a part. A part is made of ASCII letters, digits,
+`.`, `_`, `-` and `+`, and has at least one letter or digit. Nothing checks that the person exists.
+
+Any other word between a pattern and its comment is a mistake, and owns nothing. An edit with a
+mistake is previewed as usual, but can't be saved, even if the rule matches no file or the line was
+there before. Saved rules that have mistakes still open, so that you can mend them.
+
+    Can't save, because 1 line has a mistake:
+      line 2: "@ann," isn't an owner's name
+
 ## What's proved
 Patterns and rules:
 - Every pattern matches just the paths that its text describes, by the definitions above, which
@@ -41,8 +52,10 @@ Patterns and rules:
 - A single star never matches across a slash, whatever else is in the pattern.
 - A pattern with no wildcard matches the path it names, and no other, even if it has escapes.
 - Each line that isn't blank or a comment is a rule. Its pattern ends at the first ASCII white
-  space that isn't escaped, and its owners are the visible words from there to any comment.
-- An owner is never just spaces or invisible characters. Nothing checks that it's a real name.
+  space that isn't escaped, and its owners are the names among the words from there to any comment.
+- Every owner, in a rule or in the list, is a name by `is_name` in src/names.stet. A name has an
+  `@`, and no character but those above. That `is_name` follows the rest of the definition is only
+  tested.
 - A file's owners come from the last rule that matches it.
 
 The list:
@@ -59,6 +72,7 @@ Saving:
 - The rules are saved only if your last answer was `s` or `save`, the tree was walked again after
   it, and every file in that walk has an owner under the very text that's written. A file that's
   added after that walk isn't checked.
+- In that text, every visible word between a pattern and its comment is a name.
 - That text is what your editor last saved, except that bytes that aren't UTF-8 become U+FFFD.
 - It's written to the file that you named, by a call that replaces the file only if it still holds
   the rules that were read at the start. That comparison is made at run time, by Stet's library.
@@ -72,7 +86,8 @@ crash, and they say when a save may happen, but not that it will.
 
 ## What's only tested
 - That the walk finds every file, sorts them, follows no link and stops at a folder it can't read.
-- How a line shows the owners before and after, and an unusual name. The summary and the refusal.
+- How a line shows the owners before and after, and an unusual name. The summary and the refusals,
+  including which lines and words they name.
 - Choosing and feeding the pager, reading your answer from the terminal, and running the editor,
   which gets only a copy of the rules, and draws on the terminal even if the list goes to a file.
 - That an allowed save goes through, leaves the old rules or the new after a crash, and is refused

@@ -10,14 +10,15 @@ import ./output
 import ./preview { Preview }
 import ./question
 import ./report
-import ./rules
+import ./rules { Mistake }
 import ./tree
 
 // How long a run has, after a signal, to close the editor and keep the edit.
 const cleanup_time = 5s
 
 // Opens RULES in your editor, lists the files in TREE whose owners the edit would change, and asks
-// whether to save it. An edit can't be saved while any file would have no owner.
+// whether to save it. An edit can't be saved while any file would have no owner, or any line
+// has a mistake.
 data Options {
   rules: cli.File,  // the rules file
   tree: cli.File,   // the folder that the patterns start from
@@ -98,7 +99,7 @@ fn open_editor(text: Str) -> Text {
   }
 }
 
-fn show(preview: Preview) {
+fn show(preview: Preview, mistakes: [Mistake]) {
   claim if succeeds { output.print_list returned _ }
   claim before output.print_list(lines) {
     lines == preview.changes.map(report.change_line) and output.print_list never called
@@ -106,14 +107,20 @@ fn show(preview: Preview) {
 
   output.print_list(preview.changes.map(report.change_line))
   io.print_error(report.summary(preview))
-  if not preview.unowned.is_empty() { io.print_error(report.refusal(preview.unowned)) }
+  print_refusals(mistakes, preview.unowned)
+}
+
+fn print_refusals(mistakes: [Mistake], unowned: [Text]) {
+  if not mistakes.is_empty() { io.print_error(report.mistakes_refusal(mistakes)) }
+  if not unowned.is_empty() { io.print_error(report.unowned_refusal(unowned)) }
 }
 
 // Previews the draft until the maintainer makes a choice that's allowed.
 fn review(top: Path, original: Str, draft: Str) -> question.Choice {
   (old_rules, new_rules) = (rules.parse(original), rules.parse(draft))
+  mistakes = rules.find_mistakes(draft)
   var shown = Preview.of(tree.list_files(top), old_rules, new_rules)
-  show(shown)
+  show(shown, mistakes)
   loop {
     invariant last show(latest) returned _ and identical(latest, shown)
     invariant last tree.list_files returned files and shown.is_of(files, old_rules, new_rules)
@@ -126,11 +133,11 @@ fn review(top: Path, original: Str, draft: Str) -> question.Choice {
     if current != shown {
       io.print_error("Not saved yet, because the tree has changed since that preview.")
       shown = current
-      show(shown)
-    } else if current.unowned.is_empty() {
+      show(shown, mistakes)
+    } else if mistakes.is_empty() and current.unowned.is_empty() {
       return :save
     } else {
-      io.print_error(report.refusal(current.unowned))
+      print_refusals(mistakes, current.unowned)
     }
   }
 }

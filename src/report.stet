@@ -2,10 +2,10 @@
 import system
 import ./names { Owner }
 import ./preview { Change, Preview }
+import ./rules { Mistake }
 
-const unowned_files_named = 10
+const causes_named = 10
 const hex_digits = "0123456789abcdef"
-const nobody = "(no owner)"
 
 // A change takes just one line, which begins with its file's name.
 pub fn change_line(change: Change) -> Text {
@@ -19,27 +19,67 @@ pub fn summary(preview: Preview) -> Text {
   "{preview.changes.size.with_noun("file", "files")} would change owners."
 }
 
-// Names only the first few files, so that it doesn't push the list of changes off the screen.
-pub fn refusal(unowned: [Text]) -> Text {
-  var text = "Can't save, because {unowned.size.with_noun("file", "files")} would have no owner:"
-  named = unowned.first_items(unowned_files_named)
-  for path in named { text.add("\n  {printable(path)}") }
-  if unowned.size > named.size {
-    text.add("\n  and {(unowned.size - named.size).with_commas()} more")
+pub fn unowned_refusal(unowned: [Text]) -> Text {
+  reason = "{unowned.size.with_noun("file", "files")} would have no owner"
+  refusal(reason, unowned, path => printable(path))
+}
+
+pub fn mistakes_refusal(mistakes: [Mistake]) -> Text {
+  reason = mistakes.size.with_noun("line has a mistake", "lines have mistakes")
+  refusal(reason, mistakes, mistake_entry)
+}
+
+// Names only the first few causes, so that it doesn't push the list of changes off the screen.
+fn refusal<T>(reason: Str, causes: [T], entry: fn(T) -> Text) -> Text {
+  var text = "Can't save, because {reason}:"
+  named = causes.first_items(causes_named)
+  for cause in named { text.add("\n  {entry(cause)}") }
+  if causes.size > named.size {
+    text.add("\n  and {(causes.size - named.size).with_commas()} more")
   }
 
   text
+}
+
+fn mistake_entry(mistake: Mistake) -> Text {
+  "line {mistake.line_number}: \"{in_ascii(mistake.word)}\" isn't an owner's name"
+}
+
+// Escapes more than `printable` does, since a word may look just like a name and not be one.
+fn in_ascii(word: Str) -> Text {
+  var shown = ""
+  for byte in word.bytes {
+    match byte {
+      '\\' => shown.add(`\\`)
+      ' '..='~' => shown.push(byte)
+      else => add_escape(edit shown, byte)
+    }
+  }
+
+  shown
+}
+
+fn add_escape(edit shown: Text, byte: u8) {
+  shown.add(`\x`)
+  shown.push(hex_digits[byte / 16])
+  shown.push(hex_digits[byte % 16])
 }
 
 fn owner_names(owners: Set<Owner>) -> Text {
   claim (result == "(no owner)") == owners.is_empty()
   claim is_one_line(result)
 
-  if owners.is_empty() { return nobody }
-  names = printable(owners.keys().sorted().join(" "))
+  if owners.is_empty() { return "(no owner)" }
+  names = owners.keys().sorted()
+  proof names_fit_one_line(names)
+  names.join(" ")
+}
 
-  // Any word can be an owner, even these two.
-  if names == nobody { `\x28no owner)` } else { names }
+proof fn names_fit_one_line(names: [Owner]) {
+  decreases names.size
+  claim is_one_line(names.join(" "))
+
+  if names.size > 0 { names_fit_one_line(names[..names.size - 1]) }
 }
 
 // Escapes whatever could forge a line of the list or control the terminal. Backslashes are doubled,
@@ -56,11 +96,7 @@ fn printable(name: Str) -> Text {
     if char == '\\' {
       shown.add(`\\`)
     } else if char.is_unsafe_to_print() {
-      for byte in system.raw_name_bytes("{char}") {
-        shown.add(`\x`)
-        shown.push(hex_digits[byte / 16])
-        shown.push(hex_digits[byte % 16])
-      }
+      for byte in system.raw_name_bytes("{char}") { add_escape(edit shown, byte) }
     } else {
       shown.push_char(char)
     }

@@ -17,9 +17,20 @@ test "different names are printed differently" {
 
 test "a refusal names ten files, and counts the rest" {
   paths: List<Text> = List.filled_by(11, index => "f{index}")
-  expect refusal(paths[..1]) == "Can't save, because 1 file would have no owner:\n  f0"
-  expect refusal(paths[..10]).ends_with("\n  f8\n  f9")
-  expect refusal(paths).ends_with("\n  f9\n  and 1 more")
+  expect unowned_refusal(paths[..1]) == "Can't save, because 1 file would have no owner:\n  f0"
+  expect unowned_refusal(paths[..10]).ends_with("\n  f8\n  f9")
+  expect unowned_refusal(paths).ends_with("\n  f9\n  and 1 more")
+}
+
+test "a refusal names ten lines with mistakes, and counts the rest" {
+  mistakes = List.filled_by(1010, index => Mistake { line_number: 1000 + index, word: "x" })
+  last_entry = "\n  line 1009: \"x\" isn't an owner's name"
+  expect mistakes_refusal(mistakes[..10]).ends_with(last_entry)
+  expect mistakes_refusal(mistakes).ends_with("{last_entry}\n  and 1,000 more")
+}
+
+test "a bad word is shown in printable ASCII" {
+  expect in_ascii("@jö\\\"~\u{7f}\u{1b}") == `@j\xc3\xb6\\"~\x7f\x1b`
 }
 
 // Undoes the escapes that NOTES.md describes.
@@ -43,6 +54,12 @@ test "any file's name is safe to print, and can be read back" (start: Text, end:
   printed = printable(system.decode_file_name(name))
   expect read_back(printed) == name
   expect printed.char_list().all(char => not char.is_unsafe_to_print())
+}
+
+test "any bad word is shown in printable ASCII, and can be read back" (start: Text, end: Text) {
+  word = start + `\x41\` + end
+  expect read_back(in_ascii(word)) == word.bytes
+  expect in_ascii(word).bytes.all(byte => byte is ' '..='~')
 }
 
 test "a long path and a long list of owners are printed whole" {

@@ -7,6 +7,9 @@ pub type Rule { pub readonly pattern: Pattern, pub readonly owners: Set<Owner> }
   // No file is ever left to an owner that's just a blank.
   claim every owner in @owners { can_be_seen(owner) }
 
+// A line that has to be mended before the rules can be saved, and its first word that isn't a name.
+pub data Mistake { line_number: Int, word: Text }
+
 spec fn can_be_seen(name: Str) -> Bool {
   any char in name.chars {
     not char.is_space() and not unicode.is_default_ignorable(char)
@@ -25,15 +28,48 @@ fn parse_line(line: Str) -> Rule? {
   spec end = pattern_end(text, 0)
   claim (result is none) == (text.is_empty() or text[0] == '#')
   claim if result is some(rule) {
-    identical(rule.pattern, Pattern.parse(text[..end])) and every owner: Text {
+    identical(rule.pattern, Pattern.parse(text[..end])) and every owner: Owner {
       rule.owners.has(owner) == lists(unicode.words(text[end..]), owner)
     }
   }
 
+  (pattern, words) = try split_rule(line)
+  var owners = Set<Owner>()
+  for word in words {
+    if is_name(word) { owners.add(word) }
+  }
+
+  Rule { pattern: Pattern.parse(pattern), owners }
+}
+
+// Returns them in order. Lines are numbered from 1, counting blank lines and comments.
+pub fn find_mistakes(text: Str) -> List<Mistake> {
+  claim result.is_empty() == text.lines().all(lists_only_names)
+
+  var mistakes = List<Mistake>()
+  for index, line in text.lines() {
+    if first_bad_word(line) is some(word) {
+      mistakes.push(Mistake { line_number: index + 1, word })
+    }
+  }
+
+  mistakes
+}
+
+fn first_bad_word(line: Str) -> Text? {
+  claim (result is none) == lists_only_names(line)
+
+  (_, words) = try split_rule(line)
+  try words.first_where(word => not is_name(word))
+}
+
+// Returns a rule's pattern and the words that are meant as its owners, or none if the line is blank
+// or a comment.
+fn split_rule(line: Str) -> (Str, List<Str>)? {
   (pattern, rest) = cut_pattern(line.trim_start())
   if pattern.is_empty() or pattern.starts_with("#") { return none }
 
-  Rule { pattern: Pattern.parse(pattern), owners: parse_owners(rest) }
+  (pattern, listed_words(rest))
 }
 
 // Where the first white space is, from `at` on, that no backslash escapes.
@@ -54,8 +90,9 @@ spec fn lists(words: [Str], word: Str) -> Bool {
 // Whether each word that's listed between the line's pattern and its comment is a name.
 pub spec fn lists_only_names(line: Str) -> Bool {
   text = line.trim_start()
+  if text.is_empty() or text[0] == '#' { return true }
   words = unicode.words(text[pattern_end(text, 0)..])
-  text.starts_with("#") or every word in words { not lists(words, word) or is_name(word) }
+  every word in words { not lists(words, word) or is_name(word) }
 }
 
 fn cut_pattern(line: Str) -> (Str, Str) {
@@ -74,21 +111,21 @@ fn cut_pattern(line: Str) -> (Str, Str) {
   (line, "")
 }
 
-fn parse_owners(text: Str) -> Set<Owner> {
-  claim every owner: Text { result.has(owner) == lists(unicode.words(text), owner) }
+fn listed_words(text: Str) -> List<Str> {
+  claim every word: Text { result.has(word) == lists(unicode.words(text), word) }
 
   words = unicode.words(text)
-  var owners = Set<Owner>()
+  var listed = List<Str>()
   for at, word in words {
-    invariant every owner: Text {
-      owners.has(owner) == (can_be_seen(owner) and words[..at].has(owner))
+    invariant every found: Text {
+      listed.has(found) == (can_be_seen(found) and words[..at].has(found))
     }
 
     if word.starts_with("#") { break }
-    if not word.chars.all(is_blank) { owners.add(word) }
+    if not word.chars.all(is_blank) { listed.push(word) }
   }
 
-  owners
+  listed
 }
 
 fn is_blank(char: Char) -> Bool { char.is_space() or unicode.is_default_ignorable(char) }

@@ -18,7 +18,8 @@ test "an owner counts once, and case matters" {
 test "a word that begins with # starts a comment" {
   expect parse("# a @ann\n  #b @bob\n\n \t\n").is_empty()
   expect owners("a @ann # and not @bob", "a") == "@ann"
-  expect owners("a#1 team#2", "a#1") == "team#2"
+  expect owners("a#1 team#2 @ann", "a#1") == "@ann"
+  expect find_mistakes("a#1 team#2 @ann") == [Mistake { line_number: 1, word: "team#2" }]
   expect owners(`\#a @ann`, "#a") == "@ann"
 }
 
@@ -32,7 +33,15 @@ test "an escaped space is part of the pattern" {
   expect owners(`a\\ @ann`, `a\`) == "@ann"
 }
 
-test "any text can be read as rules" (text: Text, path: Text) { _ = owners(text, path) }
+test "each line with a word that isn't a name has one mistake, which is the first such word" {
+  expect find_mistakes("\u{feff}a x\r\n\r\n # b y\r\nmy\\ c @ann # z\r\nmy d @ann e")
+    == [Mistake { line_number: 1, word: "x" }, Mistake { line_number: 5, word: "d" }]
+}
+
+test "any text can be read as rules" (text: Text, path: Text) {
+  _ = owners(text, path)
+  _ = find_mistakes(text)
+}
 
 // Every character that has a Unicode property, but for the line feed that would end the rule.
 fn chars_with(property: Str) -> List<Char> {
@@ -53,12 +62,15 @@ test "any kind of space separates owners, and can come before a comment" {
   for space in chars_with("White_Space") {
     expect owners("a {space}@bob{space}@ann{space}#{space}@cy", "a") == "@ann @bob"
     expect owners("a {space}", "a") == ""
+    expect find_mistakes("a {space}@bob{space}@ann{space}#{space}x").is_empty()
   }
 }
 
-test "an invisible character isn't an owner, but can be part of one's name" {
+test "an invisible character is passed over, but is a mistake inside a name" {
   for char in chars_with("Default_Ignorable_Code_Point") {
     expect owners("a {char} {char}\u{a0}{char}{char}", "a") == ""
-    expect owners("a {char} x{char}y", "a") == "x{char}y"
+    expect find_mistakes("a {char} {char}\u{a0}{char}{char}").is_empty()
+    expect owners("a {char} @x{char}y", "a") == ""
+    expect find_mistakes("a {char} @x{char}y") == [Mistake { line_number: 1, word: "@x{char}y" }]
   }
 }

@@ -38,9 +38,9 @@ printf '** @all\ndocs/* @docs\n' | cmp - repo/OWNERS
 # A save follows a link to the rules, and keeps their permissions. An invalid byte becomes U+FFFD.
 ln -s repo/OWNERS link
 chmod 640 repo/OWNERS
-printf '** @\377\n' > edited
+printf '** @new # \377\n' > edited
 echo save | expect_exit 0 env VISUAL='cp edited' "$PROGRAM" link repo
-printf '** @\357\277\275\n' | cmp - repo/OWNERS
+printf '** @new # \357\277\275\n' | cmp - repo/OWNERS
 test -L link
 ls -l repo/OWNERS > out
 expect_text out '-rw-r-----'
