@@ -23,7 +23,7 @@ fn fake_editor(_program: Str) -> u8 {
   {
     file = edited_file()
     name = io.list_names("edits").first() else return 1
-    text = io.read_text("edits/{name}")
+    text = io.read("edits/{name}")
     io.make_folders("opened")
     io.copy_file(file, "opened/{name}")
     io.save(file, text)
@@ -261,6 +261,54 @@ test "a refusal has the first bad word of ten lines, and counts the rest" with s
     }
 
     expect read_file("repo/OWNERS") == original
+  })
+}
+
+test "an edit in Latin-1 blocks the save until its spoiled text is mended" with scenarios {
+  saved = "# José\n** @all\n"
+  spoiled = "# Jos\u{fffd}\n** @all\ndocs/** @j\u{fffd}rg @ann\n"
+  mended = "# José\n** @all\ndocs/** @ann\n"
+  with_edits(["", spoiled, mended], () => {
+    write_file("repo/OWNERS", saved)
+    write_file("edits/0", concat(["# Jos", [0xe9], "\n** @all\ndocs/** @j", [0xf6], "rg @ann\n"]))
+    refusal = """
+      Can't save, because 2 lines have mistakes:
+        line 1: has text that isn't UTF-8
+        line 3: has text that isn't UTF-8
+      """
+
+    expect run_command(command, input: "s\ne\ns\ne\ns\n") == CommandResult {
+      stdout: "docs/a.md: @all -> @ann\n".repeat(3),
+      stderr: refused("1 file would change owners.", "{refusal}\n").repeat(2)
+        + "1 file would change owners.\n{asked}Saved.\n",
+    }
+
+    expect read_file("opened/1") == spoiled  // So the second edit changed nothing.
+    expect read_file("repo/OWNERS") == mended
+  })
+}
+
+test "a comment in Latin-1 isn't saved with its letters replaced" with scenarios {
+  with_edits([], () => {
+    write_file("repo/OWNERS", "# José\n** @all\n")
+    write_file("edits/0", concat(["# Jos", [0xe9], "\n** @all\n"]))
+    exit_code = run_command(command, input: "s\nd\n").exit_code
+    expect (exit_code, read_file("repo/OWNERS")) == (1, "# José\n** @all\n")
+  })
+}
+
+test "saved rules that have U+FFFD open, and can be saved once it's gone" with scenarios {
+  spoiled = "** @all # Jos\u{fffd}\n"
+  with_edits([spoiled, "** @all # José\n"], () => {
+    write_file("repo/OWNERS", spoiled)
+    expect run_command(command, input: "s\ne\ns\n") == CommandResult {
+      stderr: refused(
+        "0 files would change owners.",
+        one_mistake("line 1: has text that isn't UTF-8"),
+      ) + "0 files would change owners.\n{asked}Saved.\n",
+    }
+
+    expect read_file("repo/OWNERS") == "** @all # José\n"
   })
 }
 

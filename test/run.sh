@@ -35,15 +35,21 @@ echo '** @all' | cmp - repo/OWNERS
 echo save | expect_exit 0 "$PROGRAM" repo/OWNERS repo
 printf '** @all\ndocs/* @docs\n' | cmp - repo/OWNERS
 
-# A save follows a link to the rules, and keeps their permissions. An invalid byte becomes U+FFFD.
+# A save follows a link to the rules, and keeps their permissions.
 ln -s repo/OWNERS link
 chmod 640 repo/OWNERS
-printf '** @new # \377\n' > edited
+printf '** @new # Jos\303\251\n' > edited
 echo save | expect_exit 0 env VISUAL='cp edited' "$PROGRAM" link repo
-printf '** @new # \357\277\275\n' | cmp - repo/OWNERS
+cmp edited repo/OWNERS
 test -L link
 ls -l repo/OWNERS > out
 expect_text out '-rw-r-----'
+
+# A byte that isn't UTF-8 blocks the save.
+printf '** @new # Jos\351\n' > latin1
+printf 's\nd\n' | expect_exit 1 env VISUAL='cp latin1' "$PROGRAM" repo/OWNERS repo
+expect_text err "line 1: has text that isn't UTF-8"
+cmp edited repo/OWNERS
 
 expect_exit 2 "$PROGRAM" missing repo
 expect_text err 'no such file or folder'
