@@ -55,6 +55,10 @@ claim before save(_, _, draft) {
 // Nor are they saved while any line has a mistake.
 claim before save(_, _, draft) { draft.lines().all(rules.lists_only_names) }
 
+// Bytes that aren't UTF-8 come from the editor as U+FFFD, so a text with none is just what it
+// wrote.
+claim before save(_, _, draft) { not draft.chars.any(char => char == '\u{fffd}') }
+
 // That listing is of the tree that was named, and is made after the last answer.
 claim before tree.list_files(top) {
   any cli.read<Options>(_, _, _, _, _) returned options { top == options.tree.path() }

@@ -1,10 +1,11 @@
 // These tests run the real main on a simulated machine.
+import codec
 import file_details
 import sim
 import system
 import server/scenarios {
-  CommandResult, HostProcess, becomes_true, check_all_or_nothing, main_host, read_file, remove_file,
-  run_command, start_command, write_file,
+  CommandResult, HostProcess, becomes_true, check_all_or_nothing, main_host, read_file,
+  read_file_bytes, remove_file, run_command, start_command, write_file,
 }
 
 const original = "# Who owns what\r\n**   @all"
@@ -541,5 +542,53 @@ test "the list and the save agree with a simple model" (
     expect outcome.stdout == expected
     expect outcome.exit_code == if can_save { 0 } else { 1 }
     expect read_file("repo/OWNERS") == rules_text(if can_save { new_lines } else { old_lines })
+  })
+}
+
+// Things that an editor might write, and whether each would reach the rules file unspoiled.
+table Snippet     | hex: Str   | is_sound: Bool {
+  accented        | "c3a9"     | true
+  emoji           | "f09f9880" | true
+  byte_order_mark | "efbbbf"   | true
+  noncharacter    | "efbfbe"   | true
+  private_use     | "f48fbfbd" | true
+  nul             | "00"       | true
+  latin1          | "e9"       | false
+  cut_short       | "f09f98"   | false
+  overlong        | "c0af"     | false
+  surrogate       | "eda080"   | false
+  replacement     | "efbfbd"   | false
+}
+
+table Place    | before: Str  | after: Str {
+  comment      | "# "         | "\n"
+  windows_line | "# "         | "\r\n"
+  after_a_rule | "** @all # " | "\n"
+  pattern      | "gone/"      | " @ann\n"
+  lone_pattern | ""           | "\n"
+}
+
+test "a save writes the editor's very bytes, and is refused for each line that it would spoil" (
+  lines: List<(Place, Snippet)>,
+) with scenarios {
+  var written = concat(["** @all\n"]), entries = List<Text>()
+  for index, (place, snippet) in lines {
+    bytes = codec.from_hex(snippet.hex) else panic("it's hex")
+    written.append(concat([place.before, bytes, place.after]))
+    if not snippet.is_sound {
+      entries.push("  line {index + 2}: has text that isn't UTF-8")
+    }
+  }
+
+  with_edits([], () => {
+    write_file("edits/0", written)
+    outcome = run_command(command, input: "s\nd\n")
+    expect read_file_bytes("repo/OWNERS")
+      == if entries.is_empty() { written } else { concat([original]) }
+    expect outcome.exit_code == if entries.is_empty() { 0 } else { 1 }
+
+    named = entries.first_items(10)
+    printed = outcome.stderr.lines().filter(line => line.starts_with("  line "))
+    expect printed.join("\n") == (named + named).join("\n")
   })
 }
