@@ -11,8 +11,6 @@
   says "any file". It isn't in the list of changes, because its owners don't change.
 - **Should a rule that matches no file get a warning?** Here it gets none, so `docs/ @writers`, or
   `my notes.txt @ann` without its backslash, is saved and does nothing.
-- **Should an edit that isn't UTF-8 be refused?** Here its invalid bytes become U+FFFD, with no
-  warning. So an editor that saves Latin-1 spoils `# José`, and the list doesn't show comments.
 - **Does a pager that shows nothing count as showing the list?** Here it does if it exits with 0, as
   with `PAGER=true`. The count of changed files is still printed.
 
@@ -25,7 +23,8 @@
 6. Unless I choose to save and the save is allowed, my rules file stays byte for byte as it was.
 7. My save doesn't wipe out a change that a colleague made to the rules while I was editing.
 8. Every owner that the list shows, or that lets a save through, is a name.
-9. The rules are never saved while a line has a mistake.
+9. The rules are never saved while a line has a mistake, so what's saved is exactly what my editor
+   wrote.
 
 Nothing locks the tree. Rule 5 is checked on a walk that's made after the answer, so it misses a
 file that's added while that walk's owners are worked out, which can take seconds in a large tree.
@@ -48,17 +47,18 @@ Rule 7 is checked just before the write, and misses another program's write in t
   mistakes is first, and then the one for files that would have no owner. Each has ten entries at
   most, and counts the rest.
 - Lines with mistakes are in order, and are numbered from 1, counting blank lines and comments. Each
-  gets one entry, for its first bad word. In that word a backslash is doubled, and each byte outside
-  printable ASCII is written as `\xhh`.
+  gets one entry: the one on UTF-8 if that applies, and else its first bad word. In that word a
+  backslash is doubled, and each byte outside printable ASCII is written as `\xhh`.
 - The question is always asked, even if nothing changed, and has no default answer. Without a
   terminal, answers are read as lines from standard input.
-- Editing again starts from the last edit, and the next list still compares with the saved rules.
+- Editing again starts from the last edit, with U+FFFD for any bytes that weren't UTF-8. The next
+  list still compares with the saved rules.
 - If the tree changes during the question so that the preview would differ, choosing to save shows
   the new preview and asks again.
 - If the pager fails, the list is printed instead.
 - After a failure, the end of input, Ctrl-C, a lost connection or a plain `kill`, the edit is kept
-  in a temporary file, and a message names it. A discarded edit isn't kept, nor is one whose run is
-  ended by `kill -9`, `Ctrl-\` or a second Ctrl-C. In the editor or the pager, Ctrl-C goes to that
-  program alone.
+  in a temporary file, and a message names it. That copy too has U+FFFD for bytes that weren't
+  UTF-8. A discarded edit isn't kept, nor is one whose run is ended by `kill -9`, `Ctrl-\` or a
+  second Ctrl-C. In the editor or the pager, Ctrl-C goes to that program alone.
 - If the editor saves a change and then fails, its own file is kept too. So after editing again, two
   files can be named. The first is the newer, and the second is the one that was last previewed.

@@ -38,12 +38,17 @@ An owner has to be a name. That's `@` and then one or more parts joined by singl
 `@org/docs-team`), or an address: a part, `@` and a part. A part is made of ASCII letters, digits,
 `.`, `_`, `-` and `+`, and has at least one letter or digit. Nothing checks that the person exists.
 
-Any other word between a pattern and its comment is a mistake, and owns nothing. An edit with a
-mistake is previewed as usual, but can't be saved, even if the rule matches no file or the line was
-there before. Saved rules that have mistakes still open, so that you can mend them.
+Any other word between a pattern and its comment is a mistake, and owns nothing. A line is a mistake
+too if it has bytes that aren't UTF-8, even in a comment. The program can't tell those from a real
+U+FFFD, the replacement character, so rules that have that character can't be saved either.
 
-    Can't save, because 1 line has a mistake:
+An edit with a mistake is previewed as usual, but can't be saved, even if the rule matches no file
+or the line was there before. Saved rules that have such words or U+FFFD still open, so that you can
+mend them.
+
+    Can't save, because 2 lines have mistakes:
       line 2: "@ann," isn't an owner's name
+      line 5: has text that isn't UTF-8
 
 ## What's proved
 Patterns and rules:
@@ -73,7 +78,9 @@ Saving:
   it, and every file in that walk has an owner under the very text that's written. A file that's
   added after that walk isn't checked.
 - In that text, every visible word between a pattern and its comment is a name.
-- That text is what your editor last saved, except that bytes that aren't UTF-8 become U+FFFD.
+- That text is what Stet's library last read back from your editor, and it has no U+FFFD. So it's
+  exactly what your editor wrote, given that the library changes nothing but bytes that aren't
+  UTF-8, and puts U+FFFD for those. That part is only tested.
 - It's written to the file that you named, by a call that replaces the file only if it still holds
   the rules that were read at the start. That comparison is made at run time, by Stet's library.
 - Apart from that, the program writes only temporary files. What your editor and pager do is up to

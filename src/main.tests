@@ -302,11 +302,10 @@ test "saved rules that have U+FFFD open, and can be saved once it's gone" with s
   spoiled = "** @all # Jos\u{fffd}\n"
   with_edits([spoiled, "** @all # José\n"], () => {
     write_file("repo/OWNERS", spoiled)
+    refusal = one_mistake("line 1: has text that isn't UTF-8")
     expect run_command(command, input: "s\ne\ns\n") == CommandResult {
-      stderr: refused(
-        "0 files would change owners.",
-        one_mistake("line 1: has text that isn't UTF-8"),
-      ) + "0 files would change owners.\n{asked}Saved.\n",
+      stderr: refused("0 files would change owners.", refusal)
+        + "0 files would change owners.\n{asked}Saved.\n",
     }
 
     expect read_file("repo/OWNERS") == "** @all # José\n"

@@ -42,7 +42,12 @@ fn refusal<T>(reason: Str, causes: [T], entry: fn(T) -> Text) -> Text {
 }
 
 fn mistake_entry(mistake: Mistake) -> Text {
-  "line {mistake.line_number}: \"{in_ascii(mistake.word)}\" isn't an owner's name"
+  problem = match mistake.problem {
+    :not_utf8 => "has text that isn't UTF-8"
+    :not_a_name(word) => "\"{in_ascii(word)}\" isn't an owner's name"
+  }
+
+  "line {mistake.line_number}: {problem}"
 }
 
 // Escapes more than `printable` does, since a word may look just like a name and not be one.

@@ -23,8 +23,9 @@ test "a refusal names ten files, and counts the rest" {
 }
 
 test "a refusal names ten lines with mistakes, and counts the rest" {
-  mistakes = List.filled_by(1010, index => Mistake { line_number: 1000 + index, word: "x" })
-  last_entry = "\n  line 1009: \"x\" isn't an owner's name"
+  mistakes =
+    List.filled_by(1010, index => Mistake { line_number: 1000 + index, problem: :not_utf8 })
+  last_entry = "\n  line 1009: has text that isn't UTF-8"
   expect mistakes_refusal(mistakes[..10]).ends_with(last_entry)
   expect mistakes_refusal(mistakes).ends_with("{last_entry}\n  and 1,000 more")
 }

@@ -7,8 +7,12 @@ pub type Rule { pub readonly pattern: Pattern, pub readonly owners: Set<Owner> }
   // No file is ever left to an owner that's just a blank.
   claim every owner in @owners { can_be_seen(owner) }
 
-// A line that has to be mended before the rules can be saved, and its first word that isn't a name.
-pub data Mistake { line_number: Int, word: Text }
+// A line that has to be mended before the rules can be saved.
+pub data Mistake { line_number: Int, problem: Problem }
+
+pub type Problem =
+  | not_utf8
+  | not_a_name(Text)  // the line's first such word
 
 spec fn can_be_seen(name: Str) -> Bool {
   any char in name.chars {
@@ -44,23 +48,43 @@ fn parse_line(line: Str) -> Rule? {
 
 // Returns them in order. Lines are numbered from 1, counting blank lines and comments.
 pub fn find_mistakes(text: Str) -> List<Mistake> {
-  claim result.is_empty() == text.lines().all(lists_only_names)
+  claim result.is_empty() == text.lines().all(is_sound)
+  claim if result.is_empty() { not is_spoiled(text) }
+
+  proof some_line_is_spoiled(text)
 
   var mistakes = List<Mistake>()
   for index, line in text.lines() {
-    if first_bad_word(line) is some(word) {
-      mistakes.push(Mistake { line_number: index + 1, word })
+    if problem_in(line) is some(problem) {
+      mistakes.push(Mistake { line_number: index + 1, problem })
     }
   }
 
   mistakes
 }
 
-fn first_bad_word(line: Str) -> Text? {
-  claim (result is none) == lists_only_names(line)
+spec fn is_sound(line: Str) -> Bool { not is_spoiled(line) and lists_only_names(line) }
 
+fn problem_in(line: Str) -> Problem? {
+  claim (result is none) == is_sound(line)
+
+  if is_spoiled(line) { return :not_utf8 }
   (_, words) = try split_rule(line)
-  try words.first_where(word => not is_name(word))
+  :not_a_name(try words.first_where(word => not is_name(word)))
+}
+
+// Bytes that aren't UTF-8 come from the editor as U+FFFD, and can't be told from a real one.
+fn is_spoiled(text: Str) -> Bool {
+  claim result == utf8_chars(text).has(0xfffd)
+
+  text.char_list().has('\u{fffd}')
+}
+
+proof fn some_line_is_spoiled(text: Str) {
+  claim if is_spoiled(text) { text.lines().any(line => is_spoiled(line)) }
+
+  utf8_chars_lines(text, code => code == 0xfffd)
+  prove if is_spoiled(text) { utf8_chars(text).filter(code => code == 0xfffd).has(0xfffd) }
 }
 
 // Returns a rule's pattern and the words that are meant as its owners, or none if the line is blank

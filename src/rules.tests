@@ -1,5 +1,9 @@
 fn owners(text: Str, path: Str) -> Text { owners_of(parse(text), path).keys().sorted().join(" ") }
 
+fn bad_word(line_number: Int, word: Str) -> Mistake {
+  Mistake { line_number, problem: :not_a_name(word) }
+}
+
 test "the last rule that matches wins, however specific the others are" {
   expect owners("** @all\ndocs/** @docs\n", "docs/a.md") == "@docs"
   expect owners("** @all\ndocs/** @docs\n", "src/a.c") == "@all"
@@ -19,7 +23,7 @@ test "a word that begins with # starts a comment" {
   expect parse("# a @ann\n  #b @bob\n\n \t\n").is_empty()
   expect owners("a @ann # and not @bob", "a") == "@ann"
   expect owners("a#1 team#2 @ann", "a#1") == "@ann"
-  expect find_mistakes("a#1 team#2 @ann") == [Mistake { line_number: 1, word: "team#2" }]
+  expect find_mistakes("a#1 team#2 @ann") == [bad_word(1, "team#2")]
   expect owners(`\#a @ann`, "#a") == "@ann"
 }
 
@@ -35,7 +39,13 @@ test "an escaped space is part of the pattern" {
 
 test "each line with a word that isn't a name has one mistake, which is the first such word" {
   expect find_mistakes("\u{feff}a x\r\n\r\n # b y\r\nmy\\ c @ann # z\r\nmy d @ann e")
-    == [Mistake { line_number: 1, word: "x" }, Mistake { line_number: 5, word: "d" }]
+    == [bad_word(1, "x"), bad_word(5, "d")]
+}
+
+test "U+FFFD anywhere in a line is its one mistake, even after a bad word" {
+  line = each("\u{fffd}", "#\u{fffd}", "a\u{fffd} @ann", "a x @j\u{fffd}rg", "a x # \u{fffd}")
+  expect find_mistakes("a x\n{line}")
+    == [bad_word(1, "x"), Mistake { line_number: 2, problem: :not_utf8 }]
 }
 
 test "any text can be read as rules" (text: Text, path: Text) {
@@ -71,6 +81,6 @@ test "an invisible character is passed over, but is a mistake inside a name" {
     expect owners("a {char} {char}\u{a0}{char}{char}", "a") == ""
     expect find_mistakes("a {char} {char}\u{a0}{char}{char}").is_empty()
     expect owners("a {char} @x{char}y", "a") == ""
-    expect find_mistakes("a {char} @x{char}y") == [Mistake { line_number: 1, word: "@x{char}y" }]
+    expect find_mistakes("a {char} @x{char}y") == [bad_word(1, "@x{char}y")]
   }
 }
