@@ -452,6 +452,32 @@ test "an edit that's saved by an editor that then fails is kept, and not used" w
   })
 }
 
+// Returns each message that names a temporary file, with PATH for its name, and what the file has.
+fn named_edits(messages: Str) -> List<(Text, Text?)> {
+  var named = List<(Text, Text?)>()
+  for message in messages.lines() {
+    path = message.words().first_where(word => word.starts_with("/tmp/")) else continue
+    named.push((message.replace(path, "PATH"), read_file(path)))
+  }
+
+  named
+}
+
+const left_by_editor = "ownership-preview: the editor failed, and left your edit in PATH"
+const last_previewed = "The edit that you last previewed is kept in PATH"
+
+test "if the editor saves a second edit and then fails, the two edits are told apart"
+    with scenarios {
+  first = "** @all\ndocs/** @docs\n"
+  second = "{first}src/** @dev # :cq"
+  with_edits([first, second], () => {
+    outcome = run_command(command, input: "e\n")
+    expect outcome.exit_code == 2
+    expect named_edits(outcome.stderr) == [(left_by_editor, second), (last_previewed, first)]
+    expect read_file("repo/OWNERS") == original
+  })
+}
+
 test "a colleague's change to the rules survives, and so does the edit" with scenarios {
   with_edits([good_edit], () => {
     process = start_until_asked()
