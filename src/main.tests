@@ -478,6 +478,32 @@ test "if the editor saves a second edit and then fails, the two edits are told a
   })
 }
 
+type Ending = no_answer | editor_fails | editor_saves_and_fails
+
+test "however a run fails, only the newest edit is called my edit" with scenarios {
+  ending = each(Ending.all)
+  previewed = List.filled_by(each(1..=2), _ => "{each(original, good_edit, bad_edit)}")
+  latest = previewed[previewed.size - 1]
+  var edits = copy previewed, expected = List<(Text, Text?)>()
+  if ending is :editor_saves_and_fails {
+    edits.push("** @new :cq")
+    expected.push((left_by_editor, "** @new :cq"))
+  }
+
+  if latest != original {
+    expected.push(
+      (if expected.is_empty() { "Your edit is kept in PATH" } else { last_previewed }, latest)
+    )
+  }
+
+  with_edits(edits, () => {
+    edits_again = previewed.size - if ending is :no_answer { 1 } else { 0 }
+    outcome = run_command(command, input: "e\n".repeat(edits_again))
+    expect outcome.exit_code == 2
+    expect named_edits(outcome.stderr) == expected
+  })
+}
+
 test "a colleague's change to the rules survives, and so does the edit" with scenarios {
   with_edits([good_edit], () => {
     process = start_until_asked()

@@ -3,6 +3,7 @@
 import contextlib
 import os
 import pty
+import re
 import select
 import signal
 import tempfile
@@ -115,6 +116,7 @@ assert RULES.read_text() == ORIGINAL
 # Whichever signal stops a run, and wherever it has got to, a message names a file with the edit.
 EDIT = ORIGINAL + "src/* @bob\n"
 WAIT = "printf waiting; read -r _ < /dev/tty"
+EDIT_AND_WAIT = f'edit() {{ sh editor "$1"; {WAIT}; }}; edit'
 
 
 def edited(session):
@@ -123,7 +125,7 @@ def edited(session):
 
 
 def in_the_editor():
-    session = edited(Session(pager="cat", editor=f'edit() {{ sh editor "$1"; {WAIT}; }}; edit'))
+    session = edited(Session(pager="cat", editor=EDIT_AND_WAIT))
     session.answer("waiting", "")
     return session, EDIT
 
@@ -160,6 +162,17 @@ def in_the_editor_again():
     session.answer("rule? ", "")
     return session, EDIT
 
+
+# If a signal stops an editor that has saved a second edit, the two edits are told apart.
+for number in [signal.SIGHUP, signal.SIGTERM]:
+    session = edited(Session(pager="cat", editor=EDIT_AND_WAIT))
+    session.answer("waiting", "\r")
+    session.answer(QUESTION, "e\r")
+    edited(session).answer("waiting", "")
+    assert session.stop(number) == {EDIT, EDIT + "src/* @bob\n"}
+    named = dict(re.findall(r"(your edit|last previewed) [a-z ]*(/\S+)", session.unread.decode()))
+    assert list(named) == ["your edit", "last previewed"], session.unread
+    assert Path(named["last previewed"]).read_text() == EDIT
 
 # While the editor or the pager runs, Ctrl-C is for that program alone.
 session = Session(pager=f"trap '' INT; {WAIT}", editor="trap '' INT; sh editor")
