@@ -61,4 +61,5 @@ Rule 7 is checked just before the write, and misses another program's write in t
   UTF-8. A discarded edit isn't kept, nor is one whose run is ended by `kill -9`, `Ctrl-\` or a
   second Ctrl-C. In the editor or the pager, Ctrl-C goes to that program alone.
 - If the editor saves a change and then fails, its own file is kept too. So after editing again, two
-  files can be named. The first is the newer, and the second is the one that was last previewed.
+  files can be named. The first is the newer, and is called "your edit". The second is called "The
+  edit that you last previewed", even if it can't be kept and is printed instead.

@@ -99,7 +99,7 @@ crash, and they say when a save may happen, but not that it will.
   which gets only a copy of the rules, and draws on the terminal even if the list goes to a file.
 - That an allowed save goes through, leaves the old rules or the new after a crash, and is refused
   if someone else has changed the rules meanwhile. That your edit is kept after a failure, Ctrl-C, a
-  lost connection or a plain `kill`.
+  lost connection or a plain `kill`, and that two kept edits are told apart.
 - A tree of 50,000 files with 2,000 rules, whose preview takes about a second. Its whole list is
   checked, both printed and paged, when every file changes owners. Most of those rules begin with a
   team's own folder. With several wildcards in every rule, the same size took about ten seconds.

@@ -87,6 +87,13 @@ spec fn owns_all(text: Str, files: [Text]) -> Bool {
   every path in files { not rules.owners_of(rules.parse(text), path).is_empty() }
 }
 
+// The editor saved a change and then failed, so its own file has the newest edit.
+type EditLeft { path: Path }
+
+EditLeft is Shown {
+  fn text(self) -> LogLine { "the editor failed, and left your edit in {@path}" }
+}
+
 fn run_editor(text: Str) -> user.EditResult { user.any_editor(text, io.temp_folder(), ".txt") }
 
 fn open_editor(text: Str) -> Text {
@@ -99,7 +106,7 @@ fn open_editor(text: Str) -> Text {
     :saved(edited) => edited
     :no_editor => fail error.other("set VISUAL or EDITOR to your editor")
     :failed(_) => fail error.other("the editor failed")
-    :draft_left(path, _) => fail error.other("the editor failed, and left your edit in {path}")
+    :draft_left(path, _) => fail EditLeft { path }
   }
 }
 
@@ -182,16 +189,16 @@ fn edit_rules(rules_path: Path, top: Path, original: Str, edit draft: Text) -> B
 }
 
 // Keeps an edit that the maintainer didn't choose to lose, and says where it is.
-fn keep_draft(draft: Str) {
+fn keep_draft(draft: Str, label: Str) {
   claim never uses files except [file_changes.create_temp, io.File.add]
 
   folder = io.temp_folder()
   {
     (name, file) = file_changes.create_temp(folder)
     file.add(draft)
-    io.print_error("Your edit is kept in {folder}/{name}")
+    io.print_error("{label} is kept in {folder}/{name}")
   } catch e {
-    io.print_error("Your edit couldn't be kept ({e}), so here it is:\n{draft}")
+    io.print_error("{label} couldn't be kept ({e}), so here it is:\n{draft}")
   }
 }
 
@@ -205,7 +212,8 @@ fn edit_and_report(rules_path: Path, top: Path, original: Str) -> u8 {
   var draft = copy original
   is_saved = edit_rules(rules_path, top, original, edit draft) catch e {
     exit_code = io.report(2, "ownership-preview: {e}")
-    if draft != original { as_cleanup(() => keep_draft(draft)) }
+    label = if e is EditLeft(_) { "The edit that you last previewed" } else { "Your edit" }
+    if draft != original { as_cleanup(() => keep_draft(draft, label)) }
     return exit_code
   }
 

@@ -170,7 +170,8 @@ for number in [signal.SIGHUP, signal.SIGTERM]:
     session.answer(QUESTION, "e\r")
     edited(session).answer("waiting", "")
     assert session.stop(number) == {EDIT, EDIT + "src/* @bob\n"}
-    named = dict(re.findall(r"(your edit|last previewed) [a-z ]*(/\S+)", session.unread.decode()))
+    messages = session.unread.decode().replace('"', "")  # A log line quotes some paths.
+    named = dict(re.findall(r"(your edit|last previewed) [a-z ]*(/\S+)", messages))
     assert list(named) == ["your edit", "last previewed"], session.unread
     assert Path(named["last previewed"]).read_text() == EDIT
 
