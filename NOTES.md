@@ -1,18 +1,7 @@
 # Notes
 
 ## Open questions about the spec
-- **Should a pattern that names a folder cover what's in it?** The spec says that a pattern with no
-  wildcard matches only the path it names, so `docs` and `docs/` match no file here, and `*.md`
-  matches only at the top of the tree. GitHub's CODEOWNERS reads all three more widely, so this
-  preview isn't a guide to what GitHub would do.
-- **Is a file that git ignores part of the tree?** Here it is, so build output needs an owner too.
-  Only a file or folder named exactly `.git` is left out, at any depth.
-- **Does a file that had no owner before the edit block the save?** Here it does, since the spec
-  says "any file". It isn't in the list of changes, because its owners don't change.
-- **Should a rule that matches no file get a warning?** Here it gets none, so `docs/ @writers`, or
-  `my notes.txt @ann` without its backslash, is saved and does nothing.
-- **Does a pager that shows nothing count as showing the list?** Here it does if it exits with 0, as
-  with `PAGER=true`. The count of changed files is still printed.
+None.
 
 ## Rules that must always hold
 1. A file belongs to the owners in the last rule that matches it.
@@ -32,7 +21,11 @@ Rule 7 is checked just before the write, and misses another program's write in t
 
 ## Other rules
 - The tree is everything that isn't a folder, including hidden files and the rules file itself.
-  A link counts as a file, and isn't followed.
+  A link counts as a file, and isn't followed. Files that git ignores are part of it, and only a
+  file or folder named exactly `.git` is left out, at any depth.
+- A file that never had an owner blocks the save. It isn't in the list, since its owners don't
+  change.
+- A rule that matches no file gets no warning.
 - A folder that can't be read stops the run, since it might hold a file with no owner.
 - The rules file has to exist and be UTF-8. An empty one will do to start from.
 - A word that has only invisible characters is passed over. Case matters in owners and paths, and
@@ -55,7 +48,7 @@ Rule 7 is checked just before the write, and misses another program's write in t
   list still compares with the saved rules.
 - If the tree changes during the question so that the preview would differ, choosing to save shows
   the new preview and asks again.
-- If the pager fails, the list is printed instead.
+- A pager that exits with 0 has shown the list. If it fails, the list is printed instead.
 - After a failure, the end of input, Ctrl-C, a lost connection or a plain `kill`, the edit is kept
   in a temporary file, and a message names it. That copy too has U+FFFD for bytes that weren't
   UTF-8. A discarded edit isn't kept, nor is one whose run is ended by `kill -9`, `Ctrl-\` or a
