@@ -70,3 +70,12 @@ outcome = run(f"{max(owners)}\n", "s\nd\n")
 assert outcome.returncode == 1, outcome.stderr
 assert outcome.stdout.splitlines() == changes([max(owners)], "(no owner)")
 assert Path("repo/OWNERS").read_text() == original
+
+# So do mistakes, however many there are, and the refusal stays short.
+outcome = run("# a comment\n" * 100_000 + "gone @ann TODO\n" * 2000, "s\nd\n")
+assert (outcome.returncode, outcome.stdout) == (1, ""), outcome.stderr
+numbers = range(len(rules) + 100_001, len(rules) + 100_011)
+entries = "".join(f"  line {number}: \"TODO\" isn't an owner's name\n" for number in numbers)
+refusal = f"Can't save, because 2,000 lines have mistakes:\n{entries}  and 1,990 more\n"
+assert outcome.stderr.count(refusal) == 2, outcome.stderr
+assert Path("repo/OWNERS").read_text() == original
