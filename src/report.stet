@@ -74,17 +74,7 @@ fn owner_names(owners: Set<Owner>) -> Text {
   claim (result == "(no owner)") == owners.is_empty()
   claim is_one_line(result)
 
-  if owners.is_empty() { return "(no owner)" }
-  names = owners.keys().sorted()
-  proof names_fit_one_line(names)
-  names.join(" ")
-}
-
-proof fn names_fit_one_line(names: [Owner]) {
-  decreases names.size
-  claim is_one_line(names.join(" "))
-
-  if names.size > 0 { names_fit_one_line(names[..names.size - 1]) }
+  if owners.is_empty() { "(no owner)" } else { owners.keys().sorted().join(" ") }
 }
 
 // Escapes whatever could forge a line of the list or control the terminal. Backslashes are doubled,
