@@ -59,8 +59,8 @@ Patterns and rules:
 - Each line that isn't blank or a comment is a rule. Its pattern ends at the first ASCII white
   space that isn't escaped, and its owners are the names among the words from there to any comment.
 - Every owner, in a rule or in the list, is a name by `is_name` in src/names.stet. A name has an
-  `@`, and no character but those above. That `is_name` follows the rest of the definition is only
-  tested.
+  `@`, and only ASCII letters, digits and `._-+@/`. That `is_name` follows the rest of the
+  definition above is only tested.
 - A file's owners come from the last rule that matches it.
 
 The list:
@@ -77,7 +77,7 @@ Saving:
 - The rules are saved only if your last answer was `s` or `save`, the tree was walked again after
   it, and every file in that walk has an owner under the very text that's written. A file that's
   added after that walk isn't checked.
-- In that text, every visible word between a pattern and its comment is a name.
+- In that text, every visible word between a pattern and its comment is a name, by `is_name`.
 - That text is what Stet's library last read back from your editor, and it has no U+FFFD. So it's
   exactly what your editor wrote, given that the library changes nothing but bytes that aren't
   UTF-8, and puts U+FFFD for those. That part is only tested.
