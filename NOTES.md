@@ -1,7 +1,9 @@
 # Notes
 
 ## Open questions about the spec
-None.
+- Should `/a.c` get the suggestion `**/a.c`? The ticket says to try "the pattern with `**/` in
+  front", which is `**//a.c` and matches nothing. So for now a pattern that begins with a slash only
+  ever gets the suggestion that ends in `/**`.
 
 ## Rules that must always hold
 1. A file belongs to the owners in the last rule that matches it.
@@ -14,6 +16,9 @@ None.
 8. Every owner that the list shows, or that lets a save through, is a name.
 9. The rules are never saved while a line has a mistake, so what's saved is exactly what my editor
    wrote.
+10. Each file in the list is counted under exactly one cause, so the counts add up.
+11. A rule that decides a file is never called unused, and every unused rule that isn't excused is
+    named or counted.
 
 Nothing locks the tree. Rule 5 is checked on a walk that's made after the answer, so it misses a
 file that's added while that walk's owners are worked out, which can take seconds in a large tree.
@@ -25,7 +30,6 @@ Rule 7 is checked just before the write, and misses another program's write in t
   file or folder named exactly `.git` is left out, at any depth.
 - A file that never had an owner blocks the save. It isn't in the list, since its owners don't
   change.
-- A rule that matches no file gets no warning.
 - A folder that can't be read stops the run, since it might hold a file with no owner.
 - The rules file has to exist and be UTF-8. An empty one will do to start from.
 - A word that has only invisible characters is passed over. Case matters in owners and paths, and
@@ -36,18 +40,40 @@ Rule 7 is checked just before the write, and misses another program's write in t
   written as `\xhh`, and a backslash is doubled.
 - The editor draws on the terminal, even if the list goes to a file. With no terminal at all, what
   the editor prints goes to standard output too.
-- Refusals come after the count of changed files, and again each time I choose to save. The one for
-  mistakes is first, and then the one for files that would have no owner. Each has ten entries at
-  most, and counts the rest.
+- After the count of changed files, standard error has the causes, then the warning about unused
+  rules, and then any refusals. Only the refusals come again each time I choose to save.
+- A file's deciding rule is the last that matches it. Two rules are alike if they have the same
+  pattern, as written, and the same set of owners. So `/a` isn't like `a`, and a word that isn't a
+  name makes no difference.
+- A listed file's cause is the first of these that applies: `added`, its deciding rule in the edit,
+  if no saved rule is like that; `removed`, its deciding saved rule, with its line in the saved
+  rules, if no rule in the edit is like that; and `reordered`, its deciding rule in the edit.
+- The cause with the most files is first, and ties go by that order and then by line. After ten,
+  the other causes and their files are counted.
+- `lost by` names whoever stops owning any of a cause's files, and `gained by` whoever starts to.
+  The name with the most such files is first, with ties in byte order. After three, the rest are
+  counted.
+- A rule is unused if it decides no file. Each saved rule that's unused in the tree as it is now
+  excuses one unused rule in the edit that's like it, the earliest first. The warning names the
+  first ten that are left, and counts the rest. It never blocks a save.
+- For an unused rule that matches something, the warning names the first such file by path, and the
+  line that decides it. For one that matches nothing, it suggests the first of these that matches a
+  file: the pattern with `/**` added, in place of a final slash, and the pattern with `**/` in front.
+- Causes and the warning number lines, and quote patterns, as mistakes do for lines and words.
+- The refusal for mistakes is first, and then the one for files that would have no owner. Each has
+  ten entries at most, and counts the rest.
 - Lines with mistakes are in order, and are numbered from 1, counting blank lines and comments. Each
   gets one entry: the one on UTF-8 if that applies, and else its first bad word. In that word a
   backslash is doubled, and each byte outside printable ASCII is written as `\xhh`.
 - The question is always asked, even if nothing changed, and has no default answer. Without a
   terminal, answers are read as lines from standard input.
 - Editing again starts from the last edit, with U+FFFD for any bytes that weren't UTF-8. The next
-  list still compares with the saved rules.
+  preview still compares with the saved rules.
 - If the tree changes during the question so that the preview would differ, choosing to save shows
-  the new preview and asks again.
+  the new preview and asks again. That includes a warning that would read differently, but not a
+  change among the rules that it only counts, if their number stays the same.
+- The list goes to the pager unless it fits on the screen with the count, the question and all the
+  rows between them. A line that wraps counts as several rows. An empty list is never paged.
 - A pager that exits with 0 has shown the list. If it fails, the list is printed instead.
 - After a failure, the end of input, Ctrl-C, a lost connection or a plain `kill`, the edit is kept
   in a temporary file, and a message names it. That copy too has U+FFFD for bytes that weren't
