@@ -3,9 +3,19 @@ import unicode
 import ./names { Owner, is_name }
 import ./patterns { Pattern, is_escaped }
 
-pub type Rule { pub readonly pattern: Pattern, pub readonly owners: Set<Owner> }
+pub type Rule {
+  pub readonly line_number: Int,
+  pub readonly written: Text,  // the pattern, just as the line has it
+  pub readonly pattern: Pattern,
+  pub readonly owners: Set<Owner>,
+}
+  claim identical(@pattern, Pattern.parse(@written))
+
   // No file is ever left to an owner that's just a blank.
   claim every owner in @owners { can_be_seen(owner) }
+
+// What two rules have in common if they're alike. A Map's key can't hold a Set.
+pub data Likeness { written: Text, sorted_owners: List<Owner> }
 
 // A line that has to be mended before the rules can be saved.
 pub data Mistake { line_number: Int, problem: Problem }
@@ -20,17 +30,31 @@ spec fn can_be_seen(name: Str) -> Bool {
   }
 }
 
-// Returns the file's rules in order. Any line that isn't blank or a comment is a rule.
+// Returns the file's rules in order. Any line that isn't blank or a comment is a rule. Lines are
+// numbered from 1, counting those too.
 pub fn parse(text: Str) -> List<Rule> {
-  claim identical(result, text.lines().filter_map(parse_line))
+  spec lines = text.lines()
+  claim identical(
+    result,
+    range_list(0, lines.size).filter_map(index => parse_line(lines[index], index + 1)),
+  )
 
-  text.lines().filter_map(parse_line)
+  var rules = List<Rule>()
+  for index, line in text.lines() {
+    if parse_line(line, index + 1) is some(rule) { rules.push(rule) }
+  }
+
+  rules
 }
 
-fn parse_line(line: Str) -> Rule? {
+fn parse_line(line: Str, line_number: Int) -> Rule? {
   spec text = line.trim_start()
   spec end = pattern_end(text, 0)
   claim (result is none) == (text.is_empty() or text[0] == '#')
+  claim if result is some(rule) {
+    rule.line_number == line_number and rule.written == text[..end]
+  }
+
   claim if result is some(rule) {
     identical(rule.pattern, Pattern.parse(text[..end])) and every owner: Owner {
       rule.owners.has(owner) == lists(unicode.words(text[end..]), owner)
@@ -43,7 +67,11 @@ fn parse_line(line: Str) -> Rule? {
     if is_name(word) { owners.add(word) }
   }
 
-  Rule { pattern: Pattern.parse(pattern), owners }
+  Rule { line_number, written: pattern, pattern: Pattern.parse(pattern), owners }
+}
+
+pub fn Rule.likeness(self) -> Likeness {
+  Likeness { written: @written, sorted_owners: @owners.keys().sorted() }
 }
 
 // Returns them in order. Lines are numbered from 1, counting blank lines and comments.
@@ -165,6 +193,14 @@ pub fn owners_of(rules: [Rule], path: Str) -> Set<Owner> {
 
   claim if rules.all(rule => not rule.pattern.matches(path)) { result.is_empty() }
 
-  winner = rules.find_last_where(rule => rule.pattern.matches(path)) else return Set()
-  rules[winner].owners
+  owners_at(rules, deciding_rule(rules, path))
+}
+
+// Returns the position of the last rule that matches.
+pub fn deciding_rule(rules: [Rule], path: Str) -> Int? {
+  rules.find_last_where(rule => rule.pattern.matches(path))
+}
+
+pub fn owners_at(rules: [Rule], position: Int?) -> Set<Owner> {
+  if position is some(at) { rules[at].owners } else { Set() }
 }

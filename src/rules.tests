@@ -37,6 +37,20 @@ test "an escaped space is part of the pattern" {
   expect owners(`a\\ @ann`, `a\`) == "@ann"
 }
 
+test "a rule keeps its line's number, and its pattern as it's written" {
+  parsed = parse("\u{feff}/a @ann\r\n\r\n # b\r\n  my\\ c*** # d")
+  expect parsed.map(rule => "{rule.line_number} {rule.written}") == ["1 /a", `4 my\ c***`]
+}
+
+fn are_alike(first: Str, second: Str) -> Bool {
+  parse(first)[0].likeness() == parse(second)[0].likeness()
+}
+
+test "rules are alike if they have the same pattern, as written, and the same set of owners" {
+  expect are_alike("a/** @x @y", each("\n a/**\t@y @x @y # keep", "a/** @x TODO @y"))
+  expect not are_alike("a/** @x @y", each("/a/** @x @y", "a/*** @x @y", "a/** @x", "a/** @x @Y"))
+}
+
 test "each line with a word that isn't a name has one mistake, which is the first such word" {
   expect find_mistakes("\u{feff}a x\r\n\r\n # b y\r\nmy\\ c @ann # z\r\nmy d @ann e")
     == [bad_word(1, "x"), bad_word(5, "d")]
