@@ -1,10 +1,11 @@
 // What an edit of the rules would do to the files in the tree.
 import error
 import tasks
+import ./causes { Cause, Comparison }
 import ./names { Owner }
-import ./rules { Rule, owners_of }
+import ./rules { Rule, deciding_rule, owners_at, owners_of }
 
-pub data Change { path: Text, was: Set<Owner>, now: Set<Owner> }
+pub data Change { path: Text, was: Set<Owner>, now: Set<Owner>, cause: Cause }
 
 pub data Preview {
   changes: List<Change>,
@@ -38,12 +39,16 @@ pub fn Preview.of(files: [Text], old_rules: [Rule], new_rules: [Rule]) -> Previe
     }
   }
 
+  comparison = Comparison(old_rules, new_rules)
   var changes = List<Change>(), unowned = List<Text>()
   for path in files {
     if not tasks.yield_now() { fail error.other("the preview was interrupted") }
-    (was, now) = (owners_of(old_rules, path), owners_of(new_rules, path))
+    (old_decider, new_decider) = (deciding_rule(old_rules, path), deciding_rule(new_rules, path))
+    (was, now) = (owners_at(old_rules, old_decider), owners_at(new_rules, new_decider))
     if now.is_empty() { unowned.push(path) }
-    if was != now { changes.push(Change { path, was, now }) }
+    if was != now {
+      changes.push(Change { path, was, now, cause: comparison.cause(old_decider, new_decider) })
+    }
   }
 
   Preview { changes, unowned }

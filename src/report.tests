@@ -1,10 +1,14 @@
+import ./causes { Cause }
+
+const cause = Cause { kind: :added, line_number: 1, pattern: "**" }
+
 test "a line has the path, and the sorted owners before and after" {
-  expect change_line(Change { path: "a.c", was: Set.of(["@bob", "@ann"]), now: Set() })
+  expect change_line(Change { path: "a.c", was: Set.of(["@bob", "@ann"]), now: Set(), cause })
     == "a.c: @ann @bob -> (no owner)"
 }
 
 test "a name can't add a line or control the terminal" {
-  expect change_line(Change { path: "a\nb\u{1b}[2J", was: Set(), now: Set.of(["@ann"]) })
+  expect change_line(Change { path: "a\nb\u{1b}[2J", was: Set(), now: Set.of(["@ann"]), cause })
     == `a\x0ab\x1b[2J: (no owner) -> @ann`
   expect printable("a\u{202e}b") == `a\xe2\x80\xaeb`
 }
@@ -66,6 +70,6 @@ test "any bad word is shown in printable ASCII, and can be read back" (start: Te
 test "a long path and a long list of owners are printed whole" {
   path = "folder/".repeat(1000) + "file"
   owners: List<Owner> = List.filled_by(1000, index => "@team{index.zero_pad(3)}")
-  change = Change { path, was: Set.of(owners.reversed()), now: Set.of(owners[1..]) }
+  change = Change { path, was: Set.of(owners.reversed()), now: Set.of(owners[1..]), cause }
   expect change_line(change) == "{path}: {owners.join(" ")} -> {owners[1..].join(" ")}"
 }
