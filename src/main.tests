@@ -14,6 +14,15 @@ const asked = "Save, edit again or discard? [s/e/d]\n"
 const good_edit = "** @all\ndocs/* @docs\n"
 const bad_edit = "** @all\nsrc/**\n"
 
+// The summary of an edit that changes the owners of one file, by adding line 2.
+fn one_change(pattern: Str, lost: Str, gained: Str) -> Text {
+  "1 file would change owners.\n"
+    + "  added line 2 \"{pattern}\": 1 file, lost by {lost}, gained by {gained}\n"
+}
+
+const good_summary = one_change("docs/*", "@all", "@docs")
+const no_changes = "0 files would change owners.\n"
+
 fn edited_file() -> Path {
   "{Env.get("APP_FILE") else panic("the editor is given a file")}"
 }
@@ -104,7 +113,7 @@ test "saving writes exactly what was edited" with scenarios {
   with_edits([good_edit], () => {
     expect run_command(command, input: each("s\n", " Save \r\n", "s")) == CommandResult {
       stdout: "docs/a.md: @all -> @docs\n",
-      stderr: "1 file would change owners.\n{asked}Saved.\n",
+      stderr: "{good_summary}{asked}Saved.\n",
     }
 
     expect read_file("repo/OWNERS") == good_edit
@@ -116,7 +125,7 @@ test "discarding leaves the rules as they were" with scenarios {
     expect run_command(command, input: "d\n") == CommandResult {
       exit_code: 1,
       stdout: "docs/a.md: @all -> @docs\n",
-      stderr: "1 file would change owners.\n{asked}Discarded.\n",
+      stderr: "{good_summary}{asked}Discarded.\n",
     }
 
     expect read_file("repo/OWNERS") == original
@@ -129,7 +138,7 @@ test "a save is refused while a file would have no owner" with scenarios {
     expect run_command(command, input: "s\nd\n") == CommandResult {
       exit_code: 1,
       stdout: "src/a.c: @all -> (no owner)\n",
-      stderr: "1 file would change owners.\n{refusal}{asked}{refusal}{asked}Discarded.\n",
+      stderr: refused(one_change("src/**", "@all", "nobody"), refusal) + "Discarded.\n",
     }
 
     expect read_file("repo/OWNERS") == original
@@ -156,7 +165,7 @@ test "a lone @ isn't an owner, and both refusals come again after a save" with s
     expect run_command(command, input: "s\nd\n") == CommandResult {
       exit_code: 1,
       stdout: "docs/a.md: @all -> (no owner)\n",
-      stderr: "1 file would change owners.\n{refusals}\n{asked}{refusals}\n{asked}Discarded.\n",
+      stderr: refused(one_change("docs/**", "@all", "nobody"), "{refusals}\n") + "Discarded.\n",
     }
 
     expect read_file("repo/OWNERS") == original
@@ -166,7 +175,7 @@ test "a lone @ isn't an owner, and both refusals come again after a save" with s
 fn one_mistake(entry: Str) -> Text { "Can't save, because 1 line has a mistake:\n  {entry}\n" }
 
 // What standard error has if a preview is shown, and then a save is refused.
-fn refused(summary: Str, refusal: Str) -> Text { "{summary}\n{refusal}{asked}{refusal}{asked}" }
+fn refused(summary: Str, refusal: Str) -> Text { "{summary}{refusal}{asked}{refusal}{asked}" }
 
 test "a comma after a name blocks the save until it's removed" with scenarios {
   mended = "** @all\ndocs/** @ann @bob\n"
@@ -174,8 +183,9 @@ test "a comma after a name blocks the save until it's removed" with scenarios {
     refusal = one_mistake(`line 2: "@ann," isn't an owner's name`)
     expect run_command(command, input: "s\ne\ns\n") == CommandResult {
       stdout: "docs/a.md: @all -> @bob\ndocs/a.md: @all -> @ann @bob\n",
-      stderr: refused("1 file would change owners.", refusal)
-        + "1 file would change owners.\n{asked}Saved.\n",
+      stderr: refused(one_change("docs/**", "@all", "@bob"), refusal)
+        + one_change("docs/**", "@all", "@ann @bob")
+        + "{asked}Saved.\n",
     }
 
     expect read_file("repo/OWNERS") == mended
@@ -187,7 +197,8 @@ test "addresses and teams are names, and a comment can have any words" with scen
   with_edits([edited], () => {
     expect run_command(command, input: "s\n") == CommandResult {
       stdout: "docs/a.md: @all -> @org/web/docs-team ann.lee+docs@example.com\n",
-      stderr: "1 file would change owners.\n{asked}Saved.\n",
+      stderr: one_change("docs/**", "@all", "@org/web/docs-team ann.lee+docs@example.com")
+        + "{asked}Saved.\n",
     }
 
     expect read_file("repo/OWNERS") == edited
@@ -199,10 +210,8 @@ test "a word that isn't a name blocks the save, even if its rule matches no file
   with_edits(["** @all\n\n# a comment\ngone/** @ann {word}\n"], () => {
     printed = word.replace("\u{200b}", `\xe2\x80\x8b`)
     refusal = one_mistake("line 4: \"{printed}\" isn't an owner's name")
-    expect run_command(command, input: "s\nd\n") == CommandResult {
-      exit_code: 1,
-      stderr: refused("0 files would change owners.", refusal) + "Discarded.\n",
-    }
+    expect run_command(command, input: "s\nd\n")
+      == CommandResult { exit_code: 1, stderr: refused(no_changes, refusal) + "Discarded.\n" }
 
     expect read_file("repo/OWNERS") == original
   })
@@ -212,7 +221,7 @@ test "a word that can't be seen is no mistake" with scenarios {
   edited = "** @all\n\n# a comment\ngone/** @ann \u{200b}\n"
   with_edits([edited], () => {
     expect run_command(command, input: "s\n")
-      == CommandResult { stderr: "0 files would change owners.\n{asked}Saved.\n" }
+      == CommandResult { stderr: "{no_changes}{asked}Saved.\n" }
     expect read_file("repo/OWNERS") == edited
   })
 }
@@ -225,10 +234,8 @@ test "a mistake that was there before blocks the save" with scenarios {
     refusals = one_mistake(`line 2: "(no" isn't an owner's name`)
       + "Can't save, because 1 file would have no owner:\n  docs/a.md\n"
 
-    expect run_command(command, input: "s\nd\n") == CommandResult {
-      exit_code: 1,
-      stderr: refused("0 files would change owners.", refusals) + "Discarded.\n",
-    }
+    expect run_command(command, input: "s\nd\n")
+      == CommandResult { exit_code: 1, stderr: refused(no_changes, refusals) + "Discarded.\n" }
 
     expect read_file("repo/OWNERS") == rules_with_a_mistake
   })
@@ -240,7 +247,7 @@ test "a mistake in the saved rules owns nothing, and can be mended" with scenari
     write_file("repo/OWNERS", rules_with_a_mistake)
     expect run_command(command, input: "s\n") == CommandResult {
       stdout: "docs/a.md: (no owner) -> @docs\n",
-      stderr: "1 file would change owners.\n{asked}Saved.\n",
+      stderr: one_change("docs/**", "nobody", "@docs") + "{asked}Saved.\n",
     }
 
     expect read_file("repo/OWNERS") == mended
@@ -255,10 +262,15 @@ test "a refusal has the first bad word of ten lines, and counts the rest" with s
     }
 
     refusal.add("  and 2 more\n")
+    summary = """
+      1 file would change owners.
+        added line 13 "src/**": 1 file, lost by @all, gained by @dev
+      """
+
     expect run_command(command, input: "s\nd\n") == CommandResult {
       exit_code: 1,
       stdout: "src/a.c: @all -> @dev\n",
-      stderr: refused("1 file would change owners.", refusal) + "Discarded.\n",
+      stderr: refused("{summary}\n", refusal) + "Discarded.\n",
     }
 
     expect read_file("repo/OWNERS") == original
@@ -278,10 +290,14 @@ test "an edit in Latin-1 blocks the save until its spoiled text is mended" with 
         line 3: has text that isn't UTF-8
       """
 
+    summary = """
+      1 file would change owners.
+        added line 3 "docs/**": 1 file, lost by @all, gained by @ann
+      """
+
     expect run_command(command, input: "s\ne\ns\ne\ns\n") == CommandResult {
       stdout: "docs/a.md: @all -> @ann\n".repeat(3),
-      stderr: refused("1 file would change owners.", "{refusal}\n").repeat(2)
-        + "1 file would change owners.\n{asked}Saved.\n",
+      stderr: refused("{summary}\n", "{refusal}\n").repeat(2) + "{summary}\n{asked}Saved.\n",
     }
 
     expect read_file("opened/1") == spoiled  // So the second edit changed nothing.
@@ -303,10 +319,8 @@ test "saved rules that have U+FFFD open, and can be saved once it's gone" with s
   with_edits([spoiled, "** @all # José\n"], () => {
     write_file("repo/OWNERS", spoiled)
     refusal = one_mistake("line 1: has text that isn't UTF-8")
-    expect run_command(command, input: "s\ne\ns\n") == CommandResult {
-      stderr: refused("0 files would change owners.", refusal)
-        + "0 files would change owners.\n{asked}Saved.\n",
-    }
+    expect run_command(command, input: "s\ne\ns\n")
+      == CommandResult { stderr: refused(no_changes, refusal) + "{no_changes}{asked}Saved.\n" }
 
     expect read_file("repo/OWNERS") == "** @all # José\n"
   })
@@ -641,5 +655,32 @@ test "a save writes the editor's very bytes, and is refused for each line that i
     named = entries.first_items(10)
     printed = outcome.stderr.lines().filter(line => line.starts_with("  line "))
     expect printed.join("\n") == (named + named).join("\n")
+  })
+}
+
+// Like `with_edits`, in a tree of five files with these saved rules.
+fn with_saved_rules(saved: Str, edits: [Text], scene: fn()) {
+  with_edits(edits, () => {
+    write_file("repo/OWNERS", saved)
+    write_file("repo/docs/b.md", "")
+    write_file("repo/src/net/tcp.c", "")
+    scene()
+  })
+}
+
+test "each preview says which lines move the files, compared with the saved rules" with scenarios {
+  edits: List<Text> = [
+    "** @all\ndocs/** @docs\nsrc/a.c @all @ann\n",
+    "** @all\nsrc/a.c @all @ann\n",
+  ]
+  with_saved_rules("** @all\n", edits, () => {
+    summary = """
+      3 files would change owners.
+        added line 2 "docs/**": 2 files, lost by @all, gained by @docs
+        added line 3 "src/a.c": 1 file, lost by nobody, gained by @ann
+      """
+
+    expect run_command(command, input: "e\nd\n").stderr
+      == "{summary}\n{asked}{one_change("src/a.c", "nobody", "@ann")}{asked}Discarded.\n"
   })
 }

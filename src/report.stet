@@ -3,8 +3,10 @@ import system
 import ./names { Owner }
 import ./preview { Change, Preview }
 import ./rules { Mistake }
+import ./tallies { Tally }
 
-const causes_named = 10
+const entries_shown = 10
+const owners_shown = 3
 const hex_digits = "0123456789abcdef"
 
 // A change takes just one line, which begins with its file's name.
@@ -15,40 +17,63 @@ pub fn change_line(change: Change) -> Text {
   "{printable(change.path)}: {owner_names(change.was)} -> {owner_names(change.now)}"
 }
 
+// The count of changed files, and then their causes.
 pub fn summary(preview: Preview) -> Text {
-  "{preview.changes.size.with_noun("file", "files")} would change owners."
+  heading = "{preview.changes.size.with_noun("file", "files")} would change owners."
+  causes = tallies.by_cause(preview.changes)
+  text = section(heading, causes, cause_entry)
+  if causes.size <= entries_shown { return text }
+
+  other_files = causes[entries_shown..].sum(tally => tally.file_count)
+  "{text}, for {other_files.with_noun("file", "files")}"
+}
+
+fn cause_entry(tally: Tally) -> Text {
+  cause = tally.cause
+  "{cause.kind.name} line {cause.line_number} {quoted(cause.pattern)}: "
+    + "{tally.file_count.with_noun("file", "files")}, "
+    + "lost by {top_owners(tally.lost)}, gained by {top_owners(tally.gained)}"
+}
+
+fn top_owners(file_counts: Map<Owner, Int>) -> Text {
+  owners = tallies.ranked(file_counts)
+  if owners.is_empty() { return "nobody" }
+
+  named = owners.first_items(owners_shown).join(" ")
+  if owners.size > owners_shown { "{named} {and_more(owners.size - owners_shown)}" } else { named }
 }
 
 pub fn unowned_refusal(unowned: [Text]) -> Text {
   reason = "{unowned.size.with_noun("file", "files")} would have no owner"
-  refusal(reason, unowned, path => printable(path))
+  section("Can't save, because {reason}:", unowned, path => printable(path))
 }
 
 pub fn mistakes_refusal(mistakes: [Mistake]) -> Text {
   reason = mistakes.size.with_noun("line has a mistake", "lines have mistakes")
-  refusal(reason, mistakes, mistake_entry)
+  section("Can't save, because {reason}:", mistakes, mistake_entry)
 }
 
-// Names only the first few causes, so that it doesn't push the list of changes off the screen.
-fn refusal<T>(reason: Str, causes: [T], entry: fn(T) -> Text) -> Text {
-  var text = "Can't save, because {reason}:"
-  named = causes.first_items(causes_named)
-  for cause in named { text.add("\n  {entry(cause)}") }
-  if causes.size > named.size {
-    text.add("\n  and {(causes.size - named.size).with_commas()} more")
-  }
-
+// Names only the first few items, so that it doesn't push the list of changes off the screen.
+fn section<T>(heading: Str, items: [T], entry: fn(T) -> Text) -> Text {
+  var text = copy heading
+  named = items.first_items(entries_shown)
+  for item in named { text.add("\n  {entry(item)}") }
+  if items.size > named.size { text.add("\n  {and_more(items.size - named.size)}") }
   text
 }
+
+fn and_more(count: Int) -> Text { "and {count.with_commas()} more" }
 
 fn mistake_entry(mistake: Mistake) -> Text {
   problem = match mistake.problem {
     :not_utf8 => "has text that isn't UTF-8"
-    :not_a_name(word) => "\"{in_ascii(word)}\" isn't an owner's name"
+    :not_a_name(word) => "{quoted(word)} isn't an owner's name"
   }
 
   "line {mistake.line_number}: {problem}"
 }
+
+fn quoted(word: Str) -> Text { "\"{in_ascii(word)}\"" }
 
 // Escapes more than `printable` does, since a word may look just like a name and not be one.
 fn in_ascii(word: Str) -> Text {

@@ -1,4 +1,5 @@
 import ./causes { Cause }
+import ./rules
 
 const cause = Cause { kind: :added, line_number: 1, pattern: "**" }
 
@@ -72,4 +73,43 @@ test "a long path and a long list of owners are printed whole" {
   owners: List<Owner> = List.filled_by(1000, index => "@team{index.zero_pad(3)}")
   change = Change { path, was: Set.of(owners.reversed()), now: Set.of(owners[1..]), cause }
   expect change_line(change) == "{path}: {owners.join(" ")} -> {owners[1..].join(" ")}"
+}
+
+// Returns the lines that follow the count of changed files.
+fn cause_entries(files: [Text], old_text: Str, new_text: Str) -> List<Text> {
+  preview = Preview.of(files, rules.parse(old_text), rules.parse(new_text))
+  summary(preview).lines()[1..].map(line => "{line.trim_start()}")
+}
+
+test "the cause with the most files is first, and ties go by kind and then by line" {
+  saved = "a @x\n*a @y\nb @x\nf* @x\n"
+  edited = "*a @y\na @x\n\nd @x\nc @x\n"
+  expect cause_entries(["a", "b", "c", "d", "f1", "f2"], saved, edited) == [
+    `removed line 4 "f*": 2 files, lost by @x, gained by nobody`,
+    `added line 4 "d": 1 file, lost by nobody, gained by @x`,
+    `added line 5 "c": 1 file, lost by nobody, gained by @x`,
+    `removed line 3 "b": 1 file, lost by @x, gained by nobody`,
+    `reordered line 2 "a": 1 file, lost by @y, gained by @x`,
+  ]
+}
+
+test "names go by how many files they lose or gain, then by bytes, and three are given" {
+  saved = "a @z @b @keep\nb @z @a @B @keep\nc @keep @n1\nd @n1 @n2 @n3 @keep"
+  expect cause_entries(["a", "b", "c", "d"], saved, "* @n1 @n2 @n3 @keep")
+    == [`added line 1 "*": 3 files, lost by @z @B @a and 1 more, gained by @n2 @n3 @n1`]
+}
+
+test "ten causes are named, and the rest are counted with their files" {
+  files: List<Text> = List.filled_by(1012, index => "f{index}")
+  edited = files.map(path => "{path} @x\n").join("")
+  last_entry = `added line 10 "f9": 1 file, lost by nobody, gained by @x`
+  expect cause_entries(files[..10], "", edited)[9..] == [last_entry]
+  expect cause_entries(files[..11], "", edited)[9..] == [last_entry, "and 1 more, for 1 file"]
+  expect cause_entries(files, "", edited)[9..] == [last_entry, "and 1,002 more, for 1,002 files"]
+}
+
+test "a cause's line and pattern are written as a mistake's line and word are" {
+  files: List<Text> = List.filled_by(1000, index => "é {index}")
+  expect cause_entries(files, "", "\n".repeat(1000) + `é\ * @x`)
+    == [`added line 1001 "\xc3\xa9\\ *": 1,000 files, lost by nobody, gained by @x`]
 }
