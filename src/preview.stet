@@ -1,15 +1,16 @@
 // What an edit of the rules would do to the files in the tree.
-import error
-import tasks
 import ./causes { Cause, Comparison }
+import ./interruption { fail_if_canceled }
 import ./names { Owner }
 import ./rules { Rule, deciding_rule, owners_at, owners_of }
+import ./unused { Warning }
 
 pub data Change { path: Text, was: Set<Owner>, now: Set<Owner>, cause: Cause }
 
 pub data Preview {
   changes: List<Change>,
   unowned: List<Text>,  // under the new rules, whether or not they had an owner before
+  warning: Warning,
 }
 
 // Whether it lists just the files that change owners, and just those that would have none. Both
@@ -41,9 +42,14 @@ pub fn Preview.of(files: [Text], old_rules: [Rule], new_rules: [Rule]) -> Previe
 
   comparison = Comparison(old_rules, new_rules)
   var changes = List<Change>(), unowned = List<Text>()
+  var old_is_used = List.filled(old_rules.size, false)
+  var new_is_used = List.filled(new_rules.size, false)
   for path in files {
-    if not tasks.yield_now() { fail error.other("the preview was interrupted") }
+    fail_if_canceled()
     (old_decider, new_decider) = (deciding_rule(old_rules, path), deciding_rule(new_rules, path))
+    if old_decider is some(at) { old_is_used[at] = true }
+    if new_decider is some(at) { new_is_used[at] = true }
+
     (was, now) = (owners_at(old_rules, old_decider), owners_at(new_rules, new_decider))
     if now.is_empty() { unowned.push(path) }
     if was != now {
@@ -51,5 +57,6 @@ pub fn Preview.of(files: [Text], old_rules: [Rule], new_rules: [Rule]) -> Previe
     }
   }
 
-  Preview { changes, unowned }
+  unexcused = unused.unexcused(old_rules, old_is_used, new_rules, new_is_used)
+  Preview { changes, unowned, warning: Warning.of(files, new_rules, unexcused) }
 }
