@@ -16,9 +16,9 @@ import ./tree
 // How long a run has, after a signal, to close the editor and keep the edit.
 const cleanup_time = 5s
 
-// Opens RULES in your editor, lists the files in TREE whose owners the edit would change, and asks
-// whether to save it. An edit can't be saved while any file would have no owner, or any line
-// has a mistake.
+// Opens RULES in your editor, lists the files in TREE whose owners the edit would change, says
+// which lines move them and which rules would be unused, and asks whether to save it. An edit can't
+// be saved while any file would have no owner, or any line has a mistake.
 data Options {
   rules: cli.File,  // the rules file
   tree: cli.File,   // the folder that the patterns start from
@@ -118,6 +118,7 @@ fn show(preview: Preview, mistakes: [Mistake]) {
 
   output.print_list(preview.changes.map(report.change_line))
   io.print_error(report.summary(preview))
+  if preview.warning.count > 0 { io.print_error(report.unused_warning(preview.warning)) }
   print_refusals(mistakes, preview.unowned)
 }
 

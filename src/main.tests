@@ -23,6 +23,10 @@ fn one_change(pattern: Str, lost: Str, gained: Str) -> Text {
 const good_summary = one_change("docs/*", "@all", "@docs")
 const no_changes = "0 files would change owners.\n"
 
+fn one_unused(entry: Str) -> Text { "Warning: 1 rule would be unused:\n  {entry}\n" }
+
+const gone_is_unused = one_unused(`line 4: "gone/**" matches no file`)
+
 fn edited_file() -> Path {
   "{Env.get("APP_FILE") else panic("the editor is given a file")}"
 }
@@ -210,8 +214,10 @@ test "a word that isn't a name blocks the save, even if its rule matches no file
   with_edits(["** @all\n\n# a comment\ngone/** @ann {word}\n"], () => {
     printed = word.replace("\u{200b}", `\xe2\x80\x8b`)
     refusal = one_mistake("line 4: \"{printed}\" isn't an owner's name")
-    expect run_command(command, input: "s\nd\n")
-      == CommandResult { exit_code: 1, stderr: refused(no_changes, refusal) + "Discarded.\n" }
+    expect run_command(command, input: "s\nd\n") == CommandResult {
+      exit_code: 1,
+      stderr: refused(no_changes + gone_is_unused, refusal) + "Discarded.\n",
+    }
 
     expect read_file("repo/OWNERS") == original
   })
@@ -221,7 +227,7 @@ test "a word that can't be seen is no mistake" with scenarios {
   edited = "** @all\n\n# a comment\ngone/** @ann \u{200b}\n"
   with_edits([edited], () => {
     expect run_command(command, input: "s\n")
-      == CommandResult { stderr: "{no_changes}{asked}Saved.\n" }
+      == CommandResult { stderr: "{no_changes}{gone_is_unused}{asked}Saved.\n" }
     expect read_file("repo/OWNERS") == edited
   })
 }
@@ -262,11 +268,17 @@ test "a refusal has the first bad word of ten lines, and counts the rest" with s
     }
 
     refusal.add("  and 2 more\n")
-    summary = """
+    var summary = """
       1 file would change owners.
         added line 13 "src/**": 1 file, lost by @all, gained by @dev
+      Warning: 11 rules would be unused:
       """
 
+    for number in 2..=11 {
+      summary.add("\n  line {number}: \"src/**\" is always overridden, as for src/a.c by line 13")
+    }
+
+    summary.add("\n  and 1 more")
     expect run_command(command, input: "s\nd\n") == CommandResult {
       exit_code: 1,
       stdout: "src/a.c: @all -> @dev\n",
@@ -653,7 +665,8 @@ test "a save writes the editor's very bytes, and is refused for each line that i
     expect outcome.exit_code == if entries.is_empty() { 0 } else { 1 }
 
     named = entries.first_items(10)
-    printed = outcome.stderr.lines().filter(line => line.starts_with("  line "))
+    refusals = outcome.stderr.cut_text("Can't save").1 else ""  // The warning comes before them.
+    printed = refusals.lines().filter(line => line.starts_with("  line "))
     expect printed.join("\n") == (named + named).join("\n")
   })
 }
@@ -682,5 +695,139 @@ test "each preview says which lines move the files, compared with the saved rule
 
     expect run_command(command, input: "e\nd\n").stderr
       == "{summary}\n{asked}{one_change("src/a.c", "nobody", "@ann")}{asked}Discarded.\n"
+  })
+}
+
+// Discards the edit, and returns all that standard error had before the question.
+fn explanation() -> Text {
+  outcome = run_command(command, input: "d\n")
+  outcome.stderr.strip_suffix("\n{asked}Discarded.\n") else panic("the question is asked")
+}
+
+test "a removed rule and a reordered one are causes, and an overridden one is unused"
+    with scenarios {
+  saved = "** @all\ndocs/** @docs\nsrc/** @dev\n**/*.c @c\n"
+  with_saved_rules(saved, ["** @all\n**/*.c @c\nsrc/** @dev\n"], () => {
+    expect explanation() == """
+      4 files would change owners.
+        removed line 2 "docs/**": 2 files, lost by @docs, gained by @all
+        reordered line 3 "src/**": 2 files, lost by @c, gained by @dev
+      Warning: 1 rule would be unused:
+        line 2: "**/*.c" is always overridden, as for src/a.c by line 3
+      """
+  })
+}
+
+test "rules that match nothing get a warning with suggestions, and can be saved" with scenarios {
+  edited = "** @all\ndcos/** @docs\ndocs/ @docs\n/src @dev\n*.c @c\ndocs/**\u{a0}@docs\n"
+  with_saved_rules("** @all\n", [edited], () => {
+    warning = """
+      Warning: 5 rules would be unused:
+        line 2: "dcos/**" matches no file
+        line 3: "docs/" matches no file, but "docs/**" would
+        line 4: "/src" matches no file, but "/src/**" would
+        line 5: "*.c" matches no file, but "**/*.c" would
+        line 6: "docs/**\\xc2\\xa0@docs" matches no file
+      """
+
+    expect run_command(command, input: "s\n")
+      == CommandResult { stderr: "{no_changes}{warning}\n{asked}Saved.\n" }
+    expect read_file("repo/OWNERS") == edited
+  })
+}
+
+test "an unused saved rule excuses one that's like it, and no other" with scenarios {
+  (edited, warning) = each(
+    ("# on top\n** @all\nold/**  @y @x # keep\n", ""),
+    ("** @all\nold/** @x @y\nold/** @x @y\n", one_unused(`line 3: "old/**" matches no file`)),
+    ("** @all\nold/** @x\n", one_unused(`line 2: "old/**" matches no file`)),
+  )
+  with_saved_rules("** @all\nold/** @x @y\n", [edited], () => {
+    expect explanation() + "\n" == no_changes + warning
+  })
+}
+
+test "the causes and the warning come before the refusals, and aren't repeated" with scenarios {
+  with_saved_rules("** @all\n", ["OWNERS @all\n\ndocs/** @docs,\ngone/** @x\n"], () => {
+    summary = """
+      4 files would change owners.
+        added line 3 "docs/**": 2 files, lost by @all, gained by nobody
+        removed line 1 "**": 2 files, lost by @all, gained by nobody
+      """
+
+    refusals = """
+      Can't save, because 1 line has a mistake:
+        line 3: "@docs," isn't an owner's name
+      Can't save, because 4 files would have no owner:
+        docs/a.md
+        docs/b.md
+        src/a.c
+        src/net/tcp.c
+      """
+
+    expect run_command(command, input: "s\nd\n").stderr
+      == refused("{summary}\n{gone_is_unused}", "{refusals}\n") + "Discarded.\n"
+  })
+}
+
+test "ten causes, three names and ten unused rules are given, and the rest counted" with scenarios {
+  var edited = "** @all\n", causes = "", unused_rules = ""
+  for number in 1..=12 {
+    (file, team) = ("f{number.zero_pad(2)}", "@t{min(number, 11).zero_pad(2)}")
+    edited.add("{file} {team}\n")
+    if number > 10 { continue }
+    line = "line {number + 1}"
+    causes.add("  added {line} \"{file}\": 1 file, lost by @all, gained by {team}\n")
+    unused_rules.add("  {line}: \"{file}\" is always overridden, as for {file} by line 14\n")
+  }
+
+  with_saved_rules("** @all\n", [edited, "{edited}f* @x\n"], () => {
+    for number in 1..=12 { write_file("repo/f{number.zero_pad(2)}", "") }
+    expect run_command(command, input: "s\n").stderr
+      == "12 files would change owners.\n{causes}  and 2 more, for 2 files\n{asked}Saved.\n"
+    expect explanation()
+      == "12 files would change owners.\n"
+        + "  added line 14 \"f*\": 12 files, lost by @t11 @t01 @t02 and 8 more, gained by @x\n"
+        + "Warning: 12 rules would be unused:\n{unused_rules}  and 2 more"
+  })
+}
+
+const tree_changed = "Not saved yet, because the tree has changed since that preview.\n"
+
+// Makes a file while the question waits, and then saves. Returns what standard error had from the
+// first question on.
+fn save_after_making(path: Str) -> Text {
+  process = start_command(command)
+  expect becomes_true(10s, () => process.stderr().ends_with(asked))
+  seen = process.stderr().size
+  write_file("repo/{path}", "")
+  process.type_text("s\ns\n")
+  expect process.wait_for_exit(10s) == 0
+  process.stderr()[seen..]
+}
+
+test "a new file that ends the warning is previewed before the save" with scenarios {
+  edited = "** @all\nnew/** @all\n"
+  with_saved_rules("** @all\n", [edited, edited], () => {
+    expect explanation() + "\n" == no_changes + one_unused(`line 2: "new/**" matches no file`)
+    expect save_after_making("new/x") == "{tree_changed}{no_changes}{asked}Saved.\n"
+    expect read_file("repo/OWNERS") == edited
+  })
+}
+
+test "so is one that only changes a suggestion, or the file that the warning names" with scenarios {
+  (edited, entry) = each(
+    ("new @all\n** @all\n", `line 1: "new" matches no file, but "new/**" would`),
+    ("**/*.c @all\n** @all\n", `line 1: "**/*.c" is always overridden, as for new/x.c by line 2`),
+  )
+  with_saved_rules("** @all\n", [edited], () => {
+    expect save_after_making("new/x.c")
+      == "{tree_changed}{no_changes}{one_unused(entry)}{asked}Saved.\n"
+  })
+}
+
+test "a new file doesn't hold up the save if the warning reads the same" with scenarios {
+  with_saved_rules("** @all\n", ["gone @all\n".repeat(10) + "new/** @all\n** @all\n"], () => {
+    expect save_after_making("new/x") == "Saved.\n"
   })
 }

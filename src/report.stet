@@ -4,6 +4,7 @@ import ./names { Owner }
 import ./preview { Change, Preview }
 import ./rules { Mistake }
 import ./tallies { Tally }
+import ./unused { UnusedRule, Warning }
 
 const entries_shown = 10
 const owners_shown = 3
@@ -43,6 +44,21 @@ fn top_owners(file_counts: Map<Owner, Int>) -> Text {
   if owners.size > owners_shown { "{named} {and_more(owners.size - owners_shown)}" } else { named }
 }
 
+pub fn unused_warning(warning: Warning) -> Text {
+  heading = "Warning: {warning.count.with_noun("rule", "rules")} would be unused:"
+  counted_section(heading, warning.named, warning.count, unused_entry)
+}
+
+fn unused_entry(rule: UnusedRule) -> Text {
+  reason = match rule.reason {
+    :no_match(none) => "matches no file"
+    :no_match(some(suggestion)) => "matches no file, but {quoted(suggestion)} would"
+    :overridden(path, line) => "is always overridden, as for {printable(path)} by line {line}"
+  }
+
+  "line {rule.line_number}: {quoted(rule.pattern)} {reason}"
+}
+
 pub fn unowned_refusal(unowned: [Text]) -> Text {
   reason = "{unowned.size.with_noun("file", "files")} would have no owner"
   section("Can't save, because {reason}:", unowned, path => printable(path))
@@ -55,10 +71,13 @@ pub fn mistakes_refusal(mistakes: [Mistake]) -> Text {
 
 // Names only the first few items, so that it doesn't push the list of changes off the screen.
 fn section<T>(heading: Str, items: [T], entry: fn(T) -> Text) -> Text {
+  counted_section(heading, items.first_items(entries_shown), items.size, entry)
+}
+
+fn counted_section<T>(heading: Str, named: [T], count: Int, entry: fn(T) -> Text) -> Text {
   var text = copy heading
-  named = items.first_items(entries_shown)
   for item in named { text.add("\n  {entry(item)}") }
-  if items.size > named.size { text.add("\n  {and_more(items.size - named.size)}") }
+  if count > named.size { text.add("\n  {and_more(count - named.size)}") }
   text
 }
 

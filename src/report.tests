@@ -113,3 +113,14 @@ test "a cause's line and pattern are written as a mistake's line and word are" {
   expect cause_entries(files, "", "\n".repeat(1000) + `é\ * @x`)
     == [`added line 1001 "\xc3\xa9\\ *": 1,000 files, lost by nobody, gained by @x`]
 }
+
+test "a warning writes a file as the list does, and a pattern as a mistake does" {
+  edited = "\n".repeat(1000) + "é/*\né\n**\n" + "gone\n".repeat(1008)
+  lines = unused_warning(Preview.of(["é/a\nb"], [], rules.parse(edited)).warning).lines()
+  expect lines[..3] == [
+    "Warning: 1,010 rules would be unused:",
+    `  line 1001: "\xc3\xa9/*" is always overridden, as for é/a\x0ab by line 1003`,
+    `  line 1002: "\xc3\xa9" matches no file, but "\xc3\xa9/**" would`,
+  ]
+  expect lines[10..] == [`  line 1011: "gone" matches no file`, "  and 1,000 more"]
+}
