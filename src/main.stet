@@ -112,19 +112,14 @@ fn open_editor(text: Str) -> Text {
 
 fn show(preview: Preview, mistakes: [Mistake]) {
   claim if succeeds { output.print_list returned _ }
-  claim before output.print_list(lines) {
+  claim before output.print_list(lines, _) {
     lines == preview.changes.map(report.change_line) and output.print_list never called
   }
 
-  output.print_list(preview.changes.map(report.change_line))
-  io.print_error(report.summary(preview))
-  if preview.warning.count > 0 { io.print_error(report.unused_warning(preview.warning)) }
-  print_refusals(mistakes, preview.unowned)
-}
-
-fn print_refusals(mistakes: [Mistake], unowned: [Text]) {
-  if not mistakes.is_empty() { io.print_error(report.mistakes_refusal(mistakes)) }
-  if not unowned.is_empty() { io.print_error(report.unowned_refusal(unowned)) }
+  footer = report.footer(preview, mistakes)
+  lines_after_count = footer.lines()[1..]
+  output.print_list(preview.changes.map(report.change_line), lines_after_count)
+  io.print_error(footer)
 }
 
 // Previews the draft until the maintainer makes a choice that's allowed.
@@ -149,7 +144,7 @@ fn review(top: Path, original: Str, draft: Str) -> question.Choice {
     } else if mistakes.is_empty() and current.unowned.is_empty() {
       return :save
     } else {
-      print_refusals(mistakes, current.unowned)
+      io.print_error(report.refusals(mistakes, current.unowned).join("\n"))
     }
   }
 }

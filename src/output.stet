@@ -3,11 +3,12 @@ import io
 import unicode
 import user
 
-// The summary and the question come after the list.
+// The count of changed files and the question come after the list.
 const rows_after_list = 3
 
-// The whole list reaches the pager or standard output, and nothing else does.
-pub fn print_list(lines: [Text]) {
+// The whole list reaches the pager or standard output, and nothing else does. `notes` are the lines
+// that the caller will print between the count and the question, which need room too.
+pub fn print_list(lines: [Text], notes: [Str]) {
   claim if succeeds { page returned _ or io.write_stdout returned _ }
   claim before page(text) { text.bytes == listing(lines) and page never called }
   claim before io.write_stdout(text) {
@@ -18,7 +19,7 @@ pub fn print_list(lines: [Text]) {
 
   var text = ""
   for line in lines { text.add("{line}\n") }
-  if needs_pager(lines) {
+  if needs_pager(lines, notes) {
     // Nobody should be asked about a list that they couldn't see.
     page(text) catch e {
       io.write_stdout(text)
@@ -33,26 +34,36 @@ spec fn listing(lines: [Text]) -> [u8] { lines.flat_map(line => line.bytes + ['\
 
 fn page(text: Str) { user.any_pager(add => add(text)) }
 
-fn needs_pager(lines: [Text]) -> Bool {
+fn needs_pager(lines: [Text], notes: [Str]) -> Bool {
   if not Terminal.is_terminal(:output) { return false }
   match Terminal.size(:output) {
-    :ok(columns, rows) if columns > 0 and rows > 0 => is_long(lines, columns, rows)
-    else => is_long(lines, columns: 80, rows: 24)
+    :ok(columns, rows) if columns > 0 and rows > 0 => is_long(lines, notes, columns, rows)
+    else => is_long(lines, notes, columns: 80, rows: 24)
   }
 }
 
-fn is_long(lines: [Text], columns: Int, rows: Int) -> Bool {
-  list_rows = lines.sum(line => unicode.display_width(line).ceil_div(columns))
-  list_rows > 0 and list_rows + rows_after_list > rows
+fn is_long(lines: [Text], notes: [Str], columns: Int, rows: Int) -> Bool {
+  list_rows = lines.sum(line => height(line, columns))
+  note_rows = notes.sum(note => height(note, columns))
+  list_rows > 0 and list_rows + note_rows + rows_after_list > rows
 }
 
+fn height(line: Str, columns: Int) -> Int { unicode.display_width(line).ceil_div(columns) }
+
 test "a list is long if it doesn't fit on the screen with the question" {
-  expect not is_long(List.filled(21, "a"), columns: 80, rows: 24)
-  expect is_long(List.filled(22, "a"), columns: 80, rows: 24)
-  expect not is_long([], columns: 80, rows: 1)
+  expect not is_long(List.filled(21, "a"), [], columns: 80, rows: 24)
+  expect is_long(List.filled(22, "a"), [], columns: 80, rows: 24)
+  expect not is_long([], [], columns: 80, rows: 1)
 }
 
 test "a line that wraps counts as several" {
-  expect not is_long(List.filled(11, "a".repeat(80)), columns: 80, rows: 24)
-  expect is_long(List.filled(11, "a".repeat(81)), columns: 80, rows: 24)
+  expect not is_long(List.filled(11, "a".repeat(80)), [], columns: 80, rows: 24)
+  expect is_long(List.filled(11, "a".repeat(81)), [], columns: 80, rows: 24)
+}
+
+test "the notes take rows from the list, but never send an empty one to the pager" {
+  wide = "a".repeat(81)
+  expect not is_long(List.filled(18, "a"), ["a", wide[..]], columns: 80, rows: 24)
+  expect is_long(List.filled(19, "a"), ["a", wide[..]], columns: 80, rows: 24)
+  expect not is_long([], [wide[..]], columns: 80, rows: 1)
 }

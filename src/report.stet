@@ -18,8 +18,23 @@ pub fn change_line(change: Change) -> Text {
   "{printable(change.path)}: {owner_names(change.was)} -> {owner_names(change.now)}"
 }
 
+// All that comes between the list and the question. Its first line is the count of changed files.
+pub fn footer(preview: Preview, mistakes: [Mistake]) -> Text {
+  var sections: List<Text> = [summary(preview)]
+  if preview.warning.count > 0 { sections.push(unused_warning(preview.warning)) }
+  sections.append(refusals(mistakes, preview.unowned))
+  sections.join("\n")
+}
+
+pub fn refusals(mistakes: [Mistake], unowned: [Text]) -> List<Text> {
+  var sections = List<Text>()
+  if not mistakes.is_empty() { sections.push(mistakes_refusal(mistakes)) }
+  if not unowned.is_empty() { sections.push(unowned_refusal(unowned)) }
+  sections
+}
+
 // The count of changed files, and then their causes.
-pub fn summary(preview: Preview) -> Text {
+fn summary(preview: Preview) -> Text {
   heading = "{preview.changes.size.with_noun("file", "files")} would change owners."
   causes = tallies.by_cause(preview.changes)
   text = section(heading, causes, cause_entry)
@@ -44,7 +59,7 @@ fn top_owners(file_counts: Map<Owner, Int>) -> Text {
   if owners.size > owners_shown { "{named} {and_more(owners.size - owners_shown)}" } else { named }
 }
 
-pub fn unused_warning(warning: Warning) -> Text {
+fn unused_warning(warning: Warning) -> Text {
   heading = "Warning: {warning.count.with_noun("rule", "rules")} would be unused:"
   counted_section(heading, warning.named, warning.count, unused_entry)
 }
@@ -59,12 +74,12 @@ fn unused_entry(rule: UnusedRule) -> Text {
   "line {rule.line_number}: {quoted(rule.pattern)} {reason}"
 }
 
-pub fn unowned_refusal(unowned: [Text]) -> Text {
+fn unowned_refusal(unowned: [Text]) -> Text {
   reason = "{unowned.size.with_noun("file", "files")} would have no owner"
   section("Can't save, because {reason}:", unowned, path => printable(path))
 }
 
-pub fn mistakes_refusal(mistakes: [Mistake]) -> Text {
+fn mistakes_refusal(mistakes: [Mistake]) -> Text {
   reason = mistakes.size.with_noun("line has a mistake", "lines have mistakes")
   section("Can't save, because {reason}:", mistakes, mistake_entry)
 }

@@ -1,18 +1,23 @@
 #!/usr/bin/env python3
 """Runs the built program, $PROGRAM, on a real terminal with a real editor and pager."""
 import contextlib
+import fcntl
 import os
 import pty
 import re
 import select
+import shutil
 import signal
+import struct
 import tempfile
+import termios
 import time
 from itertools import product
 from pathlib import Path
 
 ORIGINAL = "** @all\n"
 QUESTION = "[s/e/d]"
+ROWS, COLUMNS = 24, 80
 RULES = Path("repo/OWNERS")
 PAGED = Path("paged")
 STOP_SIGNALS = [signal.SIGINT, signal.SIGHUP, signal.SIGTERM]
@@ -31,6 +36,7 @@ class Session:
             # The program would go on ignoring any signal that this script was started to ignore.
             for number in STOP_SIGNALS:
                 signal.signal(number, signal.SIG_DFL)
+            fcntl.ioctl(0, termios.TIOCSWINSZ, struct.pack("4H", ROWS, COLUMNS, 0, 0))
             os.environ.update(TERM=term, VISUAL=editor, PAGER=pager)
             os.environ.update(TMPDIR=str(self.temp_folder))
             if stdout:
@@ -81,6 +87,30 @@ assert "->" not in session.answer(QUESTION, "s\r")
 assert session.finish("Saved.") == 0
 assert PAGED.read_text().splitlines() == [f"{path}: @all -> @bob" for path in sources]
 assert RULES.read_text() == ORIGINAL + "src/00.c @ann\nsrc/* @bob\n"
+
+# The causes, the warning and the refusals take rows from the list, and come after the pager closes.
+for rule, gained, most_printed in [
+    ("docs/** @docs", "@docs", 20),
+    ("docs/** @docs @writers-of-the-guides", "@docs @writers-of-the-guides", 19),  # It wraps.
+    ("docs/** @docs TODO", "@docs", 18),
+    (r"docs/** @docs\ngone @ann", "@docs", 18),
+]:
+    for count in [most_printed, most_printed + 1]:
+        Path("repo/docs").mkdir()
+        for number in range(count):
+            Path(f"repo/docs/{number}").touch()
+        editor = f"edit() {{ printf '{rule}' >> \"$1\"; }}; edit"
+        session = Session(pager="cat > paged; echo closed", editor=editor)
+        shown = session.answer(QUESTION, "d\r").replace("\r\n", "\n")
+        assert session.finish("Discarded.") == 1
+        summary = f"{count} files would change owners.\n"
+        summary += f'  added line 2 "docs/**": {count} files, lost by @all, gained by {gained}\n'
+        if count == most_printed:
+            assert not PAGED.exists() and shown.count("->") == count and summary in shown, shown
+        else:
+            assert PAGED.read_text().count("->") == count and "->" not in shown, shown
+            assert f"closed\n{summary}" in shown, shown
+        shutil.rmtree("repo/docs")
 
 # If the list is sent to a file, the editor is still on the screen, and the file has only the list.
 session = Session(pager="cat", stdout="list")
