@@ -5,6 +5,9 @@ import ./rules { Likeness, Rule, deciding_rule }
 
 const max_named = 10
 
+// Checking for a signal costs more than trying most patterns on one file.
+const files_per_check = 64
+
 // Holds only what's printed, so two warnings are equal just if they read the same.
 pub data Warning { count: Int, named: List<UnusedRule> }
 
@@ -62,8 +65,8 @@ fn suggestion(files: [Text], written: Str) -> Text? {
 }
 
 fn first_match(files: [Text], pattern: Pattern) -> Text? {
-  for path in files {
-    fail_if_canceled()
+  for at, path in files {
+    if at % files_per_check == 0 { fail_if_canceled() }
     if pattern.matches(path) { return path }
   }
 

@@ -1,5 +1,5 @@
 #!/usr/bin/env python3
-"""Runs the built program, $PROGRAM, on 50,000 files and 2,000 rules, and checks its whole list."""
+"""Runs the built program, $PROGRAM, on 50,000 files and 2,000 rules, and checks what it prints."""
 import os
 import pty
 import subprocess
@@ -57,6 +57,24 @@ outcome = run("** @new\n", "s\n")
 expect_save(outcome, "** @new\n")
 assert outcome.stdout.splitlines() == changes(owners, "@new")
 
+# The teams' rules are overridden then. Those for vendors were already unused, and are excused.
+last_line = len(rules) + 1
+overridden = [("**", "OWNERS")] + [
+    (f"services/team{team}/**", f"services/team{team}/internal/handlers/request_0.go")
+    for team in range(9)
+]
+assert outcome.stderr.splitlines()[:-2] == [
+    "50,001 files would change owners.",
+    f'  added line {last_line} "**": 50,001 files, '
+    "lost by @team0 @team1 @team10 and 1,998 more, gained by @new",
+    "Warning: 2,001 rules would be unused:",
+    *(
+        f'  line {line}: "{pattern}" is always overridden, as for {path} by line {last_line}'
+        for line, (pattern, path) in enumerate(overridden, 1)
+    ),
+    "  and 1,991 more",
+], outcome.stderr
+
 _, terminal = pty.openpty()
 expect_save(run("** @new\n", "s\n", stdout=terminal, pager="cat > paged"), "** @new\n")
 assert Path("paged").read_text().splitlines() == changes(owners, "@new")
@@ -64,6 +82,27 @@ assert Path("paged").read_text().splitlines() == changes(owners, "@new")
 # The maintainer can quit the pager long before the end, and still save.
 expect_save(run("** @new\n", "s\n", stdout=terminal, pager="head -n 1 > paged"), "** @new\n")
 assert Path("paged").read_text() == "OWNERS: @all -> @new\n"
+
+# There can be thousands of causes, and thousands of rules that match nothing.
+added = "".join(f"services/team{team}/**/*_1.go @go\nteam{team}/** @go\n" for team in range(TEAMS))
+outcome = run(added, "s\n")
+expect_save(outcome, added)
+assert outcome.stderr.splitlines()[:-2] == [
+    "2,000 files would change owners.",
+    *(
+        f'  added line {last_line + 2 * team} "services/team{team}/**/*_1.go": 1 file, '
+        f"lost by @team{team}, gained by @go"
+        for team in range(10)
+    ),
+    "  and 1,990 more, for 1,990 files",
+    "Warning: 2,000 rules would be unused:",
+    *(
+        f'  line {last_line + 2 * team + 1}: "team{team}/**" matches no file, '
+        f'but "**/team{team}/**" would'
+        for team in range(10)
+    ),
+    "  and 1,990 more",
+], outcome.stderr
 
 # One unowned file at the very end of the tree blocks the save.
 outcome = run(f"{max(owners)}\n", "s\nd\n")
