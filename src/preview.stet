@@ -16,6 +16,8 @@ pub data Preview {
 // Whether it lists just the files that change owners, and just those that would have none. Both
 // lists keep the order of `files`.
 pub spec fn Preview.is_of(self, files: [Text], old_rules: [Rule], new_rules: [Rule]) -> Bool {
+  opaque
+
   @changes.map(change => change.path)
       == files.filter(path => owners_of(old_rules, path) != owners_of(new_rules, path))
     and @unowned == files.filter(path => owners_of(new_rules, path).is_empty())
