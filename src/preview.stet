@@ -13,8 +13,8 @@ pub data Preview {
   warning: Warning,
 }
 
-// Whether it lists just the files that change owners, and just those that would have none. Both
-// lists keep the order of `files`.
+// Whether it lists just the files that change owners, each with its cause, and just those that
+// would have none. Both lists keep the order of `files`.
 pub spec fn Preview.is_of(self, files: [Text], old_rules: [Rule], new_rules: [Rule]) -> Bool {
   opaque
 
@@ -24,6 +24,7 @@ pub spec fn Preview.is_of(self, files: [Text], old_rules: [Rule], new_rules: [Ru
     and every change in @changes {
       change.was == owners_of(old_rules, change.path)
         and change.now == owners_of(new_rules, change.path)
+        and change.cause.explains(change.path, old_rules, new_rules)
     }
 }
 

@@ -70,8 +70,20 @@ fn parse_line(line: Str, line_number: Int) -> Rule? {
   Rule { line_number, written: pattern, pattern: Pattern.parse(pattern), owners }
 }
 
+pub spec fn Rule.is_like(self, other: Rule) -> Bool {
+  @written == other.written and @owners == other.owners
+}
+
 pub fn Rule.likeness(self) -> Likeness {
   Likeness { written: @written, sorted_owners: @owners.keys().sorted() }
+}
+
+pub proof fn likeness_tells_alike(a: Rule, b: Rule) {
+  claim (a.likeness() == b.likeness()) == a.is_like(b)
+
+  if a.owners == b.owners {
+    same_members_sorted(a.likeness().sorted_owners, b.likeness().sorted_owners, (x, y) => x < y)
+  }
 }
 
 // Returns them in order. Lines are numbered from 1, counting blank lines and comments.
@@ -198,6 +210,13 @@ pub fn owners_of(rules: [Rule], path: Str) -> Set<Owner> {
 
 // Returns the position of the last rule that matches.
 pub fn deciding_rule(rules: [Rule], path: Str) -> Int? {
+  claim (result is none) == rules.all(rule => not rule.pattern.matches(path))
+  claim if result is some(at) {
+    0 <= at < rules.size
+      and rules[at].pattern.matches(path)
+      and every later in at + 1..rules.size { not rules[later].pattern.matches(path) }
+  }
+
   rules.find_last_where(rule => rule.pattern.matches(path))
 }
 

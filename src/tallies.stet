@@ -13,8 +13,25 @@ pub data Tally {
 
 // Returns one for each cause. The one with the most files is first, and ties go by kind and line.
 pub fn by_cause(changes: [Change]) -> List<Tally> {
+  // Each file is counted under exactly one cause, so the counts add up.
+  claim every change in changes { result.any(tally => tally.cause == change.cause) }
+  claim result.all_distinct(tally => tally.cause)
+  claim every tally in result {
+    0 < tally.file_count == changes.count(change => change.cause == tally.cause)
+  }
+
+  claim result.sum(tally => tally.file_count) == changes.size
+
   var tallies = Map<Cause, Tally>()
-  for change in changes {
+  for at, change in changes {
+    invariant every cause, tally in tallies {
+      tally.cause == cause
+        and 0 < tally.file_count == changes[..at].count(done => done.cause == cause)
+    }
+
+    invariant every done in changes[..at] { tallies.has(done.cause) }
+    invariant tallies.values().sum(tally => tally.file_count) == at
+
     tallies.get_or_insert_by(change.cause, () => Tally { cause: change.cause }).add(change)
   }
 
@@ -23,6 +40,8 @@ pub fn by_cause(changes: [Change]) -> List<Tally> {
 }
 
 fn Tally.add(edit self, change: Change) {
+  claim @cause == old @cause and @file_count == old @file_count + 1
+
   @file_count += 1
   for owner in change.was {
     if not change.now.has(owner) { @lost.increment(owner) }
