@@ -26,6 +26,7 @@ pub spec fn Preview.is_of(self, files: [Text], old_rules: [Rule], new_rules: [Ru
         and change.now == owners_of(new_rules, change.path)
         and change.cause.explains(change.path, old_rules, new_rules)
     }
+    and @warning.is_of(files, old_rules, new_rules)
 }
 
 // Fails if it's canceled, since a large tree takes a while.
@@ -43,11 +44,23 @@ pub fn Preview.of(files: [Text], old_rules: [Rule], new_rules: [Rule]) -> Previe
     }
   }
 
+  // Nobody is told that a line is unused while a file depends on it.
+  claim if succeeds and new_rules.all_distinct(rule => rule.line_number) {
+    every path in files {
+      if deciding_rule(new_rules, path) is some(at) {
+        every entry in result.warning.named { entry.line_number != new_rules[at].line_number }
+      }
+    }
+  }
+
   comparison = Comparison(old_rules, new_rules)
   var changes = List<Change>(), unowned = List<Text>()
   var old_is_used = List.filled(old_rules.size, false)
   var new_is_used = List.filled(new_rules.size, false)
-  for path in files {
+  for index, path in files {
+    invariant old_is_used == unused.usage(old_rules, files[..index])
+    invariant new_is_used == unused.usage(new_rules, files[..index])
+
     fail_if_canceled()
     (old_decider, new_decider) = (deciding_rule(old_rules, path), deciding_rule(new_rules, path))
     if old_decider is some(at) { old_is_used[at] = true }

@@ -39,8 +39,12 @@ pub fn parse(text: Str) -> List<Rule> {
     range_list(0, lines.size).filter_map(index => parse_line(lines[index], index + 1)),
   )
 
+  claim result.all_distinct(rule => rule.line_number)
+
   var rules = List<Rule>()
   for index, line in text.lines() {
+    invariant every rule in rules { rule.line_number <= index }
+
     if parse_line(line, index + 1) is some(rule) { rules.push(rule) }
   }
 

@@ -1,7 +1,7 @@
 // The rules in an edit that would decide no file, and why.
 import ./interruption { fail_if_canceled }
 import ./patterns { Pattern }
-import ./rules { Likeness, Rule, deciding_rule }
+import ./rules { Likeness, Rule, deciding_rule, likeness_tells_alike }
 
 const max_named = 10
 
@@ -15,6 +15,43 @@ pub data UnusedRule { line_number: Int, pattern: Text, reason: Reason }
 
 pub type Reason = no_match(suggestion: Text?) | overridden(first_file: Text, by_line: Int)
 
+// Whether it counts just the unused rules that aren't excused, and names the first ten.
+pub spec fn Warning.is_of(self, files: [Text], old_rules: [Rule], new_rules: [Rule]) -> Bool {
+  positions = due_a_warning(old_rules, usage(old_rules, files), new_rules, usage(new_rules, files))
+  @count == positions.size
+    and @named.size == min(positions.size, 10)
+    and every index, entry in @named { entry.is_at(new_rules[positions[index]]) }
+}
+
+spec fn UnusedRule.is_at(self, rule: Rule) -> Bool {
+  @line_number == rule.line_number and @pattern == rule.written
+}
+
+// Says for each rule whether it's the deciding rule of any file.
+pub spec fn usage(rules: [Rule], files: [Text]) -> [Bool] {
+  range_list(0, rules.size).map(at => files.any(path => deciding_rule(rules, path) == at))
+}
+
+// An unused rule is due a warning if the earlier ones that are like it have taken all its excuses.
+spec fn due_a_warning(
+  old_rules: [Rule],
+  old_is_used: [Bool],
+  new_rules: [Rule],
+  new_is_used: [Bool],
+) -> [Int] {
+  range_list(0, new_rules.size).filter(
+    at => new_is_used.get(at) == false
+      and unused_like(new_rules[at], new_rules, new_is_used, at)
+        >= unused_like(new_rules[at], old_rules, old_is_used, old_rules.size)
+  )
+}
+
+// How many of the rules before `end` are unused, and like this one.
+spec fn unused_like(rule: Rule, rules: [Rule], is_used: [Bool], end: Int) -> Int {
+  range_list(0, end)
+    .count(at => is_used.get(at) == false and at < rules.size and rules[at].is_like(rule))
+}
+
 // Returns the positions of the edit's unused rules, in order. Each unused saved rule excuses the
 // earliest one that's like it. The Bools say whether each rule decides a file.
 pub fn unexcused(
@@ -23,13 +60,44 @@ pub fn unexcused(
   new_rules: [Rule],
   new_is_used: [Bool],
 ) -> List<Int> {
+  claim result == due_a_warning(old_rules, old_is_used, new_rules, new_is_used)
+
   var excuses = Map<Likeness, Int>()
   for at, rule in old_rules {
+    invariant every other in new_rules {
+      (excuses.get(other.likeness()) else 0) == unused_like(other, old_rules, old_is_used, at)
+    }
+
+    prove every other in new_rules {
+      (rule.likeness() == other.likeness()) == rule.is_like(other)
+    } by {
+      likeness_tells_alike(rule, other)
+    }
+
     if not old_is_used[at] { excuses.increment(rule.likeness()) }
   }
 
   var positions = List<Int>()
   for at, rule in new_rules {
+    invariant positions == range_list(0, at).filter(
+      done => new_is_used.get(done) == false
+        and unused_like(new_rules[done], new_rules, new_is_used, done)
+          >= unused_like(new_rules[done], old_rules, old_is_used, old_rules.size)
+    )
+    invariant every other in new_rules {
+      (excuses.get(other.likeness()) else 0) == max(
+        0,
+        unused_like(other, old_rules, old_is_used, old_rules.size)
+          - unused_like(other, new_rules, new_is_used, at),
+      )
+    }
+
+    prove every other in new_rules {
+      (rule.likeness() == other.likeness()) == rule.is_like(other)
+    } by {
+      likeness_tells_alike(rule, other)
+    }
+
     if new_is_used[at] { continue }
     edit excuses_left = excuses.get_or_insert(rule.likeness(), 0)
     if excuses_left > 0 { excuses_left -= 1 } else { positions.push(at) }
@@ -40,6 +108,12 @@ pub fn unexcused(
 
 // Explains only the rules that are named, since each takes up to three passes over the files.
 pub fn Warning.of(files: [Text], rules: [Rule], positions: [Int]) -> Warning {
+  claim if succeeds {
+    result.count == positions.size
+      and result.named.size == min(positions.size, 10)
+      and every index, entry in result.named { entry.is_at(rules[positions[index]]) }
+  }
+
   var named = List<UnusedRule>()
   for at in positions.first_items(max_named) {
     rule = rules[at]
