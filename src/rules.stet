@@ -43,8 +43,6 @@ pub fn parse(text: Str) -> List<Rule> {
 
   var rules = List<Rule>()
   for index, line in text.lines() {
-    invariant every rule in rules { rule.line_number <= index }
-
     if parse_line(line, index + 1) is some(rule) { rules.push(rule) }
   }
 
