@@ -14,9 +14,9 @@ pub data Preview {
 }
 
 // Whether it lists just the files that change owners, each with its cause, and just those that
-// would have none. Both lists keep the order of `files`.
+// would have none, and has the right warning. Both lists keep the order of `files`.
 pub spec fn Preview.is_of(self, files: [Text], old_rules: [Rule], new_rules: [Rule]) -> Bool {
-  opaque
+  opaque  // The claims in main.stet only pass this on, and get lost if they look inside.
 
   @changes.map(change => change.path)
       == files.filter(path => owners_of(old_rules, path) != owners_of(new_rules, path))

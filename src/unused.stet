@@ -17,7 +17,13 @@ pub type Reason = no_match(suggestion: Text?) | overridden(first_file: Text, by_
 
 // Whether it counts just the unused rules that aren't excused, and names the first ten.
 pub spec fn Warning.is_of(self, files: [Text], old_rules: [Rule], new_rules: [Rule]) -> Bool {
-  positions = due_a_warning(old_rules, usage(old_rules, files), new_rules, usage(new_rules, files))
+  positions = due_a_warning(
+    old_rules,
+    usage(old_rules, files),
+    new_rules,
+    usage(new_rules, files),
+    new_rules.size,
+  )
   @count == positions.size
     and @named.size == min(positions.size, 10)
     and every index, entry in @named { entry.is_at(new_rules[positions[index]]) }
@@ -32,15 +38,18 @@ pub spec fn usage(rules: [Rule], files: [Text]) -> [Bool] {
   range_list(0, rules.size).map(at => files.any(path => deciding_rule(rules, path) == at))
 }
 
-// An unused rule is due a warning if the earlier ones that are like it have taken all its excuses.
+// The positions before `end` of the edit's unused rules whose excuses, if they had any, have all
+// been taken by earlier rules that are like them.
 spec fn due_a_warning(
   old_rules: [Rule],
   old_is_used: [Bool],
   new_rules: [Rule],
   new_is_used: [Bool],
+  end: Int,
 ) -> [Int] {
-  range_list(0, new_rules.size).filter(
-    at => new_is_used.get(at) == false
+  range_list(0, end).filter(
+    at => at < new_rules.size
+      and new_is_used.get(at) == false
       and unused_like(new_rules[at], new_rules, new_is_used, at)
         >= unused_like(new_rules[at], old_rules, old_is_used, old_rules.size)
   )
@@ -60,7 +69,7 @@ pub fn unexcused(
   new_rules: [Rule],
   new_is_used: [Bool],
 ) -> List<Int> {
-  claim result == due_a_warning(old_rules, old_is_used, new_rules, new_is_used)
+  claim result == due_a_warning(old_rules, old_is_used, new_rules, new_is_used, new_rules.size)
 
   var excuses = Map<Likeness, Int>()
   for at, rule in old_rules {
@@ -79,11 +88,9 @@ pub fn unexcused(
 
   var positions = List<Int>()
   for at, rule in new_rules {
-    invariant positions == range_list(0, at).filter(
-      done => new_is_used.get(done) == false
-        and unused_like(new_rules[done], new_rules, new_is_used, done)
-          >= unused_like(new_rules[done], old_rules, old_is_used, old_rules.size)
-    )
+    invariant positions == due_a_warning(old_rules, old_is_used, new_rules, new_is_used, at)
+
+    // The excuses that are left are those that the earlier rules haven't taken.
     invariant every other in new_rules {
       (excuses.get(other.likeness()) else 0) == max(
         0,
