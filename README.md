@@ -1,22 +1,31 @@
 # Ownership Edit Preview
 
 Opens a repository's ownership rules in your editor, lists the files whose owners your edit would
-change, and asks whether to save, edit again or discard. It won't save while any file would have no
-owner, or any line has a mistake.
+change, says which lines move them and which rules would be unused, and asks whether to save, edit
+again or discard. It won't save while any file would have no owner, or any line has a mistake.
 
 ## Running it
 Build it with `stet release -o out/ownership-preview`. Then give it the rules file, and the folder
-that the patterns start from. Here the rules were `** @core`, and the edit adds `docs/** @writers`:
+that the patterns start from. Here the rules were `** @core`, and the edit adds `docs/** @writers`
+and `src/ @dev`:
 
     $ out/ownership-preview repo/OWNERS repo
     docs/guide.md: @core -> @writers
     1 file would change owners.
+      added line 2 "docs/**": 1 file, lost by @core, gained by @writers
+    Warning: 1 rule would be unused:
+      line 3: "src/" matches no file, but "src/**" would
     Save, edit again or discard? [s/e/d] s
     Saved.
 
+Each file in the list is counted under one cause: a line that you `added` or changed, one that you
+`removed`, which has its number in the saved rules, or one that you `reordered`. A rule is unused if
+it matches no file, or is always overridden by later ones. The warning leaves out those that were
+already unused in the saved rules, and never blocks a save. NOTES.md has the exact rules for both.
+
 It uses the editor in `VISUAL` or `EDITOR`, and the pager in `PAGER` (or `less`) if the list doesn't
-fit on the screen. It exits with 0 if you save, 1 if you discard, and 2 if something fails.
-After a failure or Ctrl-C, it tells you where it has kept your edit.
+fit on the screen with what follows it. It exits with 0 if you save, 1 if you discard, and 2 if
+something fails. After a failure or Ctrl-C, it tells you where it has kept your edit.
 
 ## The rules file
 Each line has a pattern and then its owners. The last rule that matches a file wins, even if it
@@ -73,6 +82,13 @@ The list:
   latest walk has been written to standard output, or passed to the function that runs your pager.
   That this function passes all of it on is only tested.
 
+Causes and unused rules, as they're worked out for your latest edit and the latest walk. Turning
+them into text and printing it is only tested.
+- Each file in the list has the first cause that applies to it, with that rule's line and pattern.
+- Each is counted under that cause and no other, so the counts add up to the length of the list.
+- The warning counts just the unused rules that aren't excused, and names the first ten of them. It
+  never names a line that decides a file.
+
 Saving:
 - The rules are saved only if your last answer was `s` or `save`, the tree was walked again after
   it, and every file in that walk has an owner under the very text that's written. A file that's
@@ -95,6 +111,9 @@ crash, and they say when a save may happen, but not that it will.
 - That the walk finds every file, sorts them, follows no link and stops at a folder it can't read.
 - How a line shows the owners before and after, and an unusual name. The summary and the refusals,
   including which lines and words they name.
+- The order of the causes, who loses and gains their files, and the count of those after the tenth.
+  Why a rule is unused, and what's suggested for it. That a save asks again just when the preview
+  would differ. The causes and the warning are also compared with a simple model.
 - Choosing and feeding the pager, reading your answer from the terminal, and running the editor,
   which gets only a copy of the rules, and draws on the terminal even if the list goes to a file.
 - That an allowed save goes through, leaves the old rules or the new after a crash, and is refused
@@ -103,3 +122,4 @@ crash, and they say when a save may happen, but not that it will.
 - A tree of 50,000 files with 2,000 rules, whose preview takes about a second. Its whole list is
   checked, both printed and paged, when every file changes owners. Most of those rules begin with a
   team's own folder. With several wildcards in every rule, the same size took about ten seconds.
+  Explaining the warning tries at most 30 more patterns on each file.
