@@ -1,9 +1,10 @@
 # Notes
 
 ## Open questions about the spec
-- Should `/a.c` get the suggestion `**/a.c`? The ticket says to try "the pattern with `**/` in
-  front", which is `**//a.c` and matches nothing. So for now a pattern that begins with a slash only
-  ever gets the suggestion that ends in `/**`.
+- Should there be a way to save a resumed edit if the rules have changed since that edit began? The
+  ticket says that the run is as usual, but the kept text doesn't have a colleague's change, so
+  saving it would break rule 7. For now it's previewed, and the save fails as it would have in the
+  first run, even if I've typed their change in too. I have to start again and paste my edit in.
 
 ## Rules that must always hold
 1. A file belongs to the owners in the last rule that matches it.
@@ -19,10 +20,14 @@
 10. Each file in the list is counted under exactly one cause, so the counts add up.
 11. A rule that decides a file is never called unused, and every unused rule that isn't excused is
     named or counted.
+12. A resumed edit starts from just the text that was kept.
+13. Resuming never changes or removes the kept file.
 
 Nothing locks the tree. Rule 5 is checked on a walk that's made after the answer, so it misses a
 file that's added while that walk's owners are worked out, which can take seconds in a large tree.
 Rule 7 is checked just before the write, and misses another program's write in the moment between.
+For a resumed edit it relies on the kept file's name. If that has no fingerprint, as when an older
+version kept the file or I renamed it, it misses a change from before the file was last written.
 
 ## Other rules
 - The tree is everything that isn't a folder, including hidden files and the rules file itself.
@@ -59,6 +64,7 @@ Rule 7 is checked just before the write, and misses another program's write in t
 - For an unused rule that matches something, the warning names the first such file by path, and the
   line that decides it. For one that matches nothing, it suggests the first of these that matches a
   file: the pattern with `/**` added, in place of a final slash, and the pattern with `**/` in front.
+  So `/a.c` gets no `**/` suggestion, since its slash means the top of the tree.
 - Causes and the warning number lines, and quote patterns, as mistakes do for lines and words.
 - The refusal for mistakes is first, and then the one for files that would have no owner. Each has
   ten entries at most, and counts the rest.
@@ -82,3 +88,15 @@ Rule 7 is checked just before the write, and misses another program's write in t
 - If the editor saves a change and then fails, its own file is kept too. So after editing again, two
   files can be named. The first is the newer, and is called "your edit". The second is called "The
   edit that you last previewed", even if it can't be kept and is printed instead.
+- A kept file has only the edit. Its name ends with `.from-` and a fingerprint of the saved rules
+  that the edit began from, which stays the same however often the edit is resumed and kept again.
+- `--resume FILE` opens the editor on FILE's text, with U+FFFD for any bytes that aren't UTF-8. That
+  text is my edit even if I change nothing, and the preview compares it with the saved rules as they
+  are now.
+- If FILE can't be read, or is the rules file under any name, the run exits with 2 before the editor
+  opens, and the message names FILE.
+- A resumed edit is out of date if the saved rules are neither those that it began from nor the kept
+  text itself. With no fingerprint to go by, the rules count as changed if they're newer than FILE.
+  I'm told before the editor opens. Saving it fails with 2, and the edit is kept.
+- If a resumed run fails, the edit is kept in a new file, unless as in any run it's just the saved
+  rules. If the editor saves a change and fails before the first preview, only its file is named.
