@@ -4,8 +4,10 @@ import error
 import file_changes
 import io
 import sockets
+import system
 import terminal
 import user
+import ./origins { Origin }
 import ./output
 import ./preview { Preview }
 import ./question
@@ -81,7 +83,14 @@ claim before save(rules_path, original, draft) {
 }
 
 // Nothing else writes, apart from a new temporary file and the maintainer's own programs.
-claim never uses files except [files.read, save, keep_draft, user.any_editor, user.any_pager]
+claim never uses files except [
+  files.read,
+  save,
+  keep_draft,
+  record_origin,
+  user.any_editor,
+  user.any_pager,
+]
 
 spec fn owns_all(text: Str, files: [Text]) -> Bool {
   every path in files { not rules.owners_of(rules.parse(text), path).is_empty() }
@@ -91,7 +100,9 @@ spec fn owns_all(text: Str, files: [Text]) -> Bool {
 type EditLeft { path: Path }
 
 EditLeft is Shown {
-  fn text(self) -> LogLine { "the editor failed, and left your edit in {@path}" }
+  fn text(self) -> LogLine {
+    "the editor failed, and left your edit in {system.unquoted_line(@path.display())}"
+  }
 }
 
 fn run_editor(text: Str) -> user.EditResult { user.any_editor(text, io.temp_folder(), ".txt") }
@@ -184,15 +195,26 @@ fn edit_rules(rules_path: Path, top: Path, original: Str, edit draft: Text) -> B
   }
 }
 
+// Puts the origin in the name of one of this run's temporary files, and returns where it is then.
+fn record_origin(path: Path, origin: Origin) -> Path {
+  claim never uses files except [io.rename_new]
+
+  name = path.name() else panic("a temporary file has a name")
+  renamed: Path = "{io.temp_folder()}/{origin.added_to("{name}")}"
+  io.rename_new(path, renamed, durable: false) catch _ { return path }  // The edit is still there.
+  renamed
+}
+
 // Keeps an edit that the maintainer didn't choose to lose, and says where it is.
-fn keep_draft(draft: Str, label: Str) {
-  claim never uses files except [file_changes.create_temp, io.File.add]
+fn keep_draft(draft: Str, origin: Origin, label: Str) {
+  claim never uses files except [file_changes.create_temp, io.File.add, record_origin]
 
   folder = io.temp_folder()
   {
     (name, file) = file_changes.create_temp(folder)
     file.add(draft)
-    io.print_error("{label} is kept in {folder}/{name}")
+    path = record_origin("{folder}/{name}", origin)
+    io.print_error("{label} is kept in {path}")
   } catch e {
     io.print_error("{label} couldn't be kept ({e}), so here it is:\n{draft}")
   }
@@ -205,11 +227,17 @@ fn edit_and_report(rules_path: Path, top: Path, original: Str) -> u8 {
   claim (result == 0) == save returned _
   claim if result == 1 { save never called }
 
+  origin = Origin.of(original)
   var draft = copy original
   is_saved = edit_rules(rules_path, top, original, edit draft) catch e {
-    exit_code = io.report(2, "ownership-preview: {e}")
+    exit_code = if e is EditLeft(left) {
+      report_failure(EditLeft { path: as_cleanup(() => record_origin(left.path, origin)) })
+    } else {
+      io.report(2, "ownership-preview: {e}")
+    }
+
     label = if e is EditLeft(_) { "The edit that you last previewed" } else { "Your edit" }
-    if draft != original { as_cleanup(() => keep_draft(draft, label)) }
+    if draft != original { as_cleanup(() => keep_draft(draft, origin, label)) }
     return exit_code
   }
 

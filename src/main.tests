@@ -504,6 +504,14 @@ test "if the editor saves a second edit and then fails, the two edits are told a
   })
 }
 
+test "a kept file's name says which saved rules the edit began from" with scenarios {
+  with_edits([each(good_edit, "** @new :cq")], () => {
+    write_file("repo/OWNERS", "abc")
+    expect run_command(command).stderr.ends_with(".from-ba7816bf8f01cfea\n")
+    expect names_in("/tmp").size == 1
+  })
+}
+
 type Ending = no_answer | editor_fails | editor_saves_and_fails
 
 test "however a run fails, only the newest edit is called my edit" with scenarios {
