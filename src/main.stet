@@ -22,11 +22,12 @@ const cleanup_time = 5s
 // which lines move them and which rules would be unused, and asks whether to save it. An edit can't
 // be saved while any file would have no owner, or any line has a mistake.
 data Options {
-  rules: cli.File,  // the rules file
-  tree: cli.File,   // the folder that the patterns start from
+  resume: cli.File?,  // go on with the edit that an earlier run kept in FILE
+  rules: cli.File,    // the rules file
+  tree: cli.File,     // the folder that the patterns start from
 }
 
-Options is cli.Cli { rules as "RULES", tree as "TREE" }
+Options is cli.Cli { resume as "--resume FILE", rules as "RULES", tree as "TREE" }
 
 // The question always follows the list for the latest edit and the latest listing of the tree.
 claim before question.ask {
@@ -176,14 +177,21 @@ fn save(rules_path: Path, original: Str, draft: Str) {
   file_changes.Snapshot { bytes: original.bytes }.replace_if_unchanged(rules_path, draft)
 }
 
-// Returns whether the edit was saved. The editor only ever gets a copy of the rules.
-fn edit_rules(rules_path: Path, top: Path, original: Str, edit draft: Text) -> Bool {
+// Returns whether the edit was saved. The editor only ever gets a copy of the text to start from.
+fn edit_rules(
+  rules_path: Path,
+  top: Path,
+  original: Str,
+  start: Str,
+  edit previewed: Text?,
+) -> Bool {
   claim if succeeds {
     if result { save returned _ } else { save never called }
   }
 
   loop {
-    draft = open_editor(draft)
+    draft = open_editor(previewed else start)
+    previewed = draft
     match review(top, original, draft) {
       :edit_again => {}
       :discard => return false
@@ -220,25 +228,41 @@ fn keep_draft(draft: Str, origin: Origin, label: Str) {
   }
 }
 
+// A save would change the kept file, if that were the rules file too.
+type ResumingRules { path: Path }
+
+ResumingRules is Shown {
+  fn text(self) -> LogLine { "can't resume from {@path}, because it's the rules file" }
+}
+
+fn read_kept(path: Path, rules_path: Path) -> Text {
+  text = io.read(path).utf8_lossy()
+  if io.is_same_file(path, rules_path) { fail ResumingRules { path } }
+  text
+}
+
 fn report_failure(reason: any Shown) -> u8 { io.report(2, "ownership-preview: {reason}") }
 
 // Returns the exit code.
-fn edit_and_report(rules_path: Path, top: Path, original: Str) -> u8 {
+fn edit_and_report(rules_path: Path, top: Path, original: Str, start: Str) -> u8 {
   claim (result == 0) == save returned _
   claim if result == 1 { save never called }
 
   origin = Origin.of(original)
-  var draft = copy original
-  is_saved = edit_rules(rules_path, top, original, edit draft) catch e {
-    exit_code = if e is EditLeft(left) {
-      report_failure(EditLeft { path: as_cleanup(() => record_origin(left.path, origin)) })
+  var previewed: Text? = none
+  is_saved = edit_rules(rules_path, top, original, start, edit previewed) catch e {
+    if e is EditLeft(left) {
+      _ = report_failure(EditLeft { path: as_cleanup(() => record_origin(left.path, origin)) })
+      if previewed is some(draft) and draft != original {
+        as_cleanup(() => keep_draft(draft, origin, "The edit that you last previewed"))
+      }
     } else {
-      io.report(2, "ownership-preview: {e}")
+      _ = io.report(2, "ownership-preview: {e}")
+      draft = previewed else start
+      if draft != original { as_cleanup(() => keep_draft(draft, origin, "Your edit")) }
     }
 
-    label = if e is EditLeft(_) { "The edit that you last previewed" } else { "Your edit" }
-    if draft != original { as_cleanup(() => keep_draft(draft, origin, label)) }
-    return exit_code
+    return 2
   }
 
   if is_saved { io.report(0, "Saved.") } else { io.report(1, "Discarded.") }
@@ -254,10 +278,15 @@ fn main() -> u8 {
   // A mistyped argument is reported before any work goes into an edit.
   original = io.read_text(rules_path) catch e { return report_failure(e) }
   _ = io.list_names(top) catch e { return report_failure(e) }
+  start = if options.resume is some(file) {
+    read_kept(file.path(), rules_path) catch e { return io.report(2, "ownership-preview: {e}") }
+  } else {
+    original
+  }
 
   // A signal makes the step in hand fail, so the edit is kept as it is after any other failure.
   (exit_code, received) = sockets.until_signal([:int, :term, :hup], cleanup_time, () => {
-    edit_and_report(rules_path, top, original)
+    edit_and_report(rules_path, top, original, start)
   })
 
   if received is some(signal) { Signals.exit_with_signal(signal) }

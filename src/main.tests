@@ -945,3 +945,167 @@ test "a new file doesn't hold up the save if the warning reads the same" with sc
     expect save_after_making("new/x") == "Saved.\n"
   })
 }
+
+const one_line = "** @all\n"
+const two_lines = "** @all\ndocs/** @docs\n"
+const three_lines = "** @all\ndocs/** @docs\nsrc/** @dev\n"
+const docs_list = "docs/a.md: @all -> @docs\ndocs/b.md: @all -> @docs\n"
+
+const docs_summary = "2 files would change owners.\n"
+  + "  added line 2 \"docs/**\": 2 files, lost by @all, gained by @docs\n"
+
+fn resume_command(kept: Str) -> Text { "--resume {kept} {command}" }
+
+// Returns the last temporary file that the messages name.
+fn kept_path(messages: Str) -> Text {
+  messages.words().list().last_where(word => word.starts_with("/tmp/")) else panic("one is named")
+}
+
+// Runs a scene after a run that kept `two_lines`, and passes it the kept file, which has to be the
+// same afterward. The first of these edits is given opened/1.
+fn with_kept_edit(edits: [Text], scene: fn(Str)) {
+  var all_edits: List<Text> = [two_lines]
+  all_edits.extend(edits)
+  with_saved_rules(one_line, all_edits, () => {
+    kept = kept_path(run_command(command).stderr)
+    scene(kept)
+    expect read_file(kept) == two_lines
+  })
+}
+
+test "a resumed edit is previewed and saved, with no change in the editor" with scenarios {
+  with_kept_edit([two_lines], kept => {
+    expect run_command(resume_command(kept), input: "s\n")
+      == CommandResult { stdout: docs_list, stderr: "{docs_summary}{asked}Saved.\n" }
+    expect read_file("opened/1") == two_lines
+    expect read_file("repo/OWNERS") == two_lines
+  })
+}
+
+test "a resumed edit can be discarded, and then resumed again" with scenarios {
+  with_kept_edit([three_lines, two_lines], kept => {
+    outcome = run_command(resume_command(kept), input: "d\n")
+    expect outcome.stdout == "{docs_list}src/a.c: @all -> @dev\nsrc/net/tcp.c: @all -> @dev\n"
+    expect (outcome.exit_code, read_file("repo/OWNERS")) == (1, one_line)
+    expect names_in("/tmp").size == 1
+
+    expect run_command(resume_command(kept), input: "d\n").exit_code == 1
+    expect read_file("opened/2") == two_lines
+  })
+}
+
+test "if a resumed run fails, the edit is kept in a new file that can be resumed" with scenarios {
+  with_kept_edit([three_lines, three_lines], kept => {
+    outcome = run_command(resume_command(kept))
+    expect outcome.exit_code == 2
+    expect named_edits(outcome.stderr) == [("Your edit is kept in PATH", three_lines)]
+
+    expect run_command(resume_command(kept_path(outcome.stderr)), input: "s\n").exit_code == 0
+    expect read_file("opened/2") == three_lines
+    expect read_file("repo/OWNERS") == three_lines
+  })
+}
+
+test "a resumed edit is previewed on the tree as it is now" with scenarios {
+  with_kept_edit([two_lines], kept => {
+    write_file("repo/docs/c.md", "")
+    outcome = run_command(resume_command(kept), input: "s\n")
+    expect (outcome.exit_code, outcome.stdout) == (0, "{docs_list}docs/c.md: @all -> @docs\n")
+    expect read_file("repo/OWNERS") == two_lines
+  })
+}
+
+test "the file that a failed editor left can be resumed, and its mistake blocks the save"
+    with scenarios {
+  mistaken = "** @all\ndocs/** @docs,\n"
+  with_saved_rules(one_line, ["{mistaken}:cq", mistaken, two_lines], () => {
+    kept = kept_path(run_command(command).stderr)
+    write_file(kept, mistaken)  // The ":cq" was only there to make the fake editor fail.
+    summary = "2 files would change owners.\n"
+      + "  added line 2 \"docs/**\": 2 files, lost by @all, gained by nobody\n"
+    refusals = one_mistake(`line 2: "@docs," isn't an owner's name`)
+      + "Can't save, because 2 files would have no owner:\n  docs/a.md\n  docs/b.md\n"
+
+    expect run_command(resume_command(kept), input: "s\ne\ns\n") == CommandResult {
+      stdout: "docs/a.md: @all -> (no owner)\ndocs/b.md: @all -> (no owner)\n{docs_list}",
+      stderr: "{refused(summary, refusals)}{docs_summary}{asked}Saved.\n",
+    }
+
+    expect (read_file("opened/1"), read_file(kept)) == (mistaken, mistaken)
+    expect read_file("repo/OWNERS") == two_lines
+  })
+}
+
+test "the editor isn't opened if the kept file can't be read" with scenarios {
+  (name, reason) = each(("gone.txt", "no such file or folder"), ("secret", "access is denied"))
+  with_saved_rules(one_line, [two_lines], () => {
+    write_file("secret", two_lines)
+    main_host().edit_disk((edit disk) => disk.denied = ["secret"])
+    expect run_command(resume_command(name), input: "s\n")
+      == CommandResult { exit_code: 2, stderr: "ownership-preview: \"{name}\": {reason}\n" }
+    expect (read_file("opened/0"), read_file("repo/OWNERS")) == (none, one_line)
+  })
+}
+
+test "a run without the option takes no notice of a kept edit" with scenarios {
+  with_kept_edit(["** @all\n/a.c @ann\n"], _ => {
+    expect explanation() + "\n" == no_changes + one_unused(`line 2: "/a.c" matches no file`)
+    expect read_file("opened/1") == one_line
+  })
+}
+
+test "a kept file can't be the rules file too, since a save would change it" with scenarios {
+  with_edits([three_lines], () => {
+    write_file("kept", two_lines)
+    main_host().run_function(() => file_details.make_symlink("kept", "link"))
+    expect run_command("--resume kept {each("kept", "./kept", "link")} repo", input: "s\n")
+      == CommandResult {
+        exit_code: 2,
+        stderr: "ownership-preview: can't resume from kept, because it's the rules file\n",
+      }
+
+    expect (read_file("opened/0"), read_file("kept")) == (none, two_lines)
+  })
+}
+
+test "a resumed edit is kept again even if I haven't changed it" with scenarios {
+  // The input ends, or the editor fails, or there's no editor.
+  (edits, setting) = each((1, ""), (0, ""), (0, "EDITOR= "))
+  with_kept_edit(List.filled(edits, two_lines), kept => {
+    outcome = run_command(setting + resume_command(kept))
+    expect outcome.exit_code == 2
+    expect named_edits(outcome.stderr) == [("Your edit is kept in PATH", two_lines)]
+    expect kept_path(outcome.stderr) != kept
+  })
+}
+
+test "a resumed edit is only called the last previewed if this run previewed it" with scenarios {
+  newest = "{three_lines}# :cq"
+  with_kept_edit([newest, two_lines, newest, two_lines], kept => {
+    expect named_edits(run_command(resume_command(kept)).stderr) == [(left_by_editor, newest)]
+
+    messages = run_command(resume_command(kept), input: "e\n").stderr
+    expect named_edits(messages) == [(left_by_editor, newest), (last_previewed, two_lines)]
+    expect run_command(resume_command(kept_path(messages)), input: "s\n").exit_code == 0
+    expect read_file("opened/4") == two_lines
+  })
+}
+
+test "a kept file comes up just as it would if I edited again" (lines: List<(Place, Snippet)>)
+    with scenarios {
+  var written = List<u8>()
+  for (place, snippet) in lines {
+    bytes = codec.from_hex(snippet.hex) else panic("it's hex")
+    written.append(concat([place.before, bytes, place.after]))
+  }
+
+  with_edits(["", "", ""], () => {
+    write_file("edits/0", written)
+    expect run_command(command, input: "e\nd\n").exit_code == 1
+    write_file("kept", written)
+    expect run_command(resume_command("kept"), input: "d\n").exit_code == 1
+    expect read_file_bytes("opened/2") == read_file_bytes("opened/1")
+    expect (read_file_bytes("opened/2") == written) == (written.utf8() is not none)
+    expect read_file_bytes("kept") == written
+  })
+}

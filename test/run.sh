@@ -51,8 +51,23 @@ printf 's\nd\n' | expect_exit 1 env VISUAL='cp latin1' "$PROGRAM" repo/OWNERS re
 expect_text err "line 1: has text that isn't UTF-8"
 cmp edited repo/OWNERS
 
+# An edit that a failed editor left can be resumed, with an editor that doesn't touch it.
+mkdir kept
+expect_exit 2 env TMPDIR="$PWD/kept" VISUAL="sh -c 'echo docs/\* @ann >> \"\$0\"; exit 1'" \
+  "$PROGRAM" repo/OWNERS repo
+kept=$(sed 's/.* left your edit in //' err)
+cp "$kept" expected
+echo save | expect_exit 0 env VISUAL=true "$PROGRAM" --resume "$kept" repo/OWNERS repo
+echo 'docs/a.md: @new -> @ann' | diff - out
+cmp expected repo/OWNERS
+cmp expected "$kept"
+
+expect_exit 2 "$PROGRAM" --resume kept repo/OWNERS repo
+expect_text err '"kept"'
+
 expect_exit 2 "$PROGRAM" missing repo
 expect_text err 'no such file or folder'
 
 expect_exit 0 "$PROGRAM" --help
 expect_text out usage
+expect_text out '--resume FILE'
