@@ -106,6 +106,20 @@ EditLeft is Shown {
   }
 }
 
+// The text that the editor first opens on, and the saved rules that it's an edit of.
+data Start { text: Text, origin: Origin }
+
+fn Start.is_out_of_date(self, original: Str) -> Bool { @origin != Origin.of(original) }
+
+// Saving a resumed edit could wipe out what a colleague has changed since it began.
+type OutOfDate {}
+
+OutOfDate is Shown {
+  fn text(self) -> LogLine {
+    "this edit can't be saved, because the rules have changed since it began"
+  }
+}
+
 fn run_editor(text: Str) -> user.EditResult { user.any_editor(text, io.temp_folder(), ".txt") }
 
 fn open_editor(text: Str) -> Text {
@@ -182,7 +196,7 @@ fn edit_rules(
   rules_path: Path,
   top: Path,
   original: Str,
-  start: Str,
+  start: Start,
   edit previewed: Text?,
 ) -> Bool {
   claim if succeeds {
@@ -190,12 +204,13 @@ fn edit_rules(
   }
 
   loop {
-    draft = open_editor(previewed else start)
+    draft = open_editor(previewed else start.text)
     previewed = draft
     match review(top, original, draft) {
       :edit_again => {}
       :discard => return false
       :save => {
+        if start.is_out_of_date(original) { fail OutOfDate {} }
         save(rules_path, original, draft)
         return true
       }
@@ -235,20 +250,27 @@ ResumingRules is Shown {
   fn text(self) -> LogLine { "can't resume from {@path}, because it's the rules file" }
 }
 
-fn read_kept(path: Path, rules_path: Path) -> Text {
+fn modified(path: Path) -> system.FileTime {
+  stat = io.stat(path) else fail io.error(path, :missing)
+  stat.modified
+}
+
+fn read_kept(path: Path, rules_path: Path, original: Str) -> Start {
   text = io.read(path).utf8_lossy()
   if io.is_same_file(path, rules_path) { fail ResumingRules { path } }
-  text
+
+  are_rules_newer = modified(rules_path) > modified(path)
+  Start { text, origin: origins.of_kept(origins.named_in(path), text, original, are_rules_newer) }
 }
 
 fn report_failure(reason: any Shown) -> u8 { io.report(2, "ownership-preview: {reason}") }
 
 // Returns the exit code.
-fn edit_and_report(rules_path: Path, top: Path, original: Str, start: Str) -> u8 {
+fn edit_and_report(rules_path: Path, top: Path, original: Str, start: Start) -> u8 {
   claim (result == 0) == save returned _
   claim if result == 1 { save never called }
 
-  origin = Origin.of(original)
+  origin = start.origin
   var previewed: Text? = none
   is_saved = edit_rules(rules_path, top, original, start, edit previewed) catch e {
     if e is EditLeft(left) {
@@ -258,7 +280,7 @@ fn edit_and_report(rules_path: Path, top: Path, original: Str, start: Str) -> u8
       }
     } else {
       _ = io.report(2, "ownership-preview: {e}")
-      draft = previewed else start
+      draft = previewed else start.text
       if draft != original { as_cleanup(() => keep_draft(draft, origin, "Your edit")) }
     }
 
@@ -279,9 +301,16 @@ fn main() -> u8 {
   original = io.read_text(rules_path) catch e { return report_failure(e) }
   _ = io.list_names(top) catch e { return report_failure(e) }
   start = if options.resume is some(file) {
-    read_kept(file.path(), rules_path) catch e { return io.report(2, "ownership-preview: {e}") }
+    read_kept(file.path(), rules_path, original) catch e {
+      return io.report(2, "ownership-preview: {e}")
+    }
   } else {
-    original
+    Start { text: original, origin: Origin.of(original) }
+  }
+
+  if start.is_out_of_date(original) {
+    io.print_error("Warning: {OutOfDate {}}.")
+    io.print_error("You can preview it. To save it, run without --resume and paste your lines in.")
   }
 
   // A signal makes the step in hand fail, so the edit is kept as it is after any other failure.

@@ -3,6 +3,7 @@ import codec
 import file_details
 import sim
 import system
+import tasks
 import server/scenarios {
   CommandResult, HostProcess, becomes_true, check_all_or_nothing, main_host, read_file,
   read_file_bytes, remove_file, run_command, start_command, write_file,
@@ -381,8 +382,8 @@ test "an unclear answer is asked for again, and no answer saves nothing" with sc
 }
 
 // Starts the tool at a terminal, and waits for its question.
-fn start_until_asked() -> HostProcess {
-  process = start_command(command, has_terminal: true)
+fn start_until_asked(arguments: Str = command) -> HostProcess {
+  process = start_command(arguments, has_terminal: true)
   expect becomes_true(10s, () => process.terminal_output().contains("[s/e/d]"))
   process
 }
@@ -1107,5 +1108,90 @@ test "a kept file comes up just as it would if I edited again" (lines: List<(Pla
     expect read_file_bytes("opened/2") == read_file_bytes("opened/1")
     expect (read_file_bytes("opened/2") == written) == (written.utf8() is not none)
     expect read_file_bytes("kept") == written
+  })
+}
+
+const with_theirs = "** @all\nsrc/** @colleague\n"
+
+const why_not = "this edit can't be saved, because the rules have changed since it began"
+const way_out = "You can preview it. To save it, run without --resume and paste your lines in."
+
+// Resumes an edit that can't be saved, and returns the new file that it's kept in.
+fn expect_out_of_date(kept: Str) -> Text {
+  rules_before = read_file("repo/OWNERS")
+  outcome = run_command(resume_command(kept), input: "s\n")
+  expect (outcome.exit_code, read_file("repo/OWNERS")) == (2, rules_before)
+  expect outcome.stderr.starts_with("Warning: {why_not}.\n{way_out}\n")
+  expect outcome.stderr.contains("{asked}ownership-preview: {why_not}\n")
+  expect named_edits(outcome.stderr) == [("Your edit is kept in PATH", read_file(kept))]
+  kept_path(outcome.stderr)
+}
+
+test "an edit that's out of date is previewed against the rules as they are now" with scenarios {
+  with_kept_edit([two_lines], kept => {
+    write_file("repo/OWNERS", with_theirs)
+    outcome = run_command(resume_command(kept), input: "d\n")
+    expect outcome.stdout
+      == "{docs_list}src/a.c: @colleague -> @all\nsrc/net/tcp.c: @colleague -> @all\n"
+    expect (outcome.exit_code, read_file("opened/1")) == (1, two_lines)
+  })
+}
+
+test "a colleague's later change survives, however often the edit is resumed" with scenarios {
+  with_kept_edit([two_lines, two_lines], kept => {
+    write_file("repo/OWNERS", each(with_theirs, "** @all # a comment\n", ""))
+    _ = expect_out_of_date(expect_out_of_date(kept))
+  })
+}
+
+test "so does one that was made before the edit was kept" with scenarios {
+  keys = each("s\r", "\u{4}", "e\r")  // The save fails, the input ends, or the editor fails.
+  with_saved_rules(one_line, [two_lines], () => {
+    process = start_until_asked()
+    write_file("repo/OWNERS", with_theirs)
+    write_file("edits/1", "{two_lines}# :cq")
+    process.type_text(keys)
+    expect process.wait_for_exit(10s) == 2
+
+    kept_names = names_in("/tmp")
+    expect kept_names.size == if keys == "e\r" { 2 } else { 1 }
+    for name in kept_names {
+      write_file("/tmp/{name}", two_lines)  // Without the ":cq", and newer than the rules.
+      write_file("edits/1", two_lines)
+      _ = expect_out_of_date("/tmp/{name}")
+    }
+  })
+}
+
+test "of two runs that resume one edit and save at once, one is refused" with scenarios {
+  edits: List<Text> = ["{two_lines}src/** @ann\n", "{two_lines}src/** @bob\n"]
+  with_kept_edit(edits, kept => {
+    processes = [start_until_asked(resume_command(kept)), start_until_asked(resume_command(kept))]
+    for process in processes { process.type_text("s\r") }
+    exit_codes = processes.map(process => process.wait_for_exit(10s) else panic("it exits"))
+    expect exit_codes.sorted() == [0, 2]
+    expect read_file("repo/OWNERS") == edits[if exit_codes[0] == 0 { 0 } else { 1 }]
+  })
+}
+
+test "an edit isn't out of date if the rules are those it began from, or its own text"
+    with scenarios {
+  with_kept_edit([three_lines], kept => {
+    _ = tasks.sleep(1s)
+    write_file("repo/OWNERS", each(one_line, two_lines))
+    expect run_command(resume_command(kept), input: "s\n").exit_code == 0
+    expect read_file("repo/OWNERS") == three_lines
+  })
+}
+
+test "a file that an older version kept can be saved, unless the rules are newer" with scenarios {
+  with_saved_rules(one_line, [two_lines, two_lines, two_lines], () => {
+    write_file("/tmp/old", two_lines)
+    expect run_command(resume_command("/tmp/old"), input: "s\n").exit_code == 0
+    expect read_file("repo/OWNERS") == two_lines
+
+    _ = tasks.sleep(1s)
+    write_file("repo/OWNERS", with_theirs)
+    _ = expect_out_of_date(expect_out_of_date("/tmp/old"))
   })
 }

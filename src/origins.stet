@@ -15,5 +15,28 @@ pub fn Origin.of(rules_text: Str) -> Origin {
 // The name for a kept file whose edit began from these rules.
 pub fn Origin.added_to(self, name: Str) -> Text { "{name}{marker}{@fingerprint}" }
 
+pub fn named_in(path: Path) -> Origin? {
+  name = "{try path.name()}"
+  fingerprint = try name.cut_last_text(marker).1
+  bytes = try codec.from_hex(fingerprint)
+  if bytes.size == fingerprint_bytes { Origin { fingerprint } } else { none }
+}
+
+// Returns the origin of an edit that's resumed. It's `Origin.of(saved)` unless saving the edit
+// could wipe out a change that was made to the rules after it began.
+pub fn of_kept(named: Origin?, kept: Str, saved: Str, are_rules_newer: Bool) -> Origin {
+  if kept == saved { return Origin.of(saved) }  // It already has every change.
+  if named is some(origin) { return origin }
+
+  // If the rules have changed and their old text isn't known, the edit only covers its own text.
+  Origin.of(if are_rules_newer { kept } else { saved })
+}
+
 // A later version has to read the names that this one gives.
 expect Origin.of("abc").added_to("edit") == "edit.from-ba7816bf8f01cfea"
+expect named_in("/tmp/edit.from-ba7816bf8f01cfea") == Origin.of("abc")
+
+test "other names have no origin" {
+  expect named_in(each("edit", "edit.from-monday", "edit.from-2027", "/")) is none
+  expect named_in("a.from-ba7816bf8f01cfea/edit") is none
+}
