@@ -83,6 +83,41 @@ claim before save(rules_path, original, draft) {
     and any cli.read<Options>(_, _, _, _, _) returned options { rules_path == options.rules.path() }
 }
 
+// The editor first opens on just the kept text, or on the saved rules if nothing is resumed.
+claim before user.any_editor(text, _, _) {
+  open_editor returned _ or any cli.read<Options>(_, _, _, _, _) returned options {
+    if options.resume is some(file) {
+      any io.read(path, _) returned bytes { path == file.path() and text == bytes.utf8_lossy() }
+    } else {
+      any io.read_text returned original { text == original }
+    }
+  }
+}
+
+// A save never goes to the kept file, and only this run's own temporary files are renamed.
+claim before save(rules_path, _, _) {
+  any cli.read<Options>(_, _, _, _, _) returned options {
+    if options.resume is some(file) { io.is_same_file(file.path(), rules_path) returned false }
+  }
+}
+
+claim before io.rename_new(from, _, _) {
+  any user.any_editor returned :draft_left(left, _) { from == left }
+    or any file_changes.create_temp(folder) returned (name, _) { from == path_in(folder, name) }
+}
+
+// An edit that's known to have begun from other rules isn't saved, unless it was kept with the very
+// text that the rules have now.
+claim before save(_, original, _) {
+  any cli.read<Options>(_, _, _, _, _) returned options {
+    if options.resume is some(file) and origins.named_in(file.path()) is some(origin) {
+      origin == Origin.of(original) or any io.read(path, _) returned bytes {
+        path == file.path() and bytes.utf8_lossy() == original
+      }
+    }
+  }
+}
+
 // Nothing else writes, apart from a new temporary file and the maintainer's own programs.
 claim never uses files except [
   files.read,
@@ -218,12 +253,14 @@ fn edit_rules(
   }
 }
 
+fn path_in(folder: Path, name: Str) -> Path { "{folder}/{name}" }
+
 // Puts the origin in the name of one of this run's temporary files, and returns where it is then.
 fn record_origin(path: Path, origin: Origin) -> Path {
   claim never uses files except [io.rename_new]
 
   name = path.name() else panic("a temporary file has a name")
-  renamed: Path = "{io.temp_folder()}/{origin.added_to("{name}")}"
+  renamed = path_in(io.temp_folder(), origin.added_to("{name}"))
   io.rename_new(path, renamed, durable: false) catch _ { return path }  // The edit is still there.
   renamed
 }
@@ -236,7 +273,7 @@ fn keep_draft(draft: Str, origin: Origin, label: Str) {
   {
     (name, file) = file_changes.create_temp(folder)
     file.add(draft)
-    path = record_origin("{folder}/{name}", origin)
+    path = record_origin(path_in(folder, name), origin)
     io.print_error("{label} is kept in {path}")
   } catch e {
     io.print_error("{label} couldn't be kept ({e}), so here it is:\n{draft}")
