@@ -22,13 +22,13 @@ for team in range(TEAMS):
         owners[path] = f"@team{team}"
 
 
-def run(added, keys, stdout=subprocess.PIPE, pager=""):
+def run(added, keys, stdout=subprocess.PIPE, pager="", options=(), editor="cp edited"):
     """Adds a rule to the original ones, and answers the question with these keys."""
     Path("repo/OWNERS").write_text(original)
     Path("edited").write_text(original + added)
     return subprocess.run(
-        [os.environ["PROGRAM"], "repo/OWNERS", "repo"],
-        env={**os.environ, "VISUAL": "cp edited", "PAGER": pager, "TERM": "xterm"},
+        [os.environ["PROGRAM"], *options, "repo/OWNERS", "repo"],
+        env={**os.environ, "VISUAL": editor, "PAGER": pager, "TERM": "xterm"},
         input=keys,
         stdout=stdout,
         stderr=subprocess.PIPE,
@@ -118,3 +118,12 @@ entries = "".join(f"  line {number}: \"TODO\" isn't an owner's name\n" for numbe
 refusal = f"Can't save, because 2,000 lines have mistakes:\n{entries}  and 1,990 more\n"
 assert outcome.stderr.count(refusal) == 2, outcome.stderr
 assert Path("repo/OWNERS").read_text() == original
+
+# A large edit is kept when the input ends, and can be resumed.
+os.environ["TMPDIR"] = os.getcwd()
+added = "# a comment\n" * 100_000 + "** @new\n"
+kept = run(added, "").stderr.splitlines()[-1].removeprefix("Your edit is kept in ")
+outcome = run("", "s\n", options=["--resume", kept], editor="true")
+expect_save(outcome, added)
+assert outcome.stdout.splitlines() == changes(owners, "@new")
+assert Path(kept).read_text() == original + added

@@ -9,6 +9,7 @@ import select
 import shutil
 import signal
 import struct
+import subprocess
 import tempfile
 import termios
 import time
@@ -224,3 +225,29 @@ for stage, number in cases:
         lost.append(f"{number.name} {stage.__name__}")
     assert RULES.read_text() == ORIGINAL
 assert not lost, lost
+
+
+def save_resumed(kept):
+    """Resumes an edit, saves it with no change, and returns the exit code and the rules."""
+    outcome = subprocess.run(
+        [os.environ["PROGRAM"], "--resume", kept, RULES, "repo"],
+        env={**os.environ, "VISUAL": "true", "TMPDIR": tempfile.mkdtemp(dir=os.getcwd())},
+        input=b"s\n",
+        capture_output=True,
+        start_new_session=True,
+    )
+    return outcome.returncode, RULES.read_text()
+
+
+# After a lost connection the edit can be resumed, but not saved over a colleague's change.
+THEIRS = ORIGINAL + "OWNERS @colleague\n"
+for stage in [in_the_editor, in_the_pager, at_the_question]:
+    session, edit = stage()
+    RULES.write_text(THEIRS)
+    assert session.stop(signal.SIGHUP) == {edit}
+    [kept] = session.temp_folder.iterdir()
+    kept.touch()  # So that only its name can tell that the rules have changed.
+    assert save_resumed(kept) == (2, THEIRS)
+    RULES.write_text(ORIGINAL)
+    assert save_resumed(kept) == (0, edit)
+    assert session.kept_edits() == {edit}
