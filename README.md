@@ -27,6 +27,17 @@ It uses the editor in `VISUAL` or `EDITOR`, and the pager in `PAGER` (or `less`)
 fit on the screen with what follows it. It exits with 0 if you save, 1 if you discard, and 2 if
 something fails. After a failure or Ctrl-C, it tells you where it has kept your edit.
 
+To go on with that edit, pass the file that it named:
+
+    $ out/ownership-preview --resume FILE repo/OWNERS repo
+
+The editor opens on that file's text, which counts as your edit even if you change nothing, and the
+rest of the run is as usual. The file stays where it is, until you delete it.
+
+If the rules have changed since that edit began, you can preview it but not save it, since that
+could wipe out a colleague's change. Run without `--resume` then, and paste your own lines in. The
+end of the file's name is what tells, so keep the name if you move the file.
+
 ## The rules file
 Each line has a pattern and then its owners. The last rule that matches a file wins, even if it
 names nobody.
@@ -104,6 +115,15 @@ Saving:
 - Once the editor has been opened, the exit code is 0 only after a save. A run that exits with 1
   never tried to save.
 
+Resuming:
+- The editor first opens on just the text of the file that you named, with U+FFFD for bytes that
+  aren't UTF-8. Without `--resume`, it opens on the saved rules.
+- The rules are saved only if Stet's library said, at the start, that they aren't the kept file. The
+  only files that are renamed are the temporary ones that this run has made.
+- If a fingerprint is found in the kept file's name, the edit is saved only if the saved rules have
+  that fingerprint, or are the kept text itself. Putting the right one in the name, and finding it
+  there, are only tested.
+
 The proofs rely on Stet's library, such as for splitting lines and words. They don't rule out a
 crash, and they say when a save may happen, but not that it will.
 
@@ -119,6 +139,8 @@ crash, and they say when a save may happen, but not that it will.
 - That an allowed save goes through, leaves the old rules or the new after a crash, and is refused
   if someone else has changed the rules meanwhile. That your edit is kept after a failure, Ctrl-C, a
   lost connection or a plain `kill`, and that two kept edits are told apart.
+- That a kept edit can be resumed and saved, and is kept in a new file if that run fails too. That a
+  file with no fingerprint in its name isn't saved over rules that are newer than it.
 - A tree of 50,000 files with 2,000 rules, whose preview takes about a second. Its whole list is
   checked, both printed and paged, when every file changes owners. Most of those rules begin with a
   team's own folder. With several wildcards in every rule, the same size took about ten seconds.
