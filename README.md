@@ -36,7 +36,8 @@ rest of the run is as usual. The file stays where it is, until you delete it.
 
 If the rules have changed since that edit began, you can preview it but not save it, since that
 could wipe out a colleague's change. Run without `--resume` then, and paste your own lines in. The
-end of the file's name is what tells, so keep the name if you move the file.
+program tells by a fingerprint of the old rules at the end of the file's name, so keep that name if
+you move, copy or link to the file. Under another name, it can miss the change and save over it.
 
 ## The rules file
 Each line has a pattern and then its owners. The last rule that matches a file wins, even if it
@@ -78,38 +79,37 @@ Patterns and rules:
 - A pattern with no wildcard matches the path it names, and no other, even if it has escapes.
 - Each line that isn't blank or a comment is a rule. Its pattern ends at the first ASCII white
   space that isn't escaped, and its owners are the names among the words from there to any comment.
-- Every owner, in a rule or in the list, is a name by `is_name` in src/names.stet. A name has an
-  `@`, and only ASCII letters, digits and `._-+@/`. That `is_name` follows the rest of the
-  definition above is only tested.
+- Every owner, in a rule or in the list, is a name. Here and below, it's proved that a name has an
+  `@`, and only ASCII letters, digits and `._-+@/`. The rest of the definition above is only tested.
 - A file's owners come from the last rule that matches it.
 
 The list:
-- Of all that the walk of the tree finds, only folders and entries named exactly `.git` are left
-  out. The walk is told to enter every folder but `.git`. The walk itself is only tested.
-- Among those files, the list has one line for each whose owner set differs, and no other line. A
-  line has no line break in it, and if the file's name is printable ASCII with no backslash, the
-  line begins with that name. The rest of its wording is only tested.
+- Every file that the walk of the tree finds is checked, unless it's named `.git`. The only folders
+  that it's told to skip have that name too. The walk itself is only tested.
+- The list has one line for each of those files whose set of owners would change, and no other.
+- Each line begins with its file's name, if that's printable ASCII with no backslash. The rest of
+  the line, including the owners that it shows, is only tested.
 - You're asked, and the rules are saved, only after the whole list for your latest edit and the
-  latest walk has been written to standard output, or passed to the function that runs your pager.
-  That this function passes all of it on is only tested.
+  latest walk has been printed or sent for paging. That your pager gets all of it is only tested.
 
 Causes and unused rules, as they're worked out for your latest edit and the latest walk. Turning
 them into text and printing it is only tested.
-- Each file in the list has the first cause that applies to it, with that rule's line and pattern.
+- Each file in the list has the first of `added`, `removed` and `reordered` that applies to it, with
+  that rule's line and pattern.
 - Each is counted under that cause and no other, so the counts add up to the length of the list.
-- The warning counts just the unused rules that aren't excused, and names the first ten of them. It
-  never names a line that decides a file.
+- The warning counts just the unused rules that weren't already unused in the saved rules, and names
+  the first ten of them. It never names a line that decides a file.
 
 Saving:
-- The rules are saved only if your last answer was `s` or `save`, the tree was walked again after
-  it, and every file in that walk has an owner under the very text that's written. A file that's
-  added after that walk isn't checked.
-- In that text, every visible word between a pattern and its comment is a name, by `is_name`.
-- That text is what Stet's library last read back from your editor, and it has no U+FFFD. So it's
-  exactly what your editor wrote, given that the library changes nothing but bytes that aren't
-  UTF-8, and puts U+FFFD for those. That part is only tested.
-- It's written to the file that you named, by a call that replaces the file only if it still holds
-  the rules that were read at the start. That comparison is made at run time, by Stet's library.
+- The rules are saved only if your last answer was `s` or `save`.
+- The tree is walked again after that answer, and every file that's found has an owner under the
+  rules that are saved. A file that's added between that walk and the save isn't checked, and in a
+  large tree they can be seconds apart.
+- In what's saved, every visible word between a pattern and its comment is a name.
+- What's saved is the text that last came back from your editor, and it has no U+FFFD. That such a
+  text is byte for byte what your editor wrote is only tested.
+- It goes to the rules file that you named. Every save first checks that the file still holds the
+  rules that were read at the start, but another program's write just after that check is lost.
 - Apart from that, the program writes only temporary files. What your editor and pager do is up to
   them.
 - Once the editor has been opened, the exit code is 0 only after a save. A run that exits with 1
@@ -118,14 +118,15 @@ Saving:
 Resuming:
 - The editor first opens on just the text of the file that you named, with U+FFFD for bytes that
   aren't UTF-8. Without `--resume`, it opens on the saved rules.
-- The rules are saved only if Stet's library said, at the start, that they aren't the kept file. The
-  only files that are renamed are the temporary ones that this run has made.
-- If a fingerprint is found in the kept file's name, the edit is saved only if the saved rules have
-  that fingerprint, or are the kept text itself. Putting the right one in the name, and finding it
-  there, are only tested.
+- The kept file is left alone: nothing is saved without a check, at the start, that it isn't the
+  rules file, and a run renames only its own temporary files.
+- If the name that you pass has a fingerprint, the edit is saved only if the saved rules have that
+  fingerprint too, or are the kept text itself. Working out a fingerprint, putting it in the name
+  and finding it there are only tested. Nothing is proved about a name that has none.
 
-The proofs rely on Stet's library, such as for splitting lines and words. They don't rule out a
-crash, and they say when a save may happen, but not that it will.
+The proofs rely on Stet's library, such as for splitting lines and words, and for comparing and
+replacing files. They don't rule out a crash or a lost edit, and they say when a save may happen,
+but not that it will.
 
 ## What's only tested
 - That the walk finds every file, sorts them, follows no link and stops at a folder it can't read.
