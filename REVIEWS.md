@@ -1,5 +1,80 @@
 # Reviews
 
+## 2027-01-07, at 56a1d98
+A second look at the same code, where the review below didn't go. I ran the built program, and found
+three more bugs. None of them loses data.
+
+### Bugs
+**1. With the default pager, a list can scroll off the screen before I can read it.**
+
+The terminal has 24 rows and 80 columns, `less` is installed, and neither `PAGER` nor `LESS` is set.
+The rules are `** @all`, and the tree has `docs/0` to `docs/12`. For each N from 0 to 11, the edit
+adds the two lines `docs/N @teamN` and `oldN/** @x`.
+
+- Right: the 12 lines of the list stay on the screen until I close the pager, as they do with
+  `LESS=R`. README.md says that the pager is used if the list doesn't fit "with what follows it",
+  and the ticket in 065ca90 has the count and the causes printed once the pager has closed.
+- Seen: nothing waits. The question comes at once, and the screen has the causes, the warning and
+  no line of the list, which is only in the terminal's scrollback. The pager is started, but the
+  result is as if it weren't.
+
+It happens when the list would fit by itself, but not with what follows. One typo will do: with 20
+files in `docs`, adding `docs/** @docs,` left 7 of the 20 lines on the screen.
+
+**2. A rules file with a line for each file takes minutes.**
+
+The tree has 100,000 files named like `services/team012/component34/file5.py`. The rules are 4 MB,
+as a script might generate them: one line for each file, with its path, no wildcard and one owner.
+The edit changes the owner in line 1, and I answer `s`.
+
+- Right: a few seconds. A Python script that walks the tree and looks each path up in both sets of
+  rules takes one.
+- Seen: 125 seconds until the one-line list, and 125 more from `s` to `Saved.`, with nothing printed
+  meanwhile. With 50,000 files and rules, it was 32 and 29 seconds.
+
+With 100,000 files and a rule for each of 10,000 folders, the whole run took 14 seconds, or 44 if
+each pattern began with `**/`. NOTES.md and README.md say that the gap between the last walk and the
+save can be seconds, but here it's two minutes.
+
+**3. A pattern with no wildcard can match another file, and miss the one that it names.**
+
+This needs a private-use character, so it's unlikely to be met by chance. The rules are `** @all`.
+The tree has two files, whose names are the bytes `caf\xe9` (Latin-1) and `caf\xf4\x8f\xbb\xa9`
+(valid UTF-8, ending in U+10FEE9). The edit adds a rule with the second name and the owner `@x`.
+
+- Right: only the second file is listed, by SPEC.md and by rule 3 in NOTES.md. README.md calls that
+  rule proved.
+- Seen: the list is `caf\xe9: @all -> @x`, and `s` saves. Without the first file, the list is empty,
+  and the warning says that the rule matches no file.
+
+### For the owner to decide
+- **What I've typed in `vim` but not yet written isn't named after a hangup.** The only message is
+  `the editor failed`. Vim's swap file is left in the temporary folder under a hidden, random name,
+  so I'm unlikely to find it. NOTES.md promises a kept edit after a lost connection, and doesn't say
+  that this covers only what the editor has written. Should the message point to that folder?
+- **`ownership-preview OWNERS tree | less` is garbled.** The question is asked while `less` has the
+  screen, so the list is drawn as a staircase. After `q` the run waits with no question in sight.
+  Should README.md say to use `PAGER` instead?
+
+The review below lists a pager that exits with 0, and a file that's added after the last walk. An
+earlier ticket settled both as the program stands.
+
+### What I tried, and found right
+- 2,000 random trees and edits, half of them resumed, against a model written from NOTES.md. This
+  time it covered all of standard error too: the causes, who loses and gains, the warning with its
+  excuses and suggestions, and both refusals.
+- 1,500 runs with SIGINT, SIGHUP or SIGTERM in the few milliseconds from the editor's exit to the
+  end of the run. Each either saved and said so, or kept the edit and named it.
+- Four runs that save at once, 200 times. Just one saved each time, and the rest failed with 2.
+- Ctrl-Z and then `kill %1`, `bg` or leaving the shell. `ed`, `more`, `:cq` in `vim`, and editors
+  that save on a hangup, ignore it or delete their file.
+- Answers from a pipe or a file while there's a terminal, and closed or redirected streams.
+- A save keeps the rules file's owner, group, ACL and extended attributes. Paths with `..` after a
+  link, a 255-byte name, a 90 MB edit, pipes and looping links in the tree, and folders that come
+  and go during the walk. A path of 7,500 bytes stops the run, and the edit is kept.
+
+I ran as root, so I didn't try files or folders that the user isn't allowed to read or write.
+
 ## 2027-01-07, at c3d446b
 I ran the built program, with and without a terminal, and found two bugs.
 
