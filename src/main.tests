@@ -1195,3 +1195,67 @@ test "a file that an older version kept can be saved, unless the rules are newer
     _ = expect_out_of_date(expect_out_of_date("/tmp/old"))
   })
 }
+
+const why_not_named =
+  "this edit can't be saved, because its file's name doesn't say which rules it began from"
+
+const unnamed_warning = "Warning: {why_not_named}.\n"
+  + "You can preview it. To save it, resume under the name it was kept with, "
+  + "or run without --resume and paste your lines in.\n"
+
+// Resumes `two_lines` under a name with no fingerprint, and returns the new file that it's kept in.
+fn expect_only_previewed(name: Str, list: Str) -> Text {
+  rules_before = read_file("repo/OWNERS")
+  outcome = run_command(resume_command(name), input: "s\n")
+  expect (outcome.exit_code, read_file("repo/OWNERS")) == (2, rules_before)
+  expect outcome.stdout == list
+  expect outcome.stderr.starts_with(unnamed_warning)
+  expect outcome.stderr.contains("{asked}ownership-preview: {why_not_named}\n")
+  expect named_edits(outcome.stderr) == [("Your edit is kept in PATH", two_lines)]
+  kept_path(outcome.stderr)
+}
+
+type Alias = copied | copied_with_extension | symbolic_link | hard_link
+
+// Gives a kept file a name that doesn't end with a fingerprint, and returns that.
+fn make_alias(kept: Str, alias: Alias) -> Text {
+  name = if alias is :copied_with_extension { "{kept.trim_prefix("/tmp/")}.txt" } else { "mine" }
+  main_host().run_function(() => {
+    from: Path = "/tmp/{kept.trim_prefix("/tmp/")}"
+    match alias {
+      :copied | :copied_with_extension => io.copy_file(from, "./{name}")
+      :symbolic_link => file_details.make_symlink(from, "./{name}")
+      :hard_link => file_details.make_hard_link(from, "./{name}")
+    }
+  })
+
+  name
+}
+
+test "a colleague's change survives resuming from a copy or a link, and from what that keeps"
+    with scenarios {
+  list = "{docs_list}src/a.c: @colleague -> @all\nsrc/net/tcp.c: @colleague -> @all\n"
+  with_kept_edit([two_lines, two_lines], kept => {
+    write_file("repo/OWNERS", with_theirs)
+    _ = tasks.sleep(1s)
+    name = make_alias(kept, each(Alias.all))
+    _ = expect_only_previewed(expect_only_previewed(name, list), list)
+  })
+}
+
+test "a copy can be saved only under the kept file's name, or if it's just the saved rules"
+    with scenarios {
+  with_kept_edit([two_lines, two_lines, three_lines], kept => {
+    write_file("mine.txt", two_lines)
+    _ = expect_only_previewed("mine.txt", docs_list)
+
+    elsewhere = kept.replace("/tmp/", "elsewhere/")
+    write_file(elsewhere, two_lines)
+    expect run_command(resume_command(elsewhere), input: "s\n")
+      == CommandResult { stdout: docs_list, stderr: "{docs_summary}{asked}Saved.\n" }
+
+    outcome = run_command(resume_command("mine.txt"), input: "s\n")
+    expect (outcome.exit_code, outcome.stderr.contains("Warning")) == (0, false)
+    expect read_file("repo/OWNERS") == three_lines
+  })
+}

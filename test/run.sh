@@ -62,6 +62,16 @@ echo 'docs/a.md: @new -> @ann' | diff - out
 cmp expected repo/OWNERS
 cmp expected "$kept"
 
+# A pipe has no fingerprint in its name, so its edit isn't saved. That's said before the editor opens.
+echo 'OWNERS @colleague' >> repo/OWNERS
+cp repo/OWNERS theirs
+echo save | expect_exit 2 env TMPDIR="$PWD/kept" VISUAL='echo opened >&2; true' \
+  bash -c '"$PROGRAM" --resume <(cat "$0") repo/OWNERS repo' "$kept"
+sed '/^opened$/,$d' err > early
+expect_text early "its file's name doesn't say which rules it began from."
+expect_text err 'Your edit is kept in'
+cmp theirs repo/OWNERS
+
 expect_exit 2 "$PROGRAM" --resume kept repo/OWNERS repo
 expect_text err '"kept"'
 
