@@ -106,12 +106,12 @@ claim before io.rename_new(from, _, _) {
     or any file_changes.create_temp(folder) returned (name, _) { from == path_in(folder, name) }
 }
 
-// An edit that's known to have begun from other rules isn't saved, unless it was kept with the very
-// text that the rules have now.
+// A resumed edit is saved only if its name says that it began from these rules, or it was kept with
+// the very text that the rules have now.
 claim before save(_, original, _) {
   any cli.read<Options>(_, _, _, _, _) returned options {
-    if options.resume is some(file) and origins.named_in(file.path()) is some(origin) {
-      origin == Origin.of(original) or any io.read(path, _) returned bytes {
+    if options.resume is some(file) {
+      origins.named_in(file.path()) == Origin.of(original) or any io.read(path, _) returned bytes {
         path == file.path() and bytes.utf8_lossy() == original
       }
     }

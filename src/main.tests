@@ -1219,17 +1219,19 @@ type Alias = copied | copied_with_extension | symbolic_link | hard_link
 
 // Gives a kept file a name that doesn't end with a fingerprint, and returns that.
 fn make_alias(kept: Str, alias: Alias) -> Text {
-  name = if alias is :copied_with_extension { "{kept.trim_prefix("/tmp/")}.txt" } else { "mine" }
+  kept_name = kept.trim_prefix("/tmp/")
+  name = if alias is :copied_with_extension { "{kept_name}.txt" } else { "mine" }
   main_host().run_function(() => {
-    from: Path = "/tmp/{kept.trim_prefix("/tmp/")}"
+    folder = io.Folder.open_to_edit("/tmp")
+    folder.remove(name)
     match alias {
-      :copied | :copied_with_extension => io.copy_file(from, "./{name}")
-      :symbolic_link => file_details.make_symlink(from, "./{name}")
-      :hard_link => file_details.make_hard_link(from, "./{name}")
+      :copied | :copied_with_extension => folder.save(name, folder.read(kept_name))
+      :symbolic_link => file_details.make_symlink_below(folder, at: name, to: kept_name)
+      :hard_link => file_details.make_hard_link_in(folder, from: kept_name, at: name)
     }
   })
 
-  name
+  "/tmp/{name}"
 }
 
 test "a colleague's change survives resuming from a copy or a link, and from what that keeps"
@@ -1257,5 +1259,34 @@ test "a copy can be saved only under the kept file's name, or if it's just the s
     outcome = run_command(resume_command("mine.txt"), input: "s\n")
     expect (outcome.exit_code, outcome.stderr.contains("Warning")) == (0, false)
     expect read_file("repo/OWNERS") == three_lines
+  })
+}
+
+// The kept file's own name, or any of its aliases.
+fn any_name_for(kept: Str) -> Text {
+  if each(true, false) { kept } else { make_alias(kept, each(Alias.all)) }
+}
+
+test "a colleague's line survives, whatever names an edit is resumed under and however it's kept"
+    with scenarios {
+  set_time_limit(120s)
+  (is_theirs_early, ending) = (each(true, false), each(Ending.all))
+  with_kept_edit([], kept => {
+    if is_theirs_early { write_file("repo/OWNERS", with_theirs) }
+    _ = tasks.sleep(1s)
+    match ending {
+      :no_answer => write_file("edits/1", three_lines)
+      :editor_fails => {}
+      :editor_saves_and_fails => write_file("edits/1", "{three_lines}# :cq")
+    }
+
+    kept_again = kept_path(run_command(resume_command(any_name_for(kept))).stderr)
+    if not is_theirs_early { write_file("repo/OWNERS", with_theirs) }
+    _ = tasks.sleep(1s)
+
+    write_file("edits/1", three_lines)
+    outcome = run_command(resume_command(any_name_for(kept_again)), input: "s\n")
+    expect (outcome.exit_code, read_file("repo/OWNERS")) == (2, with_theirs)
+    expect outcome.stderr.contains("{asked}ownership-preview: this edit can't be saved")
   })
 }
