@@ -1,10 +1,7 @@
 # Notes
 
 ## Open questions about the spec
-- Should there be a way to save a resumed edit if the rules have changed since that edit began? The
-  ticket says that the run is as usual, but the kept text doesn't have a colleague's change, so
-  saving it would break rule 7. For now it's previewed, and the save fails as it would have in the
-  first run, even if I've typed their change in too. I have to start again and paste my edit in.
+None.
 
 ## Rules that must always hold
 1. A file belongs to the owners in the last rule that matches it.
@@ -13,7 +10,8 @@
 4. The list shows every file whose set of owners would change, and no other.
 5. The rules are never saved while a file in the tree would have no owner.
 6. Unless I choose to save and the save is allowed, my rules file stays byte for byte as it was.
-7. My save doesn't wipe out a change that a colleague made to the rules while I was editing.
+7. My save doesn't wipe out a change that a colleague made to the rules while I was editing, even if
+   I resume from a copy or a link.
 8. Every owner that the list shows, or that lets a save through, is a name.
 9. The rules are never saved while a line has a mistake, so what's saved is exactly what my editor
    wrote.
@@ -26,8 +24,7 @@
 Nothing locks the tree. Rule 5 is checked on a walk that's made after the answer, so it misses a
 file that's added while that walk's owners are worked out, which can take seconds in a large tree.
 Rule 7 is checked just before the write, and misses another program's write in the moment between.
-For a resumed edit it relies on the kept file's name. If that has no fingerprint, as when an older
-version kept the file or I renamed it, it misses a change from before the file was last written.
+For a resumed edit it trusts the fingerprint in the name that I pass.
 
 ## Other rules
 - The tree is everything that isn't a folder, including hidden files and the rules file itself.
@@ -37,6 +34,7 @@ version kept the file or I renamed it, it misses a change from before the file w
   change.
 - A folder that can't be read stops the run, since it might hold a file with no owner.
 - The rules file has to exist and be UTF-8. An empty one will do to start from.
+- After a save, any other hard link to the rules file still has the old text.
 - A word that has only invisible characters is passed over. Case matters in owners and paths, and
   the order or repetition of a rule's owners doesn't.
 - Any kind of space separates owners, even a no-break space. Only an ASCII one ends a pattern, since
@@ -96,7 +94,10 @@ version kept the file or I renamed it, it misses a change from before the file w
 - If FILE can't be read, or is the rules file under any name, the run exits with 2 before the editor
   opens, and the message names FILE.
 - A resumed edit is out of date if the saved rules are neither those that it began from nor the kept
-  text itself. With no fingerprint to go by, the rules count as changed if they're newer than FILE.
-  I'm told before the editor opens. Saving it fails with 2, and the edit is kept.
+  text itself. I'm told before the editor opens. Saving it fails with 2, even if I've typed the
+  colleague's change in, and the edit is kept.
+- The same goes, with another reason, if the name that I pass doesn't end with a fingerprint, unless
+  FILE's text is just the saved rules. A link goes by its own name, and no file's time counts. What's
+  kept from such a run has no fingerprint either.
 - If a resumed run fails, the edit is kept in a new file, unless as in any run it's just the saved
   rules. If the editor saves a change and fails before the first preview, only its file is named.

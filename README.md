@@ -37,7 +37,9 @@ rest of the run is as usual. The file stays where it is, until you delete it.
 If the rules have changed since that edit began, you can preview it but not save it, since that
 could wipe out a colleague's change. Run without `--resume` then, and paste your own lines in. The
 program tells by a fingerprint of the old rules at the end of the file's name, so keep that name if
-you move, copy or link to the file. Under another name, it can miss the change and save over it.
+you move, copy or link to the file. If the name that you pass doesn't end with a fingerprint, you
+can preview the edit but not save it, and the same goes for any edit that's kept from that run. The
+one exception is a file whose text is just the saved rules.
 
 ## The rules file
 Each line has a pattern and then its owners. The last rule that matches a file wins, even if it
@@ -120,9 +122,9 @@ Resuming:
   aren't UTF-8. Without `--resume`, it opens on the saved rules.
 - The kept file is left alone: nothing is saved without a check, at the start, that it isn't the
   rules file, and a run renames only its own temporary files.
-- If the name that you pass has a fingerprint, the edit is saved only if the saved rules have that
-  fingerprint too, or are the kept text itself. Working out a fingerprint, putting it in the name
-  and finding it there are only tested. Nothing is proved about a name that has none.
+- A resumed edit is saved only if the name that you pass has the saved rules' fingerprint, or the
+  saved rules are the kept text itself. Working out a fingerprint, putting the right one in a name
+  and finding it there are only tested.
 
 The proofs rely on Stet's library, such as for splitting lines and words, and for comparing and
 replacing files. They don't rule out a crash or a lost edit, and they say when a save may happen,
@@ -140,8 +142,8 @@ but not that it will.
 - That an allowed save goes through, leaves the old rules or the new after a crash, and is refused
   if someone else has changed the rules meanwhile. That your edit is kept after a failure, Ctrl-C, a
   lost connection or a plain `kill`, and that two kept edits are told apart.
-- That a kept edit can be resumed and saved, and is kept in a new file if that run fails too. That a
-  file with no fingerprint in its name isn't saved over rules that are newer than it.
+- That a kept edit can be resumed and saved, and is kept in a new file if that run fails too. That
+  copying it, linking to it and keeping it again never let it be saved over a colleague's change.
 - A tree of 50,000 files with 2,000 rules, whose preview takes about a second. Its whole list is
   checked, both printed and paged, when every file changes owners. Most of those rules begin with a
   team's own folder. With several wildcards in every rule, the same size took about ten seconds.

@@ -141,18 +141,28 @@ EditLeft is Shown {
   }
 }
 
-// The text that the editor first opens on, and the saved rules that it's an edit of.
-data Start { text: Text, origin: Origin }
+// The text that the editor first opens on, and the saved rules that it's an edit of, if they're
+// known.
+data Start { text: Text, origin: Origin? }
 
-fn Start.is_out_of_date(self, original: Str) -> Bool { @origin != Origin.of(original) }
+// Why saving a resumed edit could wipe out what a colleague has changed since it began.
+table Unsavable  | reason: LogLine {
+  out_of_date    | "the rules have changed since it began"
+  unknown_origin | "its file's name doesn't say which rules it began from"
+}
 
-// Saving a resumed edit could wipe out what a colleague has changed since it began.
-type OutOfDate {}
+table way_out(unsavable: Unsavable) -> Str {
+  :out_of_date    => "run without --resume"
+  :unknown_origin => "resume under the name it was kept with, or run without --resume"
+}
 
-OutOfDate is Shown {
-  fn text(self) -> LogLine {
-    "this edit can't be saved, because the rules have changed since it began"
-  }
+Unsavable is Shown {
+  fn text(self) -> LogLine { "this edit can't be saved, because {@reason}" }
+}
+
+fn Start.why_unsavable(self, original: Str) -> Unsavable? {
+  origin = @origin else return :unknown_origin
+  if origin == Origin.of(original) { none } else { :out_of_date }
 }
 
 fn run_editor(text: Str) -> user.EditResult { user.any_editor(text, io.temp_folder(), ".txt") }
@@ -245,7 +255,7 @@ fn edit_rules(
       :edit_again => {}
       :discard => return false
       :save => {
-        if start.is_out_of_date(original) { fail OutOfDate {} }
+        if start.why_unsavable(original) is some(unsavable) { fail unsavable }
         save(rules_path, original, draft)
         return true
       }
@@ -256,17 +266,18 @@ fn edit_rules(
 fn path_in(folder: Path, name: Str) -> Path { "{folder}/{name}" }
 
 // Puts the origin in the name of one of this run's temporary files, and returns where it is then.
-fn record_origin(path: Path, origin: Origin) -> Path {
+fn record_origin(path: Path, origin: Origin?) -> Path {
   claim never uses files except [io.rename_new]
 
+  known = origin else return path
   name = path.name() else panic("a temporary file has a name")
-  renamed = path_in(io.temp_folder(), origin.added_to("{name}"))
+  renamed = path_in(io.temp_folder(), known.added_to("{name}"))
   io.rename_new(path, renamed, durable: false) catch _ { return path }  // The edit is still there.
   renamed
 }
 
 // Keeps an edit that the maintainer didn't choose to lose, and says where it is.
-fn keep_draft(draft: Str, origin: Origin, label: Str) {
+fn keep_draft(draft: Str, origin: Origin?, label: Str) {
   claim never uses files except [file_changes.create_temp, io.File.add, record_origin]
 
   folder = io.temp_folder()
@@ -287,17 +298,11 @@ ResumingRules is Shown {
   fn text(self) -> LogLine { "can't resume from {@path}, because it's the rules file" }
 }
 
-fn modified(path: Path) -> system.FileTime {
-  stat = io.stat(path) else fail io.error(path, :missing)
-  stat.modified
-}
-
 fn read_kept(path: Path, rules_path: Path, original: Str) -> Start {
   text = io.read(path).utf8_lossy()
   if io.is_same_file(path, rules_path) { fail ResumingRules { path } }
 
-  are_rules_newer = modified(rules_path) > modified(path)
-  Start { text, origin: origins.of_kept(origins.named_in(path), text, original, are_rules_newer) }
+  Start { text, origin: origins.of_kept(origins.named_in(path), text, original) }
 }
 
 fn report_failure(reason: any Shown) -> u8 { io.report(2, "ownership-preview: {reason}") }
@@ -345,9 +350,9 @@ fn main() -> u8 {
     Start { text: original, origin: Origin.of(original) }
   }
 
-  if start.is_out_of_date(original) {
-    io.print_error("Warning: {OutOfDate {}}.")
-    io.print_error("You can preview it. To save it, run without --resume and paste your lines in.")
+  if start.why_unsavable(original) is some(unsavable) {
+    io.print_error("Warning: {unsavable}.")
+    io.print_error("You can preview it. To save it, {way_out(unsavable)} and paste your lines in.")
   }
 
   // A signal makes the step in hand fail, so the edit is kept as it is after any other failure.

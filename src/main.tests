@@ -1114,14 +1114,14 @@ test "a kept file comes up just as it would if I edited again" (lines: List<(Pla
 const with_theirs = "** @all\nsrc/** @colleague\n"
 
 const why_not = "this edit can't be saved, because the rules have changed since it began"
-const way_out = "You can preview it. To save it, run without --resume and paste your lines in."
+const advice = "You can preview it. To save it, run without --resume and paste your lines in."
 
 // Resumes an edit that can't be saved, and returns the new file that it's kept in.
 fn expect_out_of_date(kept: Str) -> Text {
   rules_before = read_file("repo/OWNERS")
   outcome = run_command(resume_command(kept), input: "s\n")
   expect (outcome.exit_code, read_file("repo/OWNERS")) == (2, rules_before)
-  expect outcome.stderr.starts_with("Warning: {why_not}.\n{way_out}\n")
+  expect outcome.stderr.starts_with("Warning: {why_not}.\n{advice}\n")
   expect outcome.stderr.contains("{asked}ownership-preview: {why_not}\n")
   expect named_edits(outcome.stderr) == [("Your edit is kept in PATH", read_file(kept))]
   kept_path(outcome.stderr)
@@ -1184,18 +1184,6 @@ test "an edit isn't out of date if the rules are those it began from, or its own
   })
 }
 
-test "a file that an older version kept can be saved, unless the rules are newer" with scenarios {
-  with_saved_rules(one_line, [two_lines, two_lines, two_lines], () => {
-    write_file("/tmp/old", two_lines)
-    expect run_command(resume_command("/tmp/old"), input: "s\n").exit_code == 0
-    expect read_file("repo/OWNERS") == two_lines
-
-    _ = tasks.sleep(1s)
-    write_file("repo/OWNERS", with_theirs)
-    _ = expect_out_of_date(expect_out_of_date("/tmp/old"))
-  })
-}
-
 const why_not_named =
   "this edit can't be saved, because its file's name doesn't say which rules it began from"
 
@@ -1213,6 +1201,16 @@ fn expect_only_previewed(name: Str, list: Str) -> Text {
   expect outcome.stderr.contains("{asked}ownership-preview: {why_not_named}\n")
   expect named_edits(outcome.stderr) == [("Your edit is kept in PATH", two_lines)]
   kept_path(outcome.stderr)
+}
+
+test "a file that an older version kept is only previewed, whether or not the rules are newer"
+    with scenarios {
+  with_saved_rules(one_line, [two_lines], () => {
+    write_file("/tmp/old", two_lines)
+    _ = tasks.sleep(1s)
+    if each(true, false) { write_file("repo/OWNERS", one_line) }
+    _ = expect_only_previewed("/tmp/old", docs_list)
+  })
 }
 
 type Alias = copied | copied_with_extension | symbolic_link | hard_link

@@ -22,14 +22,10 @@ pub fn named_in(path: Path) -> Origin? {
   if bytes.size == fingerprint_bytes { Origin { fingerprint } } else { none }
 }
 
-// Returns the origin of an edit that's resumed. It's `Origin.of(saved)` unless saving the edit
-// could wipe out a change that was made to the rules after it began.
-pub fn of_kept(named: Origin?, kept: Str, saved: Str, are_rules_newer: Bool) -> Origin {
-  if kept == saved { return Origin.of(saved) }  // It already has every change.
-  if named is some(origin) { return origin }
-
-  // If the rules have changed and their old text isn't known, the edit only covers its own text.
-  Origin.of(if are_rules_newer { kept } else { saved })
+// Returns the origin of an edit that's resumed, or none if there's no telling. It's
+// `Origin.of(saved)` only if saving the edit can't wipe out a change made since it began.
+pub fn of_kept(named: Origin?, kept: Str, saved: Str) -> Origin? {
+  if kept == saved { Origin.of(saved) } else { named }  // Such a text already has every change.
 }
 
 // A later version has to read the names that this one gives.
