@@ -1,0 +1,66 @@
+"""Helps the scripts that run the built program, $PROGRAM, on a real terminal."""
+import contextlib
+import fcntl
+import os
+import pty
+import select
+import signal
+import struct
+import tempfile
+import termios
+from pathlib import Path
+
+ORIGINAL = "** @all\n"
+QUESTION = "[s/e/d]"
+ROWS, COLUMNS = 24, 80
+RULES = Path("repo/OWNERS")
+PAGED = Path("paged")
+STOP_SIGNALS = [signal.SIGINT, signal.SIGHUP, signal.SIGTERM]
+
+
+class Session:
+    """One run, whose editor reads a line from the terminal and adds it to the rules."""
+
+    def __init__(self, pager, term="xterm", editor="sh editor", stdout=None):
+        RULES.write_text(ORIGINAL)
+        PAGED.unlink(missing_ok=True)
+        Path("editor").write_text('printf "rule? "; read -r rule; echo "$rule" >> "$1"')
+        self.temp_folder = Path(tempfile.mkdtemp(dir=os.getcwd()))
+        self.unread = b""
+        self.pid, self.terminal = pty.fork()
+        if self.pid == 0:
+            # The program would go on ignoring any signal that this script was started to ignore.
+            for number in STOP_SIGNALS:
+                signal.signal(number, signal.SIG_DFL)
+            fcntl.ioctl(0, termios.TIOCSWINSZ, struct.pack("4H", ROWS, COLUMNS, 0, 0))
+            os.environ.update(TERM=term, VISUAL=editor, PAGER=pager)
+            os.environ.update(TMPDIR=str(self.temp_folder))
+            if stdout:
+                os.dup2(os.open(stdout, os.O_WRONLY | os.O_CREAT | os.O_TRUNC), 1)
+            os.execv(os.environ["PROGRAM"], ["ownership-preview", str(RULES), "repo"])
+
+    def answer(self, question, keys):
+        """Waits for the question, types the keys, and returns what was shown before it."""
+        while question.encode() not in self.unread:
+            assert select.select([self.terminal], [], [], 30)[0], (question, self.unread)
+            self.unread += os.read(self.terminal, 65536)
+        shown, _, self.unread = self.unread.partition(question.encode())
+        os.write(self.terminal, keys.encode())
+        return shown.decode()
+
+    def finish(self, last_words):
+        self.answer(last_words, "")
+        return os.waitstatus_to_exitcode(os.waitpid(self.pid, 0)[1])
+
+    def kept_edits(self):
+        return {path.read_text() for path in self.temp_folder.iterdir()}
+
+    def stop(self, number):
+        """Sends a signal that has to end the run, and returns what's in the files that it names."""
+        os.kill(self.pid, number)
+        with contextlib.suppress(OSError):  # Reading fails once the terminal has closed.
+            while shown := os.read(self.terminal, 65536):
+                self.unread += shown
+        assert os.waitstatus_to_exitcode(os.waitpid(self.pid, 0)[1]) == -number
+        named = [path for path in self.temp_folder.iterdir() if path.name.encode() in self.unread]
+        return {path.read_text() for path in named}
