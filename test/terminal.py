@@ -1,16 +1,13 @@
 #!/usr/bin/env python3
 """Runs the built program, $PROGRAM, on a real terminal with a real editor and pager."""
-import os
 import re
 import shutil
 import signal
-import subprocess
-import tempfile
 import time
 from itertools import product
 from pathlib import Path
 
-from sessions import ORIGINAL, PAGED, QUESTION, RULES, STOP_SIGNALS, Session
+from sessions import ORIGINAL, PAGED, QUESTION, RULES, STOP_SIGNALS, Session, save_resumed
 
 signal.alarm(120)
 Path("repo/src").mkdir(parents=True)
@@ -81,7 +78,7 @@ session = Session(pager="cat", term="dumb")
 session.answer("rule? ", "src/* @bob\r")
 session.answer(QUESTION, "\x03")
 assert session.finish("Your edit is kept") == -signal.SIGINT
-assert session.kept_edits() == {ORIGINAL + "src/* @bob\n"}
+assert session.kept_edits() == [ORIGINAL + "src/* @bob\n"]
 assert RULES.read_text() == ORIGINAL
 
 # Whichever signal stops a run, and wherever it has got to, a message names a file with the edit.
@@ -166,19 +163,6 @@ for stage, number in cases:
     assert RULES.read_text() == ORIGINAL
 assert not lost, lost
 
-
-def save_resumed(kept):
-    """Resumes an edit, saves it with no change, and returns the exit code and the rules."""
-    outcome = subprocess.run(
-        [os.environ["PROGRAM"], "--resume", kept, RULES, "repo"],
-        env={**os.environ, "VISUAL": "true", "TMPDIR": tempfile.mkdtemp(dir=os.getcwd())},
-        input=b"s\n",
-        capture_output=True,
-        start_new_session=True,
-    )
-    return outcome.returncode, RULES.read_text()
-
-
 # After a lost connection the edit can be resumed, but not saved over a colleague's change.
 THEIRS = ORIGINAL + "OWNERS @colleague\n"
 for stage in [in_the_editor, in_the_pager, at_the_question]:
@@ -190,4 +174,4 @@ for stage in [in_the_editor, in_the_pager, at_the_question]:
     assert save_resumed(kept) == (2, THEIRS)
     RULES.write_text(ORIGINAL)
     assert save_resumed(kept) == (0, edit)
-    assert session.kept_edits() == {edit}
+    assert session.kept_edits() == [edit]
