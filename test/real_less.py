@@ -24,7 +24,7 @@ Path("edited").write_text(EDIT)
 session = Session(pager=None, editor="cp edited", shell_line='trap : INT; "$@" 2>&1 | less')
 session.answer("src/file_00023.c: @all -> @dev", "\x03")
 time.sleep(8)
-os.write(session.terminal, b"q")
+session.type("q")
 os.waitpid(session.pid, 0)
 assert session.kept_edits() == [EDIT]
 assert RULES.read_text() == ORIGINAL

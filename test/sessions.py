@@ -53,8 +53,17 @@ class Session:
             assert select.select([self.terminal], [], [], 30)[0], (question, self.unread)
             self.unread += os.read(self.terminal, 65536)
         shown, _, self.unread = self.unread.partition(question.encode())
-        os.write(self.terminal, keys.encode())
+        self.type(keys)
         return shown.decode()
+
+    def stall(self):
+        """Makes the terminal stop taking output, as a stalled connection does."""
+        ours = os.open(f"/proc/{self.pid}/fd/0", os.O_RDWR | os.O_NOCTTY)
+        termios.tcflow(ours, termios.TCOOFF)
+        os.close(ours)
+
+    def type(self, keys):
+        os.write(self.terminal, keys.encode())
 
     def finish(self, last_words):
         self.answer(last_words, "")
