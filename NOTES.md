@@ -20,6 +20,7 @@ None.
     named or counted.
 12. A resumed edit starts from just the text that was kept.
 13. Resuming never changes or removes the kept file.
+14. One Ctrl-C, hangup or plain `kill` never loses my edit, whatever happens to the output.
 
 Nothing locks the tree. Rule 5 is checked on a walk that's made after the answer, so it misses a
 file that's added while that walk's owners are worked out, which can take seconds in a large tree.
@@ -29,7 +30,8 @@ For a resumed edit it trusts the fingerprint in the name that I pass.
 ## Other rules
 - The tree is everything that isn't a folder, including hidden files and the rules file itself.
   A link counts as a file, and isn't followed. Files that git ignores are part of it, and only a
-  file or folder named exactly `.git` is left out, at any depth.
+  file or folder named exactly `.git` is left out, at any depth. So is the run's own copy of my
+  edit, if the temporary folder is in the tree.
 - A file that never had an owner blocks the save. It isn't in the list, since its owners don't
   change.
 - A folder that can't be read stops the run, since it might hold a file with no owner.
@@ -81,8 +83,13 @@ For a resumed edit it trusts the fingerprint in the name that I pass.
 - A pager that exits with 0 has shown the list. If it fails, the list is printed instead.
 - After a failure, the end of input, Ctrl-C, a lost connection or a plain `kill`, the edit is kept
   in a temporary file, and a message names it. That copy too has U+FFFD for bytes that weren't
-  UTF-8. A discarded edit isn't kept, nor is one whose run is ended by `kill -9`, `Ctrl-\` or a
-  second Ctrl-C. In the editor or the pager, Ctrl-C goes to that program alone.
+  UTF-8. Only text that my editor has written is kept. In the editor or the pager, Ctrl-C goes to
+  that program alone.
+- That file is there from when the editor closes, so it's left, with no message, after `kill -9`,
+  `Ctrl-\` or a second Ctrl-C. A save or a discard removes it, and so does an edit that's just the
+  saved rules.
+- If nobody reads the output, a run ends within ten seconds of a signal, and names the file only if
+  standard error takes the message.
 - If the editor saves a change and then fails, its own file is kept too. So after editing again, two
   files can be named. The first is the newer, and is called "your edit". The second is called "The
   edit that you last previewed", even if it can't be kept and is printed instead.

@@ -25,7 +25,9 @@ already unused in the saved rules, and never blocks a save. NOTES.md has the exa
 
 It uses the editor in `VISUAL` or `EDITOR`, and the pager in `PAGER` (or `less`) if the list doesn't
 fit on the screen with what follows it. It exits with 0 if you save, 1 if you discard, and 2 if
-something fails. After a failure or Ctrl-C, it tells you where it has kept your edit.
+something fails. After a failure or Ctrl-C, it tells you where it has kept your edit. If that
+message never reaches you, look in `TMPDIR` (or /tmp) for a file whose name begins with `edit-`, or
+has `-draft.txt` if the editor was still open.
 
 To go on with that edit, pass the file that it named:
 
@@ -86,8 +88,9 @@ Patterns and rules:
 - A file's owners come from the last rule that matches it.
 
 The list:
-- Every file that the walk of the tree finds is checked, unless it's named `.git`. The only folders
-  that it's told to skip have that name too. The walk itself is only tested.
+- Every file that the walk of the tree finds is checked, unless it's named `.git` or has the random
+  name of this run's copy of your edit. The only folders that it's told to skip are named `.git`.
+  The walk itself is only tested.
 - The list has one line for each of those files whose set of owners would change, and no other.
 - Each line begins with its file's name, if that's printable ASCII with no backslash. The rest of
   the line, including the owners that it shows, is only tested.
@@ -117,11 +120,13 @@ Saving:
 - Once the editor has been opened, the exit code is 0 only after a save. A run that exits with 1
   never tried to save.
 
-Resuming:
+Keeping and resuming:
+- Before an edit is previewed, the program has tried to write it to a temporary file, unless it's
+  just the saved rules. That the file is still there after a signal is only tested.
 - The editor first opens on just the text of the file that you named, with U+FFFD for bytes that
   aren't UTF-8. Without `--resume`, it opens on the saved rules.
 - The kept file is left alone: nothing is saved without a check, at the start, that it isn't the
-  rules file, and a run renames only its own temporary files.
+  rules file, and a run renames, replaces and removes only its own temporary files.
 - A resumed edit is saved only if the name that you pass has the saved rules' fingerprint, or the
   saved rules are the kept text itself. Working out a fingerprint, putting the right one in a name
   and finding it there are only tested.
@@ -141,7 +146,8 @@ but not that it will.
   which gets only a copy of the rules, and draws on the terminal even if the list goes to a file.
 - That an allowed save goes through, leaves the old rules or the new after a crash, and is refused
   if someone else has changed the rules meanwhile. That your edit is kept after a failure, Ctrl-C, a
-  lost connection or a plain `kill`, and that two kept edits are told apart.
+  lost connection or a plain `kill`, even if nobody reads the output, and that two kept edits are
+  told apart. That a save or a discard leaves no file behind.
 - That a kept edit can be resumed and saved, and is kept in a new file if that run fails too. That
   copying it, linking to it and keeping it again never let it be saved over a colleague's change.
 - A tree of 50,000 files with 2,000 rules, whose preview takes about a second. Its whole list is

@@ -7,6 +7,7 @@ import sockets
 import system
 import terminal
 import user
+import ./backups { Backup }
 import ./origins { Origin }
 import ./output
 import ./preview { Preview }
@@ -15,8 +16,9 @@ import ./report
 import ./rules { Mistake }
 import ./tree
 
-// How long a run has, after a signal, to close the editor and keep the edit.
-const cleanup_time = 5s
+// How long a run has, after a signal, to close the editor and name the edit. Restoring a terminal
+// that has stalled can take five seconds more.
+const cleanup_time = 4s
 
 // Opens RULES in your editor, lists the files in TREE whose owners the edit would change, says
 // which lines move them and which rules would be unused, and asks whether to save it. An edit can't
@@ -67,6 +69,11 @@ claim before tree.list_files(top) {
   any cli.read<Options>(_, _, _, _, _) returned options { top == options.tree.path() }
 }
 
+// The only file that it's told to leave out is this run's copy of the edit.
+claim before tree.list_files(_, left_out) {
+  any Backup.new returned backup { left_out == backup.name }
+}
+
 claim before save {
   after question.ask returned _ { tree.list_files returned _ }
 }
@@ -94,7 +101,7 @@ claim before user.any_editor(text, _, _) {
   }
 }
 
-// A save never goes to the kept file, and only this run's own temporary files are renamed.
+// A save never goes to the kept file, and only the file that this run's editor left is renamed.
 claim before save(rules_path, _, _) {
   any cli.read<Options>(_, _, _, _, _) returned options {
     if options.resume is some(file) { io.is_same_file(file.path(), rules_path) returned false }
@@ -103,7 +110,6 @@ claim before save(rules_path, _, _) {
 
 claim before io.rename_new(from, _, _) {
   any user.any_editor returned :draft_left(left, _) { from == left }
-    or any file_changes.create_temp(folder) returned (name, _) { from == path_in(folder, name) }
 }
 
 // A resumed edit is saved only if its name says that it began from these rules, or it was kept with
@@ -118,11 +124,17 @@ claim before save(_, original, _) {
   }
 }
 
-// Nothing else writes, apart from a new temporary file and the maintainer's own programs.
+// The latest edit has gone to the backup before any of its preview is worked out or printed.
+claim before review(_, original, _, _) {
+  after open_editor returned edited { edited == original or Backup.write(_, edited) called }
+}
+
+// Nothing else writes, apart from this run's temporary files and the maintainer's own programs.
 claim never uses files except [
   files.read,
   save,
-  keep_draft,
+  Backup.write,
+  Backup.remove,
   record_origin,
   user.any_editor,
   user.any_pager,
@@ -194,10 +206,10 @@ fn show(preview: Preview, mistakes: [Mistake]) {
 }
 
 // Previews the draft until the maintainer makes a choice that's allowed.
-fn review(top: Path, original: Str, draft: Str) -> question.Choice {
+fn review(top: Path, original: Str, draft: Str, backup: Backup) -> question.Choice {
   (old_rules, new_rules) = (rules.parse(original), rules.parse(draft))
   mistakes = rules.find_mistakes(draft)
-  var shown = Preview.of(tree.list_files(top), old_rules, new_rules)
+  var shown = Preview.of(tree.list_files(top, backup.name), old_rules, new_rules)
   show(shown, mistakes)
   loop {
     invariant last show(latest) returned _ and identical(latest, shown)
@@ -207,7 +219,7 @@ fn review(top: Path, original: Str, draft: Str) -> question.Choice {
     if choice is not :save { return choice }
 
     // The question may have waited for hours, so look at the tree again.
-    current = Preview.of(tree.list_files(top), old_rules, new_rules)
+    current = Preview.of(tree.list_files(top, backup.name), old_rules, new_rules)
     if current != shown {
       io.print_error("Not saved yet, because the tree has changed since that preview.")
       shown = current
@@ -242,6 +254,7 @@ fn edit_rules(
   top: Path,
   original: Str,
   start: Start,
+  backup: Backup,
   edit previewed: Text?,
 ) -> Bool {
   claim if succeeds {
@@ -251,7 +264,15 @@ fn edit_rules(
   loop {
     draft = open_editor(previewed else start.text)
     previewed = draft
-    match review(top, original, draft) {
+
+    // If it can't be written, a run that fails tries again, and then prints the edit.
+    if draft == original {
+      backup.remove()
+    } else {
+      backup.write(draft) catch _ {}
+    }
+
+    match review(top, original, draft, backup) {
       :edit_again => {}
       :discard => return false
       :save => {
@@ -263,32 +284,24 @@ fn edit_rules(
   }
 }
 
-fn path_in(folder: Path, name: Str) -> Path { "{folder}/{name}" }
-
-// Puts the origin in the name of one of this run's temporary files, and returns where it is then.
+// Puts the origin in the name of the file that the editor left, and returns where it is then.
 fn record_origin(path: Path, origin: Origin?) -> Path {
   claim never uses files except [io.rename_new]
 
   known = origin else return path
   name = path.name() else panic("a temporary file has a name")
-  renamed = path_in(io.temp_folder(), known.added_to("{name}"))
+  renamed: Path = "{io.temp_folder()}/{known.added_to("{name}")}"
   io.rename_new(path, renamed, durable: false) catch _ { return path }  // The edit is still there.
   renamed
 }
 
-// Keeps an edit that the maintainer didn't choose to lose, and says where it is.
-fn keep_draft(draft: Str, origin: Origin?, label: Str) {
-  claim never uses files except [file_changes.create_temp, io.File.add, record_origin]
-
-  folder = io.temp_folder()
-  {
-    (name, file) = file_changes.create_temp(folder)
-    file.add(draft)
-    path = record_origin(path_in(folder, name), origin)
-    io.print_error("{label} is kept in {path}")
-  } catch e {
-    io.print_error("{label} couldn't be kept ({e}), so here it is:\n{draft}")
+// Keeps an edit that the maintainer didn't choose to lose, and returns a message on where it is.
+fn keep_draft(backup: Backup, draft: Str, label: Str) -> Text {
+  backup.write(draft) catch e {
+    return "{label} couldn't be kept ({e}), so here it is:\n{draft}"
   }
+
+  "{label} is kept in {backup.path()}"
 }
 
 // A save would change the kept file, if that were the rules file too.
@@ -312,23 +325,29 @@ fn edit_and_report(rules_path: Path, top: Path, original: Str, start: Start) -> 
   claim (result == 0) == save returned _
   claim if result == 1 { save never called }
 
-  origin = start.origin
+  backup = Backup(start.origin)
   var previewed: Text? = none
-  is_saved = edit_rules(rules_path, top, original, start, edit previewed) catch e {
-    if e is EditLeft(left) {
-      _ = report_failure(EditLeft { path: as_cleanup(() => record_origin(left.path, origin)) })
-      if previewed is some(draft) and draft != original {
-        as_cleanup(() => keep_draft(draft, origin, "The edit that you last previewed"))
-      }
+  is_saved = edit_rules(rules_path, top, original, start, backup, edit previewed) catch e {
+    // Every file is in place before the first message, which may never be read.
+    (draft, label) = if e is EditLeft(_) {
+      (previewed else original, "The edit that you last previewed")
     } else {
-      _ = io.report(2, "ownership-preview: {e}")
-      draft = previewed else start.text
-      if draft != original { as_cleanup(() => keep_draft(draft, origin, "Your edit")) }
+      (previewed else start.text, "Your edit")
     }
 
+    whereabouts = if draft == original { none } else { keep_draft(backup, draft, label) }
+    if e is EditLeft(left) {
+      path = as_cleanup(() => record_origin(left.path, start.origin))
+      _ = report_failure(EditLeft { path })
+    } else {
+      _ = io.report(2, "ownership-preview: {e}")
+    }
+
+    if whereabouts is some(message) { io.print_error(message) }
     return 2
   }
 
+  backup.remove()
   if is_saved { io.report(0, "Saved.") } else { io.report(1, "Discarded.") }
 }
 

@@ -1288,3 +1288,31 @@ test "a colleague's line survives, whatever names an edit is resumed under and h
     expect outcome.stderr.contains("{asked}ownership-preview: this edit can't be saved")
   })
 }
+
+test "the temporary folder can be in the tree, and the edit's copy isn't one of its files"
+    with scenarios {
+  edited = "OWNERS @all\n*/a.* @all\n"
+  with_edits([edited], () => {
+    main_host().run_function(() => io.make_folders("repo/tmp"))
+    expect run_command("TMPDIR=repo/tmp {command}", input: "s\n")
+      == CommandResult { stderr: "{no_changes}{asked}Saved.\n" }
+    expect (read_file("repo/OWNERS"), names_in("repo/tmp").size) == (edited, 0)
+  })
+}
+
+test "an edit is kept even if the temporary folder is cleaned during the question" with scenarios {
+  with_edits([good_edit], () => {
+    process = start_until_asked()
+    for name in names_in("/tmp") { remove_file("/tmp/{name}") }
+    process.type_text("\u{4}")
+    expect process.wait_for_exit(10s) == 2
+    expect kept_edit(process.terminal_output()) == good_edit
+  })
+}
+
+test "an edit that's undone leaves no file behind, even if the run fails" with scenarios {
+  with_edits([good_edit, original], () => {
+    expect run_command(command, input: "e\n").exit_code == 2
+    expect names_in("/tmp").is_empty()
+  })
+}

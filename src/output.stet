@@ -34,8 +34,14 @@ spec fn listing(lines: [Text]) -> [u8] { lines.flat_map(line => line.bytes + ['\
 
 fn page(text: Str) { user.any_pager(add => add(text)) }
 
+// With no pager, `user.any_pager` would print the list itself, where a signal can't interrupt it.
+fn has_pager() -> Bool {
+  is_turned_off = Env.get("PAGER") is some(pager) and pager.is_blank()
+  Terminal.is_terminal(:output) and Env.get("TERM") != "dumb" and not is_turned_off
+}
+
 fn needs_pager(lines: [Text], notes: [Str]) -> Bool {
-  if not Terminal.is_terminal(:output) { return false }
+  if not has_pager() { return false }
   match Terminal.size(:output) {
     :ok(columns, rows) if columns > 0 and rows > 0 => is_long(lines, notes, columns, rows)
     else => is_long(lines, notes, columns: 80, rows: 24)

@@ -2,11 +2,13 @@
 import io
 
 // Returns the path of everything below `top` that isn't a folder, sorted. Links aren't followed.
-// Fails if a folder can't be read, since it might hold a file with no owner.
-pub fn list_files(top: Path) -> List<Text> {
+// Fails if a folder can't be read, since it might hold a file with no owner. The temporary folder
+// may be in the tree, so the file that keeps the edit is left out, by its name.
+pub fn list_files(top: Path, backup_name: Str) -> List<Text> {
   claim if succeeds {
-    io.walk.calls.size == 1
-      and any io.walk(folder) returned entries { folder == top and result == files_among(entries) }
+    io.walk.calls.size == 1 and any io.walk(folder) returned entries {
+      folder == top and result == files_among(entries, backup_name)
+    }
   }
 
   claim never uses files except [io.walk]
@@ -14,22 +16,25 @@ pub fn list_files(top: Path) -> List<Text> {
   entries = io.walk(top, below => {
     claim result == (last_name(below) != ".git")
 
-    not is_git_data(below)
+    not is_named(below, ".git")
   })
 
   var files = List<Text>()
   for at, entry in entries {
-    invariant files == files_among(entries[..at])
+    invariant files == files_among(entries[..at], backup_name)
 
-    if entry.stat.kind is not :folder and not is_git_data(entry.name) { files.push(entry.name) }
+    // In a submodule or a worktree, .git is a file.
+    is_left_out = is_named(entry.name, ".git") or is_named(entry.name, backup_name)
+    if entry.stat.kind is not :folder and not is_left_out { files.push(entry.name) }
   }
 
   files
 }
 
-spec fn files_among(entries: [io.WalkEntry]) -> [Text] {
+spec fn files_among(entries: [io.WalkEntry], backup_name: Str) -> [Text] {
   entries
     .filter(entry => entry.stat.kind is not :folder and last_name(entry.name) != ".git")
+    .filter(entry => last_name(entry.name) != backup_name.bytes)
     .map(entry => entry.name)
 }
 
@@ -38,9 +43,8 @@ spec fn last_name(path: [u8]) -> [u8] {
   if path.find_last('/') is some(slash) { path[slash + 1..] } else { path }
 }
 
-// In a submodule or a worktree, .git is a file.
-fn is_git_data(path: Str) -> Bool {
-  claim result == (last_name(path) == ".git")
+fn is_named(path: Str, name: Str) -> Bool {
+  claim result == (last_name(path) == name.bytes)
 
-  path == ".git" or path.ends_with("/.git")
+  (path.cut_last('/').1 else path) == name
 }
