@@ -6,6 +6,7 @@ import shutil
 import signal
 import sys
 import time
+from itertools import product
 from pathlib import Path
 
 from sessions import ORIGINAL, QUESTION, ROWS, RULES, Session
@@ -49,6 +50,21 @@ assert places == sorted(places), after
 session = start("docs/0 @docs\ndocs/1 @docs\n")
 assert session.answer(QUESTION, "d\r").startswith("docs/0: @all -> @docs\r\ndocs/1: @all -> @docs")
 assert session.finish("Discarded.") == 1
+
+# A paged list of any length waits, with less as the default or by name.
+for number in range(13, ROWS):
+    Path(f"repo/docs/{number}").touch()
+MISTAKES = "gone @x TODO\n" * 11  # They fill the screen, so that every list is paged.
+for count, pager in product(range(1, ROWS), [None, "less"]):
+    names = sorted(f"docs/{number}" for number in range(count))
+    session = start(MISTAKES + "".join(f"{name} @docs\n" for name in names), pager)
+    read_until_dismissed(session, [f"{name}: @all -> @docs" for name in names])
+
+# Any other setting stands, even one that has less quit by itself.
+for pager, setting in [(None, "LESS=F"), ("less", "LESS=FRX"), ("less -R", "")]:
+    session = start(TWELVE, pager, shell_line=f'{setting} exec "$@"')
+    assert session.answer(QUESTION, "d\r").count("@all -> @team") == 12
+    assert session.finish("Discarded.") == 1
 
 # One Ctrl-C keeps the edit, though less has stopped reading both the list and the messages.
 Path("repo/src").mkdir()
