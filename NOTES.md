@@ -80,6 +80,9 @@ For a resumed edit it trusts the fingerprint in the name that I pass.
   change among the rules that it only counts, if their number stays the same.
 - The list goes to the pager unless it fits on the screen with the count, the question and all the
   rows between them. A line that wraps counts as several rows. An empty list is never paged.
+- If `LESS` isn't set, and `PAGER` is unset or just `less`, a paged list stays on the screen until I
+  press `q`, however short it is.
+- Piping the program into a pager needn't look right.
 - A pager that exits with 0 has shown the list. If it fails, the list is printed instead.
 - After a failure, the end of input, Ctrl-C, a lost connection or a plain `kill`, the edit is kept
   in a temporary file, and a message names it. That copy too has U+FFFD for bytes that weren't

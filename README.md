@@ -24,10 +24,12 @@ it matches no file, or is always overridden by later ones. The warning leaves ou
 already unused in the saved rules, and never blocks a save. NOTES.md has the exact rules for both.
 
 It uses the editor in `VISUAL` or `EDITOR`, and the pager in `PAGER` (or `less`) if the list doesn't
-fit on the screen with what follows it. It exits with 0 if you save, 1 if you discard, and 2 if
-something fails. After a failure or Ctrl-C, it tells you where it has kept your edit. If that
-message never reaches you, look in `TMPDIR` (or /tmp) for a file whose name begins with `edit-`, or
-has `-draft.txt` if the editor was still open.
+fit on the screen with what follows it. Unless you've set `LESS`, plain `less` then waits for `q`,
+however short the list is.
+
+It exits with 0 if you save, 1 if you discard, and 2 if something fails. After a failure or Ctrl-C,
+it tells you where it has kept your edit. If that message never reaches you, look in `TMPDIR` (or
+/tmp) for a file whose name begins with `edit-`, or has `-draft.txt` if the editor was still open.
 
 To go on with that edit, pass the file that it named:
 
@@ -144,6 +146,7 @@ but not that it will.
   would differ. The causes and the warning are also compared with a simple model.
 - Choosing and feeding the pager, reading your answer from the terminal, and running the editor,
   which gets only a copy of the rules, and draws on the terminal even if the list goes to a file.
+  That the real `less` waits on a list of any length.
 - That an allowed save goes through, leaves the old rules or the new after a crash, and is refused
   if someone else has changed the rules meanwhile. That your edit is kept after a failure, Ctrl-C, a
   lost connection or a plain `kill`, even if nobody reads the output, and that two kept edits are

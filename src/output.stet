@@ -32,7 +32,25 @@ pub fn print_list(lines: [Text], notes: [Str]) {
 
 spec fn listing(lines: [Text]) -> [u8] { lines.flat_map(line => line.bytes + ['\n']) }
 
-fn page(text: Str) { user.any_pager(add => add(text)) }
+fn page(text: Str) {
+  with Env = PagerSettings {} { user.any_pager(add => add(text)) }
+}
+
+// Unless LESS is set, `user.any_pager` sets it to FRX, and the F has less quit at once if the list
+// alone fits on the screen. It has no option for that, so it's shown another PAGER.
+type PagerSettings {}
+
+PagerSettings is Env {
+  fn get(self, name: Literal) -> Setting? {
+    if name == "PAGER" and is_plain_less() { "env LESS=RX less" } else { Env.get(name) }
+  }
+
+  forward get_hidden, get_any, args, names
+}
+
+fn is_plain_less() -> Bool {
+  Env.get("LESS") is none and (Env.get("PAGER") else "less") == "less"
+}
 
 // With no pager, `user.any_pager` would print the list itself, where a signal can't interrupt it.
 fn has_pager() -> Bool {

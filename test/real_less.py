@@ -29,7 +29,8 @@ def read_until_dismissed(session, lines):
     while select.select([session.terminal], [], [], 0.2)[0]:
         session.unread += os.read(session.terminal, 65536)
     assert b"change owners" not in session.unread, (len(lines), session.unread)
-    shown += session.answer("(END)", "q")
+    prompt = "(END)" if len(lines) < ROWS - 1 else ":"  # With a full screen, it reads no further.
+    shown += session.answer(prompt, "q")
     assert shown.count("\n") < ROWS and all(line in shown for line in lines), shown
     after = session.answer(QUESTION, "d\r")
     assert session.finish("Discarded.") == 1
