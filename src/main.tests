@@ -1316,3 +1316,16 @@ test "an edit that's undone leaves no file behind, even if the run fails" with s
     expect names_in("/tmp").is_empty()
   })
 }
+
+test "the last rule wins, whether or not it and the others have wildcards" with scenarios {
+  edited = "** @all\nsrc/a.c @ann\nsrc/** @dev\nsrc/net/tcp.c @old\n/src/net/tcp.c @net\n"
+  with_saved_rules(one_line, [edited], () => {
+    outcome = run_command(command, input: "d\n")
+    expect outcome.stdout == "src/a.c: @all -> @dev\nsrc/net/tcp.c: @all -> @net\n"
+    expect outcome.stderr.contains(
+      "Warning: 2 rules would be unused:\n"
+        + "  line 2: \"src/a.c\" is always overridden, as for src/a.c by line 3\n"
+        + "  line 4: \"src/net/tcp.c\" is always overridden, as for src/net/tcp.c by line 5\n"
+    )
+  })
+}
