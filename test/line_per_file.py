@@ -40,7 +40,33 @@ def rules_for(patterns, owner="@team"):
     return "".join(f"{pattern} {owner}\n" for pattern in patterns) + "OWNERS @all\n"
 
 
+def least_cpu_time(paths):
+    saved = rules_for(paths)
+    times = []
+    for _ in range(3):
+        before = os.times().children_user
+        assert len(save(saved, saved.replace("@team", "@new", 1), seconds=20)) == 1
+        times.append(os.times().children_user - before)
+    return min(times)
+
+
 # One owner changes.
 paths = make_tree(teams=50)
 saved = rules_for(paths)
 assert save(saved, saved.replace("@team", "@new", 1)) == [f"{paths[0]}: @team -> @new"]
+
+# No such rules take long, however they're written or ordered, and whatever the edit does to them.
+everything = [f"{path}: @team -> @new" for path in paths]
+respelled = ["/" + path.replace(".", "\\.") for path in reversed(paths)]
+assert save(saved, rules_for(respelled, "@new")) == everything
+assert save(saved, saved + rules_for(paths, "@new")) == everything
+assert save(saved, rules_for(paths, "@new") + saved) == []
+assert save(saved, "** @new\n" + rules_for(f"old/{path}" for path in paths)) == everything
+assert save(saved, "** @all\n" + saved + "**/*.py @new\n") == everything
+assert save(saved, saved + rules_for([paths[0]] * len(paths), "@new")) == everything[:1]
+
+# Twice the files and lines take about twice as long. Were each file tried against each line, it
+# would be four times.
+once = least_cpu_time(paths)
+twice = least_cpu_time(make_tree(teams=100))
+assert twice < 3.2 * once, (once, twice)
