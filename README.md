@@ -157,3 +157,5 @@ but not that it will.
   checked, both printed and paged, when every file changes owners. Most of those rules begin with a
   team's own folder. With several wildcards in every rule, the same size took about ten seconds.
   Explaining the warning tries at most 30 more patterns on each file.
+- Rules with a line for each of 50,000 files and no wildcards, which take under a second to preview
+  and save, and about twice that for 100,000.

@@ -13,7 +13,7 @@ import ./output
 import ./preview { Preview }
 import ./question
 import ./report
-import ./rules { Mistake }
+import ./rules { Mistake, Rule }
 import ./tree
 
 // How long a run has, after a signal, to close the editor and name the edit. Restoring a terminal
@@ -54,7 +54,7 @@ claim never uses output.print_list except [show]
 claim before save(_, _, draft) {
   last question.ask returned :save
     and last tree.list_files returned files
-    and owns_all(draft, files)
+    and owns_all(rules.parse(draft), files)
 }
 
 // Nor are they saved while any line has a mistake.
@@ -140,8 +140,8 @@ claim never uses files except [
   user.any_pager,
 ]
 
-spec fn owns_all(text: Str, files: [Text]) -> Bool {
-  every path in files { not rules.owners_of(rules.parse(text), path).is_empty() }
+spec fn owns_all(new_rules: [Rule], files: [Text]) -> Bool {
+  every path in files { not rules.owners_of(new_rules, path).is_empty() }
 }
 
 // The editor saved a change and then failed, so its own file has the newest edit.

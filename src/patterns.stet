@@ -29,6 +29,9 @@ spec fn spells(pieces: [Piece], path: [u8], start: Int) -> Bool {
   }
 }
 
+// What `matches` returns, for claims.
+pub spec fn Pattern.fits(self, path: [u8]) -> Bool { spells(@pieces, path, 0) }
+
 // Every pattern matches just the paths that its text describes, as meaning.stet defines that.
 pub proof fn matches_what_it_describes(text: Str, path: [u8]) {
   spec pattern = from_top(text)
@@ -150,10 +153,23 @@ fn read_literal(text: [u8], start: Size) -> (Piece, Size) {
   (:literal(bytes), end)
 }
 
+// Returns the one path that the pattern matches, or none if it has a wildcard.
+pub fn Pattern.only_path(self) -> [u8]? {
+  claim if result is some(named) {
+    every path: List<u8> { @fits(path) == (path == named) }
+  }
+
+  match @pieces {
+    [] => []
+    [:literal(bytes)] => bytes
+    else => none
+  }
+}
+
 // Takes time in proportion to the pattern's length times the path's at worst, since it never
 // backtracks. It's inline because a call would add a quarter to the time for a large tree.
 pub inline fn Pattern.matches(self, path: [u8]) -> Bool {
-  claim result == spells(@pieces, path, 0)
+  claim result == @fits(path)
 
   if lacks_a_literal(@pieces, path) { return false }
 

@@ -1,5 +1,6 @@
 // What an edit of the rules would do to the files in the tree.
 import ./causes { Cause, Comparison }
+import ./deciders { Deciders }
 import ./interruption { fail_if_canceled }
 import ./names { Owner }
 import ./rules { Rule, deciding_rule, owners_at, owners_of }
@@ -44,6 +45,11 @@ pub fn Preview.of(files: [Text], old_rules: [Rule], new_rules: [Rule]) -> Previe
     }
   }
 
+  // No file without an owner is overlooked.
+  claim if succeeds and result.unowned.is_empty() {
+    every path in files { not owners_of(new_rules, path).is_empty() }
+  }
+
   // Nobody is told that a line is unused while a file depends on it.
   claim if succeeds and new_rules.all_distinct(rule => rule.line_number) {
     every path in files {
@@ -54,6 +60,7 @@ pub fn Preview.of(files: [Text], old_rules: [Rule], new_rules: [Rule]) -> Previe
   }
 
   comparison = Comparison(old_rules, new_rules)
+  (old_deciders, new_deciders) = (Deciders(old_rules), Deciders(new_rules))
   var changes = List<Change>(), unowned = List<Text>()
   var old_is_used = List.filled(old_rules.size, false)
   var new_is_used = List.filled(new_rules.size, false)
@@ -62,7 +69,7 @@ pub fn Preview.of(files: [Text], old_rules: [Rule], new_rules: [Rule]) -> Previe
     invariant new_is_used == unused.usage(new_rules, files[..index])
 
     fail_if_canceled()
-    (old_decider, new_decider) = (deciding_rule(old_rules, path), deciding_rule(new_rules, path))
+    (old_decider, new_decider) = (old_deciders.find(path), new_deciders.find(path))
     if old_decider is some(at) { old_is_used[at] = true }
     if new_decider is some(at) { new_is_used[at] = true }
 
@@ -74,5 +81,5 @@ pub fn Preview.of(files: [Text], old_rules: [Rule], new_rules: [Rule]) -> Previe
   }
 
   unexcused = unused.unexcused(old_rules, old_is_used, new_rules, new_is_used)
-  Preview { changes, unowned, warning: Warning.of(files, new_rules, unexcused) }
+  Preview { changes, unowned, warning: Warning.of(files, new_deciders, unexcused) }
 }

@@ -196,30 +196,29 @@ fn listed_words(text: Str) -> List<Str> {
 
 fn is_blank(char: Char) -> Bool { char.is_space() or unicode.is_default_ignorable(char) }
 
-// Returns an empty set if no rule matches, or if the last one that does names nobody.
-pub fn owners_of(rules: [Rule], path: Str) -> Set<Owner> {
+// It's an empty set if no rule matches, or if the last one that does names nobody.
+pub spec fn owners_of(rules: [Rule], path: Str) -> Set<Owner> {
   claim every index, rule in rules {
-    if rule.pattern.matches(path)
-        and rules[index + 1..].all(later => not later.pattern.matches(path)) {
+    if rule.pattern.fits(path) and rules[index + 1..].all(later => not later.pattern.fits(path)) {
       result == rule.owners
     }
   }
 
-  claim if rules.all(rule => not rule.pattern.matches(path)) { result.is_empty() }
+  claim if rules.all(rule => not rule.pattern.fits(path)) { result.is_empty() }
 
   owners_at(rules, deciding_rule(rules, path))
 }
 
-// Returns the position of the last rule that matches.
-pub fn deciding_rule(rules: [Rule], path: Str) -> Int? {
-  claim (result is none) == rules.all(rule => not rule.pattern.matches(path))
+// The position of the last rule that matches.
+pub spec fn deciding_rule(rules: [Rule], path: Str) -> Int? {
+  claim (result is none) == rules.all(rule => not rule.pattern.fits(path))
   claim if result is some(at) {
     0 <= at < rules.size
-      and rules[at].pattern.matches(path)
-      and every later in at + 1..rules.size { not rules[later].pattern.matches(path) }
+      and rules[at].pattern.fits(path)
+      and every later in at + 1..rules.size { not rules[later].pattern.fits(path) }
   }
 
-  rules.find_last_where(rule => rule.pattern.matches(path))
+  rules.find_last_where(rule => rule.pattern.fits(path))
 }
 
 pub fn owners_at(rules: [Rule], position: Int?) -> Set<Owner> {

@@ -1,4 +1,9 @@
-fn owners(text: Str, path: Str) -> Text { owners_of(parse(text), path).keys().sorted().join(" ") }
+import ./deciders { Deciders }
+
+fn owners(text: Str, path: Str) -> Text {
+  rules = parse(text)
+  owners_at(rules, Deciders(rules).find(path)).keys().sorted().join(" ")
+}
 
 fn bad_word(line_number: Int, word: Str) -> Mistake {
   Mistake { line_number, problem: :not_a_name(word) }

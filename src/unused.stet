@@ -1,4 +1,5 @@
 // The rules in an edit that would decide no file, and why.
+import ./deciders { Deciders }
 import ./interruption { fail_if_canceled }
 import ./patterns { Pattern }
 import ./rules { Likeness, Rule, deciding_rule, likeness_tells_alike }
@@ -114,27 +115,27 @@ pub fn unexcused(
 }
 
 // Explains only the rules that are named, since each takes up to three passes over the files.
-pub fn Warning.of(files: [Text], rules: [Rule], positions: [Int]) -> Warning {
+pub fn Warning.of(files: [Text], deciders: Deciders, positions: [Int]) -> Warning {
   claim if succeeds {
     result.count == positions.size
       and result.named.size == min(positions.size, 10)
-      and every index, entry in result.named { entry.is_at(rules[positions[index]]) }
+      and every index, entry in result.named { entry.is_at(deciders.rules[positions[index]]) }
   }
 
   var named = List<UnusedRule>()
   for at in positions.first_items(max_named) {
-    rule = rules[at]
-    reason = why_unused(files, rules, rule)
+    rule = deciders.rules[at]
+    reason = why_unused(files, deciders, rule)
     named.push(UnusedRule { line_number: rule.line_number, pattern: rule.written, reason })
   }
 
   Warning { count: positions.size, named }
 }
 
-fn why_unused(files: [Text], rules: [Rule], rule: Rule) -> Reason {
+fn why_unused(files: [Text], deciders: Deciders, rule: Rule) -> Reason {
   path = first_match(files, rule.pattern) else return :no_match(suggestion(files, rule.written))
-  decider = deciding_rule(rules, path) else panic("at least one rule matches the file")
-  :overridden(path, rules[decider].line_number)
+  decider = deciders.find(path) else panic("at least one rule matches the file")
+  :overridden(path, deciders.rules[decider].line_number)
 }
 
 fn suggestion(files: [Text], written: Str) -> Text? {
