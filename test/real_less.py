@@ -74,7 +74,7 @@ for number in range(50_000):
 session = start("src/** @dev\n", shell_line='trap : INT; "$@" 2>&1 | less')
 session.answer("src/file_00023.c: @all -> @dev", "\x03")
 time.sleep(8)
-session.type("q")
+session.type("qq")  # If Ctrl-C comes just before less waits for a key, it drops the next one.
 os.waitpid(session.pid, 0)
 assert session.kept_edits() == [ORIGINAL + "src/** @dev\n"]
 assert RULES.read_text() == ORIGINAL
