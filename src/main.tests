@@ -1329,3 +1329,31 @@ test "the last rule wins, whether or not it and the others have wildcards" with 
     )
   })
 }
+
+const latin1_name = concat(["caf", [0xe9]])
+const private_name = "caf\u{10fee9}"
+
+fn add_file(name: [u8]) { write_file("repo/{system.decode_file_name(name)}", "") }
+
+test "a pattern with a private-use character matches its own file, and not one in Latin-1"
+    with scenarios {
+  (pattern, also_listed) =
+    each((private_name, ""), ("*\u{10fee9}", ""), ("caf*", "caf\\xe9: @all -> @x\n"))
+  edited = "** @all\n{pattern} @x\n"
+  with_edits([edited], () => {
+    add_file(latin1_name)
+    add_file(private_name)
+    outcome = run_command(command, input: "s\n")
+    expect outcome.stdout == also_listed + "caf\\xf4\\x8f\\xbb\\xa9: @all -> @x\n"
+    expect not outcome.stderr.contains("Warning")
+    expect read_file("repo/OWNERS") == edited
+  })
+}
+
+test "with only the file in Latin-1, that pattern matches nothing" with scenarios {
+  with_edits(["** @all\n{private_name} @x\n"], () => {
+    add_file(latin1_name)
+    expect explanation() + "\n"
+      == no_changes + one_unused(`line 2: "caf\xf4\x8f\xbb\xa9" matches no file`)
+  })
+}

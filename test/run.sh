@@ -72,6 +72,14 @@ expect_text early "its file's name doesn't say which rules it began from."
 expect_text err 'Your edit is kept in'
 cmp theirs repo/OWNERS
 
+# A pattern goes by the real bytes of a name.
+mkdir names
+echo '** @all' > names/OWNERS
+touch "names/$(printf 'caf\351')" "names/$(printf 'caf\364\217\273\251')"
+printf '** @all\ncaf\364\217\273\251 @x\n' > edited
+echo save | expect_exit 0 env VISUAL='cp edited' "$PROGRAM" names/OWNERS names
+printf '%s\n' 'caf\xf4\x8f\xbb\xa9: @all -> @x' | diff - out
+
 expect_exit 2 "$PROGRAM" --resume kept repo/OWNERS repo
 expect_text err '"kept"'
 
