@@ -1357,3 +1357,40 @@ test "with only the file in Latin-1, that pattern matches nothing" with scenario
       == no_changes + one_unused(`line 2: "caf\xf4\x8f\xbb\xa9" matches no file`)
   })
 }
+
+// Parts of names: plain text, bytes that aren't UTF-8, and characters that may stand in for those.
+const name_parts: List<Text> = [
+  "61", "c3a9", "e9", "80", "ff", "efbfbd", "f48fbba9", "f48fba80", "f48fbbbf", "f48fbb",
+]
+
+test "any pattern matches just the names whose real bytes it describes" with scenarios {
+  set_time_limit(120s)
+  parts = name_parts.map(hex => codec.from_hex(hex) else panic("it's hex"))
+  names = parts + parts.flat_map(first => parts.map(second => first + second))
+  literal = each(parts.filter_map(part => part.utf8()))
+  (before, after) = (each("", "*", "**"), each("", "*"))
+  matched = names.filter(name => match (before.is_empty(), after.is_empty()) {
+    (true, true) => name == literal.bytes
+    (true, false) => name.starts_with(literal)
+    (false, true) => name.ends_with(literal)
+    (false, false) => name.contains(literal)
+  })
+
+  with_edits(["** @all\nnames/{before}{literal}{after} @x\n"], () => {
+    for name in names { add_file(concat(["names/", name])) }
+    listed = run_command(command, input: "d\n").stdout.lines()
+    expected = matched.map(name => "names/{as_listed(name)}: @all -> @x")
+    expect listed.sorted().join("\n") == expected.sorted().join("\n")
+  })
+}
+
+// How the list writes a name that has no backslash or control character.
+fn as_listed(name: [u8]) -> Text {
+  var text = ""
+  for char in system.decode_file_name(name).chars {
+    code = Int(char) - 0x10fe00
+    text.add(if code >= 0 { "\\x{code.hex(2)}" } else { "{char}" })
+  }
+
+  text
+}

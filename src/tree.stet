@@ -1,5 +1,6 @@
 // The files that need an owner.
 import io
+import system
 
 // Returns the path of everything below `top` that isn't a folder, sorted. Links aren't followed.
 // Fails if a folder can't be read, since it might hold a file with no owner. The temporary folder
@@ -7,7 +8,7 @@ import io
 pub fn list_files(top: Path, backup_name: Str) -> List<Text> {
   claim if succeeds {
     io.walk.calls.size == 1 and any io.walk(folder) returned entries {
-      folder == top and result == files_among(entries, backup_name)
+      folder == top and result.map(path => path.bytes) == files_among(entries, backup_name)
     }
   }
 
@@ -21,7 +22,7 @@ pub fn list_files(top: Path, backup_name: Str) -> List<Text> {
 
   var files = List<Text>()
   for at, entry in entries {
-    invariant files == files_among(entries[..at], backup_name)
+    invariant files.map(path => path.bytes) == files_among(entries[..at], backup_name)
 
     // In a submodule or a worktree, .git is a file.
     is_left_out = is_named(entry.name, ".git") or is_named(entry.name, backup_name)
@@ -31,11 +32,12 @@ pub fn list_files(top: Path, backup_name: Str) -> List<Text> {
   files
 }
 
-spec fn files_among(entries: [io.WalkEntry], backup_name: Str) -> [Text] {
+// The real bytes of their paths, which are what patterns are matched against.
+spec fn files_among(entries: [io.WalkEntry], backup_name: Str) -> [[u8]] {
   entries
     .filter(entry => entry.stat.kind is not :folder and last_name(entry.name) != ".git")
     .filter(entry => last_name(entry.name) != backup_name.bytes)
-    .map(entry => entry.name)
+    .map(entry => system.unescaped_name(entry.name))
 }
 
 // What comes after a path's last slash.
