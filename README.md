@@ -58,6 +58,7 @@ names nobody.
 - A pattern has to match the file's whole path from the top of the tree. A leading `/` is optional.
 - `*` matches any part of one name, and `**` matches across slashes too. `**/` where a name begins
   matches any number of folders, or none. There are no other wildcards.
+- A pattern goes by the real bytes of a name, so only a wildcard can match a byte that isn't UTF-8.
 - A folder's name doesn't cover what's in it, so write `docs/**`, and not `docs` or `docs/`.
 - A backslash makes a pattern's next character literal. A word that begins with `#` starts a comment.
 
@@ -92,7 +93,7 @@ Patterns and rules:
 The list:
 - Every file that the walk of the tree finds is checked, unless it's named `.git` or has the random
   name of this run's copy of your edit. The only folders that it's told to skip are named `.git`.
-  The walk itself is only tested.
+  Each path is matched by its real bytes. The walk itself is only tested.
 - The list has one line for each of those files whose set of owners would change, and no other.
 - Each line begins with its file's name, if that's printable ASCII with no backslash. The rest of
   the line, including the owners that it shows, is only tested.

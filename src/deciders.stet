@@ -52,10 +52,10 @@ pub fn Deciders.new(rules: [Rule]) -> Deciders {
 }
 
 // Returns the position of the last rule that matches.
-pub fn Deciders.find(self, path: Str) -> Int? {
+pub fn Deciders.find(self, path: [u8]) -> Int? {
   claim result == deciding_rule(@rules, path)
 
-  naming = @last_naming.get(path.bytes)
+  naming = @last_naming.get(path)
   first_later = @with_wildcards.partition_point(placed => naming is some(at) and placed.at < at)
   for placed in reverse @with_wildcards[first_later..] {
     if placed.pattern.matches(path) { return placed.at }

@@ -14,7 +14,7 @@ import ./preview { Preview }
 import ./question
 import ./report
 import ./rules { Mistake, Rule }
-import ./tree
+import ./tree { RawPath }
 
 // How long a run has, after a signal, to close the editor and name the edit. Restoring a terminal
 // that has stalled can take five seconds more.
@@ -140,7 +140,7 @@ claim never uses files except [
   user.any_pager,
 ]
 
-spec fn owns_all(new_rules: [Rule], files: [Text]) -> Bool {
+spec fn owns_all(new_rules: [Rule], files: [RawPath]) -> Bool {
   every path in files { not rules.owners_of(new_rules, path).is_empty() }
 }
 

@@ -4,19 +4,20 @@ import ./deciders { Deciders }
 import ./interruption { fail_if_canceled }
 import ./names { Owner }
 import ./rules { Rule, deciding_rule, owners_at, owners_of }
+import ./tree { RawPath }
 import ./unused { Warning }
 
-pub data Change { path: Text, was: Set<Owner>, now: Set<Owner>, cause: Cause }
+pub data Change { path: RawPath, was: Set<Owner>, now: Set<Owner>, cause: Cause }
 
 pub data Preview {
   changes: List<Change>,
-  unowned: List<Text>,  // under the new rules, whether or not they had an owner before
+  unowned: List<RawPath>,  // under the new rules, whether or not they had an owner before
   warning: Warning,
 }
 
 // Whether it lists just the files that change owners, each with its cause, and just those that
 // would have none, and has the right warning. Both lists keep the order of `files`.
-pub spec fn Preview.is_of(self, files: [Text], old_rules: [Rule], new_rules: [Rule]) -> Bool {
+pub spec fn Preview.is_of(self, files: [RawPath], old_rules: [Rule], new_rules: [Rule]) -> Bool {
   opaque  // The claims in main.stet only pass this on, and get lost if they look inside.
 
   @changes.map(change => change.path)
@@ -31,7 +32,7 @@ pub spec fn Preview.is_of(self, files: [Text], old_rules: [Rule], new_rules: [Ru
 }
 
 // Fails if it's canceled, since a large tree takes a while.
-pub fn Preview.of(files: [Text], old_rules: [Rule], new_rules: [Rule]) -> Preview {
+pub fn Preview.of(files: [RawPath], old_rules: [Rule], new_rules: [Rule]) -> Preview {
   claim if succeeds { result.is_of(files, old_rules, new_rules) }
 
   // Nobody gains or loses a file without its being listed.
@@ -61,7 +62,7 @@ pub fn Preview.of(files: [Text], old_rules: [Rule], new_rules: [Rule]) -> Previe
 
   comparison = Comparison(old_rules, new_rules)
   (old_deciders, new_deciders) = (Deciders(old_rules), Deciders(new_rules))
-  var changes = List<Change>(), unowned = List<Text>()
+  var changes = List<Change>(), unowned = List<RawPath>()
   var old_is_used = List.filled(old_rules.size, false)
   var new_is_used = List.filled(new_rules.size, false)
   for index, path in files {

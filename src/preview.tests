@@ -1,10 +1,10 @@
-const files: List<Text> = ["README.md", "docs/a.md", "docs/api/b.md"]
+const files: List<RawPath> = ["README.md", "docs/a.md", "docs/api/b.md"]
 
 fn preview_of(old_text: Str, new_text: Str) -> Preview {
   Preview.of(files, rules.parse(old_text), rules.parse(new_text))
 }
 
-fn changed_paths(old_text: Str, new_text: Str) -> List<Text> {
+fn changed_paths(old_text: Str, new_text: Str) -> List<RawPath> {
   preview_of(old_text, new_text).changes.map(change => change.path)
 }
 

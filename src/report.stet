@@ -4,6 +4,7 @@ import ./names { Owner }
 import ./preview { Change, Preview }
 import ./rules { Mistake }
 import ./tallies { Tally }
+import ./tree { RawPath }
 import ./unused { UnusedRule, Warning }
 
 const entries_shown = 10
@@ -13,7 +14,7 @@ const hex_digits = "0123456789abcdef"
 // A change takes just one line, which begins with its file's name.
 pub fn change_line(change: Change) -> Text {
   claim is_one_line(result)
-  claim if is_ordinary(change.path) { result.bytes.starts_with(change.path.bytes + ": ".bytes) }
+  claim if is_ordinary(change.path) { result.bytes.starts_with(change.path + ": ".bytes) }
 
   "{printable(change.path)}: {owner_names(change.was)} -> {owner_names(change.now)}"
 }
@@ -26,7 +27,7 @@ pub fn footer(preview: Preview, mistakes: [Mistake]) -> Text {
   sections.join("\n")
 }
 
-pub fn refusals(mistakes: [Mistake], unowned: [Text]) -> List<Text> {
+pub fn refusals(mistakes: [Mistake], unowned: [RawPath]) -> List<Text> {
   var sections = List<Text>()
   if not mistakes.is_empty() { sections.push(mistakes_refusal(mistakes)) }
   if not unowned.is_empty() { sections.push(unowned_refusal(unowned)) }
@@ -74,7 +75,7 @@ fn unused_entry(rule: UnusedRule) -> Text {
   "line {rule.line_number}: {quoted(rule.pattern)} {reason}"
 }
 
-fn unowned_refusal(unowned: [Text]) -> Text {
+fn unowned_refusal(unowned: [RawPath]) -> Text {
   reason = "{unowned.size.with_noun("file", "files")} would have no owner"
   section("Can't save, because {reason}:", unowned, path => printable(path))
 }
@@ -138,14 +139,14 @@ fn owner_names(owners: Set<Owner>) -> Text {
 
 // Escapes whatever could forge a line of the list or control the terminal. Backslashes are doubled,
 // so that two different names are never printed the same.
-fn printable(name: Str) -> Text {
+fn printable(name: [u8]) -> Text {
   claim is_one_line(result)
-  claim if is_ordinary(name) { result == name }
+  claim if is_ordinary(name) { result.bytes == name }
 
   var shown = ""
-  for char in name.chars {
+  for char in system.decode_file_name(name).chars {
     invariant is_one_line(shown)
-    invariant if is_ordinary(name) { shown.bytes + _rest.bytes == name.bytes }
+    invariant if is_ordinary(name) { shown.bytes + _rest.bytes == name }
 
     if char == '\\' {
       shown.add(`\\`)

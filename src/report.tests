@@ -16,12 +16,12 @@ test "a name can't add a line or control the terminal" {
 
 test "different names are printed differently" {
   expect printable(`a\x0ab`) == `a\\x0ab`
-  expect printable(system.decode_file_name([0x61, 0xff])) == `a\xff`
+  expect printable([0x61, 0xff]) == `a\xff`
   expect printable("my café") == "my café"
 }
 
 test "a refusal names ten files, and counts the rest" {
-  paths: List<Text> = List.filled_by(11, index => "f{index}")
+  paths = List.filled_by(11, index => concat(["f{index}"]))
   expect unowned_refusal(paths[..1]) == "Can't save, because 1 file would have no owner:\n  f0"
   expect unowned_refusal(paths[..10]).ends_with("\n  f8\n  f9")
   expect unowned_refusal(paths).ends_with("\n  f9\n  and 1 more")
@@ -57,7 +57,7 @@ fn read_back(printed: [u8]) -> List<u8> {
 
 test "any file's name is safe to print, and can be read back" (start: Text, end: List<u8>) {
   name = concat([start, `\x41\`, end])
-  printed = printable(system.decode_file_name(name))
+  printed = printable(name)
   expect read_back(printed) == name
   expect printed.char_list().all(char => not char.is_unsafe_to_print())
 }
@@ -71,13 +71,20 @@ test "any bad word is shown in printable ASCII, and can be read back" (start: Te
 test "a long path and a long list of owners are printed whole" {
   path = "folder/".repeat(1000) + "file"
   owners: List<Owner> = List.filled_by(1000, index => "@team{index.zero_pad(3)}")
-  change = Change { path, was: Set.of(owners.reversed()), now: Set.of(owners[1..]), cause }
+  change = Change {
+    path: path.bytes,
+    was: Set.of(owners.reversed()),
+    now: Set.of(owners[1..]),
+    cause,
+  }
+
   expect change_line(change) == "{path}: {owners.join(" ")} -> {owners[1..].join(" ")}"
 }
 
 // Returns the lines that follow the count of changed files.
 fn cause_entries(files: [Text], old_text: Str, new_text: Str) -> List<Text> {
-  preview = Preview.of(files, rules.parse(old_text), rules.parse(new_text))
+  preview =
+    Preview.of(files.map(path => concat([path])), rules.parse(old_text), rules.parse(new_text))
   summary(preview).lines()[1..].map(line => "{line.trim_start()}")
 }
 

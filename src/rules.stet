@@ -197,7 +197,7 @@ fn listed_words(text: Str) -> List<Str> {
 fn is_blank(char: Char) -> Bool { char.is_space() or unicode.is_default_ignorable(char) }
 
 // It's an empty set if no rule matches, or if the last one that does names nobody.
-pub spec fn owners_of(rules: [Rule], path: Str) -> Set<Owner> {
+pub spec fn owners_of(rules: [Rule], path: [u8]) -> Set<Owner> {
   claim every index, rule in rules {
     if rule.pattern.fits(path) and rules[index + 1..].all(later => not later.pattern.fits(path)) {
       result == rule.owners
@@ -210,7 +210,7 @@ pub spec fn owners_of(rules: [Rule], path: Str) -> Set<Owner> {
 }
 
 // The position of the last rule that matches.
-pub spec fn deciding_rule(rules: [Rule], path: Str) -> Int? {
+pub spec fn deciding_rule(rules: [Rule], path: [u8]) -> Int? {
   claim (result is none) == rules.all(rule => not rule.pattern.fits(path))
   claim if result is some(at) {
     0 <= at < rules.size

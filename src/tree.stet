@@ -2,13 +2,17 @@
 import io
 import system
 
+// A file's path from the top of the tree, as the bytes that the disk has. It isn't text, because a
+// listing's text spells some bytes as other characters, which a pattern could then match.
+pub type RawPath = List<u8>
+
 // Returns the path of everything below `top` that isn't a folder, sorted. Links aren't followed.
 // Fails if a folder can't be read, since it might hold a file with no owner. The temporary folder
 // may be in the tree, so the file that keeps the edit is left out, by its name.
-pub fn list_files(top: Path, backup_name: Str) -> List<Text> {
+pub fn list_files(top: Path, backup_name: Str) -> List<RawPath> {
   claim if succeeds {
     io.walk.calls.size == 1 and any io.walk(folder) returned entries {
-      folder == top and result.map(path => path.bytes) == files_among(entries, backup_name)
+      folder == top and result == files_among(entries, backup_name)
     }
   }
 
@@ -20,20 +24,21 @@ pub fn list_files(top: Path, backup_name: Str) -> List<Text> {
     not is_named(below, ".git")
   })
 
-  var files = List<Text>()
+  var files = List<RawPath>()
   for at, entry in entries {
-    invariant files.map(path => path.bytes) == files_among(entries[..at], backup_name)
+    invariant files == files_among(entries[..at], backup_name)
 
     // In a submodule or a worktree, .git is a file.
     is_left_out = is_named(entry.name, ".git") or is_named(entry.name, backup_name)
-    if entry.stat.kind is not :folder and not is_left_out { files.push(entry.name) }
+    if entry.stat.kind is not :folder and not is_left_out {
+      files.push(system.raw_name_bytes(entry.name))
+    }
   }
 
   files
 }
 
-// The real bytes of their paths, which are what patterns are matched against.
-spec fn files_among(entries: [io.WalkEntry], backup_name: Str) -> [[u8]] {
+spec fn files_among(entries: [io.WalkEntry], backup_name: Str) -> [RawPath] {
   entries
     .filter(entry => entry.stat.kind is not :folder and last_name(entry.name) != ".git")
     .filter(entry => last_name(entry.name) != backup_name.bytes)

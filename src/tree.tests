@@ -7,7 +7,9 @@ fn add_files(paths: [Text]) {
   for path in paths { Fs.files["repo/{path}"] = [] }
 }
 
-fn listing() -> List<Text> { list_files("repo", backup_name: "edit-1") }
+fn listing() -> List<Text> {
+  list_files("repo", backup_name: "edit-1").map(path => system.decode_file_name(path))
+}
 
 test "the file that keeps the edit is left out, but not one that's named like it" {
   add_files(["edit-1", "tmp/edit-1", "tmp/edit-12", "tmp/my-edit-1"])

@@ -3,6 +3,7 @@ import ./deciders { Deciders }
 import ./interruption { fail_if_canceled }
 import ./patterns { Pattern }
 import ./rules { Likeness, Rule, deciding_rule, likeness_tells_alike }
+import ./tree { RawPath }
 
 const max_named = 10
 
@@ -14,10 +15,10 @@ pub data Warning { count: Int, named: List<UnusedRule> }
 
 pub data UnusedRule { line_number: Int, pattern: Text, reason: Reason }
 
-pub type Reason = no_match(suggestion: Text?) | overridden(first_file: Text, by_line: Int)
+pub type Reason = no_match(suggestion: Text?) | overridden(first_file: RawPath, by_line: Int)
 
 // Whether it counts just the unused rules that aren't excused, and names the first ten.
-pub spec fn Warning.is_of(self, files: [Text], old_rules: [Rule], new_rules: [Rule]) -> Bool {
+pub spec fn Warning.is_of(self, files: [RawPath], old_rules: [Rule], new_rules: [Rule]) -> Bool {
   positions = due_a_warning(
     old_rules,
     usage(old_rules, files),
@@ -35,7 +36,7 @@ spec fn UnusedRule.is_at(self, rule: Rule) -> Bool {
 }
 
 // Says for each rule whether it's the deciding rule of any file.
-pub spec fn usage(rules: [Rule], files: [Text]) -> [Bool] {
+pub spec fn usage(rules: [Rule], files: [RawPath]) -> [Bool] {
   range_list(0, rules.size).map(at => files.any(path => deciding_rule(rules, path) == at))
 }
 
@@ -115,7 +116,7 @@ pub fn unexcused(
 }
 
 // Explains only the rules that are named, since each takes up to three passes over the files.
-pub fn Warning.of(files: [Text], deciders: Deciders, positions: [Int]) -> Warning {
+pub fn Warning.of(files: [RawPath], deciders: Deciders, positions: [Int]) -> Warning {
   claim if succeeds {
     result.count == positions.size
       and result.named.size == min(positions.size, 10)
@@ -132,13 +133,13 @@ pub fn Warning.of(files: [Text], deciders: Deciders, positions: [Int]) -> Warnin
   Warning { count: positions.size, named }
 }
 
-fn why_unused(files: [Text], deciders: Deciders, rule: Rule) -> Reason {
+fn why_unused(files: [RawPath], deciders: Deciders, rule: Rule) -> Reason {
   path = first_match(files, rule.pattern) else return :no_match(suggestion(files, rule.written))
   decider = deciders.find(path) else panic("at least one rule matches the file")
   :overridden(path, deciders.rules[decider].line_number)
 }
 
-fn suggestion(files: [Text], written: Str) -> Text? {
+fn suggestion(files: [RawPath], written: Str) -> Text? {
   for candidate in ["{written.trim_suffix("/")}/**", "**/{written}"] {
     if first_match(files, Pattern.parse(candidate)) is not none { return candidate }
   }
@@ -146,7 +147,7 @@ fn suggestion(files: [Text], written: Str) -> Text? {
   none
 }
 
-fn first_match(files: [Text], pattern: Pattern) -> Text? {
+fn first_match(files: [RawPath], pattern: Pattern) -> RawPath? {
   for at, path in files {
     if at % files_per_check == 0 { fail_if_canceled() }
     if pattern.matches(path) { return path }

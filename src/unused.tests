@@ -1,6 +1,6 @@
 import ./preview { Preview }
 
-const files: List<Text> = ["a/docs", "docs/a.md", "docs/b.md", "src/a.c"]
+const files: List<RawPath> = ["a/docs", "docs/a.md", "docs/b.md", "src/a.c"]
 
 fn warning_for(saved: Str, edited: Str) -> Warning {
   Preview.of(files, rules.parse(saved), rules.parse(edited)).warning
