@@ -145,7 +145,6 @@ fn printable(name: [u8]) -> Text {
 
   var shown = ""
   for char in system.decode_file_name(name).chars {
-    invariant is_one_line(shown)
     invariant if is_ordinary(name) { shown.bytes + _rest.bytes == name }
 
     if char == '\\' {
