@@ -107,7 +107,7 @@ For a resumed edit it trusts the fingerprint in the name that I pass.
   text itself. I'm told before the editor opens. Saving it fails with 2, even if I've typed the
   colleague's change in, and the edit is kept.
 - The same goes, with another reason, if the name that I pass doesn't end with a fingerprint, unless
-  FILE's text is just the saved rules. A link goes by its own name, and no file's time counts. What's
-  kept from such a run has no fingerprint either.
+  FILE's text is just the saved rules. A link goes by its own name, and no file's time counts.
+  What's kept from such a run has no fingerprint either.
 - If a resumed run fails, the edit is kept in a new file, unless as in any run it's just the saved
   rules. If the editor saves a change and fails before the first preview, only its file is named.

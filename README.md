@@ -91,7 +91,7 @@ Patterns and rules:
 - A file's owners come from the last rule that matches it.
 
 The list:
-- Every file that the walk of the tree finds is checked, unless it's named `.git` or has the random
+- Every file that the walk of the tree finds is checked, unless it's named `.git` or has the
   name of this run's copy of your edit. The only folders that it's told to skip are named `.git`.
   Each path is matched by its real bytes. The walk itself is only tested.
 - The list has one line for each of those files whose set of owners would change, and no other.
@@ -129,7 +129,8 @@ Keeping and resuming:
 - The editor first opens on just the text of the file that you named, with U+FFFD for bytes that
   aren't UTF-8. Without `--resume`, it opens on the saved rules.
 - The kept file is left alone: nothing is saved without a check, at the start, that it isn't the
-  rules file, and a run renames, replaces and removes only its own temporary files.
+  rules file, and a run renames only the file that its editor left, and replaces or removes only
+  its own copy of your edit. That this copy has a new name is only tested.
 - A resumed edit is saved only if the name that you pass has the saved rules' fingerprint, or the
   saved rules are the kept text itself. Working out a fingerprint, putting the right one in a name
   and finding it there are only tested.

@@ -18,6 +18,10 @@ pub fn Backup.path(self) -> Path { "{io.temp_folder()}/{@name}" }
 
 // Makes the file hold the draft, even after a signal.
 pub fn Backup.write(self, draft: Str) {
+  claim if succeeds {
+    io.Folder.save returned _ or any io.read returned contents { contents == draft.bytes }
+  }
+
   claim before io.Folder.save(_, name, contents) { name == @name and contents == draft.bytes }
   claim never uses files except [files.read, io.Folder.open_to_edit, io.Folder.save]
 

@@ -1310,6 +1310,18 @@ test "an edit is kept even if the temporary folder is cleaned during the questio
   })
 }
 
+test "runs at the same time neither replace nor remove each other's copies" with scenarios {
+  with_edits([good_edit, good_edit, bad_edit], () => {
+    (keeping, saving, discarding) = (start_until_asked(), start_until_asked(), start_until_asked())
+    saving.type_text("s\r")
+    discarding.type_text("d\r")
+    expect (saving.wait_for_exit(10s), discarding.wait_for_exit(10s)) == (0, 1)
+
+    keeping.signal(:kill)  // So that it can't write its copy again.
+    expect names_in("/tmp").map(name => read_file("/tmp/{name}")) == [good_edit]
+  })
+}
+
 test "an edit that's undone leaves no file behind, even if the run fails" with scenarios {
   with_edits([good_edit, original], () => {
     expect run_command(command, input: "e\n").exit_code == 2

@@ -62,7 +62,7 @@ echo 'docs/a.md: @new -> @ann' | diff - out
 cmp expected repo/OWNERS
 cmp expected "$kept"
 
-# A pipe has no fingerprint in its name, so its edit isn't saved. That's said before the editor opens.
+# A pipe's name has no fingerprint, so its edit isn't saved. That's said before the editor opens.
 echo 'OWNERS @colleague' >> repo/OWNERS
 cp repo/OWNERS theirs
 echo save | expect_exit 2 env TMPDIR="$PWD/kept" VISUAL='echo opened >&2; true' \
