@@ -40,13 +40,17 @@ def rules_for(patterns, owner="@team"):
     return "".join(f"{pattern} {owner}\n" for pattern in patterns) + "OWNERS @all\n"
 
 
+def cpu_time():
+    return os.times().children_user + os.times().children_system
+
+
 def least_cpu_time(paths):
     saved = rules_for(paths)
     times = []
     for _ in range(3):
-        before = os.times().children_user
+        before = cpu_time()
         assert len(save(saved, saved.replace("@team", "@new", 1), seconds=20)) == 1
-        times.append(os.times().children_user - before)
+        times.append(cpu_time() - before)
     return min(times)
 
 
