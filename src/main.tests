@@ -9,11 +9,15 @@ import server/scenarios {
   read_file_bytes, remove_file, run_command, start_command, write_file,
 }
 
-const original = "# Who owns what\r\n**   @all"
+// Two ways to give every file to @all. The second shows whether the rules' bytes are left alone.
+const plain_rules = "** @all\n"
+const untidy_rules = "# Who owns what\r\n**   @all"
+
 const command = "repo/OWNERS repo"
 const asked = "Save, edit again or discard? [s/e/d]\n"
-const good_edit = "** @all\ndocs/* @docs\n"
-const bad_edit = "** @all\nsrc/**\n"
+const docs_edit = "** @all\ndocs/** @docs\n"
+const docs_and_src_edit = "** @all\ndocs/** @docs\nsrc/** @dev\n"
+const unowned_edit = "** @all\nsrc/**\n"
 
 // The summary of an edit that changes the owners of one file, by adding line 2.
 fn one_change(pattern: Str, lost: Str, gained: Str) -> Text {
@@ -21,7 +25,7 @@ fn one_change(pattern: Str, lost: Str, gained: Str) -> Text {
     + "  added line 2 \"{pattern}\": 1 file, lost by {lost}, gained by {gained}\n"
 }
 
-const good_summary = one_change("docs/*", "@all", "@docs")
+const one_doc_summary = one_change("docs/**", "@all", "@docs")
 const no_changes = "0 files would change owners.\n"
 
 fn one_unused(entry: Str) -> Text { "Warning: 1 rule would be unused:\n  {entry}\n" }
@@ -49,13 +53,14 @@ fn fake_editor(_program: Str) -> u8 {
   }
 }
 
-// Runs a scene in a small repository, where the maintainer makes these edits in turn.
-fn with_edits(edits: [Text], scene: fn()) {
+// Runs a scene in a tree of OWNERS, docs/a.md and src/a.c. OWNERS has `untidy_rules`, and the
+// maintainer makes these edits in turn.
+fn with_three_files(edits: [Text], scene: fn()) {
   scenarios.run(
     main,
     autostart: false,
     settings: ["EDITOR=ed"],
-    files: [("repo/OWNERS", original), ("repo/docs/a.md", ""), ("repo/src/a.c", "")],
+    files: [("repo/OWNERS", untidy_rules), ("repo/docs/a.md", ""), ("repo/src/a.c", "")],
     other_programs: fake_editor,
     () => {
       main_host().run_function(() => io.make_folders("edits"))
@@ -65,15 +70,25 @@ fn with_edits(edits: [Text], scene: fn()) {
   )
 }
 
+// The same in a tree that also has docs/b.md and src/net/tcp.c, and with these saved rules.
+fn with_five_files(saved: Str, edits: [Text], scene: fn()) {
+  with_three_files(edits, () => {
+    write_file("repo/OWNERS", saved)
+    write_file("repo/docs/b.md", "")
+    write_file("repo/src/net/tcp.c", "")
+    scene()
+  })
+}
+
 test "the editor gets the rules, and the files that change owners are listed" with scenarios {
-  with_edits(["** @all\ndocs/* @docs\n"], () => {
+  with_three_files([docs_edit], () => {
     expect run_command(command).stdout == "docs/a.md: @all -> @docs\n"
-    expect read_file("opened/0") == original
+    expect read_file("opened/0") == untidy_rules
   })
 }
 
 test "the tree has hidden files and links, but no folders and nothing of git's" with scenarios {
-  with_edits(["** @new"], () => {
+  with_three_files(["** @new"], () => {
     for path in [".git/HEAD", "lib/.git", "old/.git/HEAD", ".gitignore"] {
       write_file("repo/{path}", "")
     }
@@ -85,7 +100,7 @@ test "the tree has hidden files and links, but no folders and nothing of git's" 
 }
 
 test "the editor isn't opened if the rules or the tree can't be read" with scenarios {
-  with_edits(["** @new"], () => {
+  with_three_files(["** @new"], () => {
     expect run_command("repo/none repo") == CommandResult {
       exit_code: 2,
       stderr: "ownership-preview: \"repo/none\": no such file or folder\n",
@@ -103,7 +118,7 @@ test "the editor isn't opened if the rules or the tree can't be read" with scena
 }
 
 test "an editor that's missing or fails is reported" with scenarios {
-  with_edits([], () => {
+  with_three_files([], () => {
     expect run_command("EDITOR= {command}") == CommandResult {
       exit_code: 2,
       stderr: "ownership-preview: set VISUAL or EDITOR to your editor\n",
@@ -115,30 +130,30 @@ test "an editor that's missing or fails is reported" with scenarios {
 }
 
 test "saving writes exactly what was edited" with scenarios {
-  with_edits([good_edit], () => {
+  with_three_files([docs_edit], () => {
     expect run_command(command, input: each("s\n", " Save \r\n", "s")) == CommandResult {
       stdout: "docs/a.md: @all -> @docs\n",
-      stderr: "{good_summary}{asked}Saved.\n",
+      stderr: "{one_doc_summary}{asked}Saved.\n",
     }
 
-    expect read_file("repo/OWNERS") == good_edit
+    expect read_file("repo/OWNERS") == docs_edit
   })
 }
 
 test "discarding leaves the rules as they were" with scenarios {
-  with_edits([good_edit], () => {
+  with_three_files([docs_edit], () => {
     expect run_command(command, input: "d\n") == CommandResult {
       exit_code: 1,
       stdout: "docs/a.md: @all -> @docs\n",
-      stderr: "{good_summary}{asked}Discarded.\n",
+      stderr: "{one_doc_summary}{asked}Discarded.\n",
     }
 
-    expect read_file("repo/OWNERS") == original
+    expect read_file("repo/OWNERS") == untidy_rules
   })
 }
 
 test "a save is refused while a file would have no owner" with scenarios {
-  with_edits([bad_edit], () => {
+  with_three_files([unowned_edit], () => {
     refusal = "Can't save, because 1 file would have no owner:\n  src/a.c\n"
     expect run_command(command, input: "s\nd\n") == CommandResult {
       exit_code: 1,
@@ -146,20 +161,23 @@ test "a save is refused while a file would have no owner" with scenarios {
       stderr: refused(one_change("src/**", "@all", "nobody"), refusal) + "Discarded.\n",
     }
 
-    expect read_file("repo/OWNERS") == original
+    expect read_file("repo/OWNERS") == untidy_rules
   })
 }
 
 test "a stray no-break space isn't an owner, and doesn't let a save through" with scenarios {
-  with_edits([each("** @all\nsrc/** \u{a0}\n", "** @all\nsrc/** \u{a0}# nobody yet\n")], () => {
-    outcome = run_command(command, input: "s\nd\n")
-    expect (outcome.exit_code, outcome.stdout) == (1, "src/a.c: @all -> (no owner)\n")
-    expect read_file("repo/OWNERS") == original
-  })
+  with_three_files(
+    [each("** @all\nsrc/** \u{a0}\n", "** @all\nsrc/** \u{a0}# nobody yet\n")],
+    () => {
+      outcome = run_command(command, input: "s\nd\n")
+      expect (outcome.exit_code, outcome.stdout) == (1, "src/a.c: @all -> (no owner)\n")
+      expect read_file("repo/OWNERS") == untidy_rules
+    },
+  )
 }
 
 test "a lone @ isn't an owner, and both refusals come again after a save" with scenarios {
-  with_edits(["** @all\ndocs/** @\n"], () => {
+  with_three_files(["** @all\ndocs/** @\n"], () => {
     refusals = """
       Can't save, because 1 line has a mistake:
         line 2: "@" isn't an owner's name
@@ -173,7 +191,7 @@ test "a lone @ isn't an owner, and both refusals come again after a save" with s
       stderr: refused(one_change("docs/**", "@all", "nobody"), "{refusals}\n") + "Discarded.\n",
     }
 
-    expect read_file("repo/OWNERS") == original
+    expect read_file("repo/OWNERS") == untidy_rules
   })
 }
 
@@ -184,7 +202,7 @@ fn refused(summary: Str, refusal: Str) -> Text { "{summary}{refusal}{asked}{refu
 
 test "a comma after a name blocks the save until it's removed" with scenarios {
   mended = "** @all\ndocs/** @ann @bob\n"
-  with_edits(["** @all\ndocs/** @ann, @bob\n", mended], () => {
+  with_three_files(["** @all\ndocs/** @ann, @bob\n", mended], () => {
     refusal = one_mistake(`line 2: "@ann," isn't an owner's name`)
     expect run_command(command, input: "s\ne\ns\n") == CommandResult {
       stdout: "docs/a.md: @all -> @bob\ndocs/a.md: @all -> @ann @bob\n",
@@ -199,7 +217,7 @@ test "a comma after a name blocks the save until it's removed" with scenarios {
 
 test "addresses and teams are names, and a comment can have any words" with scenarios {
   edited = "** @all\ndocs/** ann.lee+docs@example.com @org/web/docs-team # ask José, or (me)\n"
-  with_edits([edited], () => {
+  with_three_files([edited], () => {
     expect run_command(command, input: "s\n") == CommandResult {
       stdout: "docs/a.md: @all -> @org/web/docs-team ann.lee+docs@example.com\n",
       stderr: one_change("docs/**", "@all", "@org/web/docs-team ann.lee+docs@example.com")
@@ -212,7 +230,7 @@ test "addresses and teams are names, and a comment can have any words" with scen
 
 test "a word that isn't a name blocks the save, even if its rule matches no file" with scenarios {
   word = each("TODO", "@org/", "@a//b", "@-", "@docs#why", "ann@", "a@b@c", "a@b/c", "@bob\u{200b}")
-  with_edits(["** @all\n\n# a comment\ngone/** @ann {word}\n"], () => {
+  with_three_files(["** @all\n\n# a comment\ngone/** @ann {word}\n"], () => {
     printed = word.replace("\u{200b}", `\xe2\x80\x8b`)
     refusal = one_mistake("line 4: \"{printed}\" isn't an owner's name")
     expect run_command(command, input: "s\nd\n") == CommandResult {
@@ -220,13 +238,13 @@ test "a word that isn't a name blocks the save, even if its rule matches no file
       stderr: refused(no_changes + gone_is_unused, refusal) + "Discarded.\n",
     }
 
-    expect read_file("repo/OWNERS") == original
+    expect read_file("repo/OWNERS") == untidy_rules
   })
 }
 
 test "a word that can't be seen is no mistake" with scenarios {
   edited = "** @all\n\n# a comment\ngone/** @ann \u{200b}\n"
-  with_edits([edited], () => {
+  with_three_files([edited], () => {
     expect run_command(command, input: "s\n")
       == CommandResult { stderr: "{no_changes}{gone_is_unused}{asked}Saved.\n" }
     expect read_file("repo/OWNERS") == edited
@@ -236,7 +254,7 @@ test "a word that can't be seen is no mistake" with scenarios {
 const rules_with_a_mistake = "** @all\ndocs/** (no owner)\n"
 
 test "a mistake that was there before blocks the save" with scenarios {
-  with_edits([rules_with_a_mistake], () => {
+  with_three_files([rules_with_a_mistake], () => {
     write_file("repo/OWNERS", rules_with_a_mistake)
     refusals = one_mistake(`line 2: "(no" isn't an owner's name`)
       + "Can't save, because 1 file would have no owner:\n  docs/a.md\n"
@@ -249,20 +267,19 @@ test "a mistake that was there before blocks the save" with scenarios {
 }
 
 test "a mistake in the saved rules owns nothing, and can be mended" with scenarios {
-  mended = "** @all\ndocs/** @docs\n"
-  with_edits([mended], () => {
+  with_three_files([docs_edit], () => {
     write_file("repo/OWNERS", rules_with_a_mistake)
     expect run_command(command, input: "s\n") == CommandResult {
       stdout: "docs/a.md: (no owner) -> @docs\n",
       stderr: one_change("docs/**", "nobody", "@docs") + "{asked}Saved.\n",
     }
 
-    expect read_file("repo/OWNERS") == mended
+    expect read_file("repo/OWNERS") == docs_edit
   })
 }
 
 test "a refusal has the first bad word of ten lines, and counts the rest" with scenarios {
-  with_edits(["** @all\n" + "src/** @dev x y\n".repeat(12)], () => {
+  with_three_files(["** @all\n" + "src/** @dev x y\n".repeat(12)], () => {
     var refusal = "Can't save, because 12 lines have mistakes:\n"
     for number in 2..=11 {
       refusal.add("  line {number}: \"x\" isn't an owner's name\n")
@@ -286,7 +303,7 @@ test "a refusal has the first bad word of ten lines, and counts the rest" with s
       stderr: refused("{summary}\n", refusal) + "Discarded.\n",
     }
 
-    expect read_file("repo/OWNERS") == original
+    expect read_file("repo/OWNERS") == untidy_rules
   })
 }
 
@@ -294,7 +311,7 @@ test "an edit in Latin-1 blocks the save until its spoiled text is mended" with 
   saved = "# José\n** @all\n"
   spoiled = "# Jos\u{fffd}\n** @all\ndocs/** @j\u{fffd}rg @ann\n"
   mended = "# José\n** @all\ndocs/** @ann\n"
-  with_edits(["", spoiled, mended], () => {
+  with_three_files(["", spoiled, mended], () => {
     write_file("repo/OWNERS", saved)
     write_file("edits/0", concat(["# Jos", [0xe9], "\n** @all\ndocs/** @j", [0xf6], "rg @ann\n"]))
     refusal = """
@@ -319,7 +336,7 @@ test "an edit in Latin-1 blocks the save until its spoiled text is mended" with 
 }
 
 test "a comment in Latin-1 isn't saved with its letters replaced" with scenarios {
-  with_edits([], () => {
+  with_three_files([], () => {
     write_file("repo/OWNERS", "# José\n** @all\n")
     write_file("edits/0", concat(["# Jos", [0xe9], "\n** @all\n"]))
     exit_code = run_command(command, input: "s\nd\n").exit_code
@@ -329,7 +346,7 @@ test "a comment in Latin-1 isn't saved with its letters replaced" with scenarios
 
 test "saved rules that have U+FFFD open, and can be saved once it's gone" with scenarios {
   spoiled = "** @all # Jos\u{fffd}\n"
-  with_edits([spoiled, "** @all # José\n"], () => {
+  with_three_files([spoiled, "** @all # José\n"], () => {
     write_file("repo/OWNERS", spoiled)
     refusal = one_mistake("line 1: has text that isn't UTF-8")
     expect run_command(command, input: "s\ne\ns\n")
@@ -341,7 +358,7 @@ test "saved rules that have U+FFFD open, and can be saved once it's gone" with s
 
 test "a file that never had an owner blocks the save, even in a folder such as lib.git"
     with scenarios {
-  with_edits(["* @all\n*/*.* @all\n# a new comment"], () => {
+  with_three_files(["* @all\n*/*.* @all\n# a new comment"], () => {
     rules_before = "* @all\n*/*.* @all\n"
     write_file("repo/OWNERS", rules_before)
     write_file("repo/vendor/lib.git/a.c", "")
@@ -356,7 +373,7 @@ fn names_in(folder: Path) -> List<Text> { main_host().run_function(() => io.list
 
 test "neither a save nor a discard leaves a file behind" with scenarios {
   (input, exit_code) = each(("e\ns\n", 0), ("e\nd\n", 1))
-  with_edits([bad_edit, good_edit], () => {
+  with_three_files([unowned_edit, docs_edit], () => {
     expect run_command(command, input: input).exit_code == exit_code
     expect names_in("repo") == ["OWNERS", "docs", "src"]
     expect names_in("/tmp").is_empty()
@@ -364,20 +381,20 @@ test "neither a save nor a discard leaves a file behind" with scenarios {
 }
 
 test "editing again starts from the draft, and is compared with the saved rules" with scenarios {
-  with_edits([bad_edit, good_edit], () => {
+  with_three_files([unowned_edit, docs_edit], () => {
     expect run_command(command, input: "e\ns\n").stdout
       == "src/a.c: @all -> (no owner)\ndocs/a.md: @all -> @docs\n"
-    expect read_file("opened/1") == bad_edit
-    expect read_file("repo/OWNERS") == good_edit
+    expect read_file("opened/1") == unowned_edit
+    expect read_file("repo/OWNERS") == docs_edit
   })
 }
 
 test "an unclear answer is asked for again, and no answer saves nothing" with scenarios {
-  with_edits([good_edit], () => {
+  with_three_files([docs_edit], () => {
     outcome = run_command(command, input: "\nsure\n")
     expect outcome.exit_code == 2
     expect outcome.stderr.count("Please answer s, e or d.\n{asked}") == 2
-    expect read_file("repo/OWNERS") == original
+    expect read_file("repo/OWNERS") == untidy_rules
   })
 }
 
@@ -390,17 +407,17 @@ fn start_until_asked(arguments: Str = command) -> HostProcess {
 
 test "at a terminal, only a save changes the rules" with scenarios {
   (keys, exit_code) = each(("s\r", 0), ("d\r", 1), ("\u{3}", 2), ("\u{4}", 2))
-  with_edits([good_edit], () => {
+  with_three_files([docs_edit], () => {
     process = start_until_asked()
     process.type_text(keys)
     expect process.wait_for_exit(10s) == exit_code
-    expect read_file("repo/OWNERS") == if exit_code == 0 { good_edit } else { original }
+    expect read_file("repo/OWNERS") == if exit_code == 0 { docs_edit } else { untidy_rules }
   })
 }
 
 test "of two maintainers who save at once, one is refused" with scenarios {
   edits: List<Text> = ["** @ann", "** @bob"]
-  with_edits(edits, () => {
+  with_three_files(edits, () => {
     processes = [start_until_asked(), start_until_asked()]
     for process in processes { process.type_text("s\r") }
     exit_codes = processes.map(process => process.wait_for_exit(10s) else panic("it exits"))
@@ -419,12 +436,12 @@ fn answer(process: HostProcess, keys: Str, expected: Str) {
 test "an unowned file that appears during the question blocks the save until it's gone"
     with scenarios {
   edited = "* @all\n*/* @all\n"
-  with_edits([edited], () => {
+  with_three_files([edited], () => {
     process = start_until_asked()
     write_file("repo/src/net/tcp.c", "")
     answer(process, "s\r", "src/net/tcp.c: @all -> (no owner)")
     answer(process, "s\r", "Can't save")
-    expect read_file("repo/OWNERS") == original
+    expect read_file("repo/OWNERS") == untidy_rules
 
     remove_file("repo/src/net/tcp.c")
     answer(process, "s\r", "0 files would change owners.")
@@ -434,11 +451,11 @@ test "an unowned file that appears during the question blocks the save until it'
 }
 
 test "a new file is shown before the save only if it would change owners" with scenarios {
-  with_edits([good_edit], () => {
+  with_three_files([docs_edit], () => {
     process = start_until_asked()
     write_file("repo/docs/b.md", "")
     answer(process, "s\r", "docs/b.md: @all -> @docs")
-    expect read_file("repo/OWNERS") == original
+    expect read_file("repo/OWNERS") == untidy_rules
 
     write_file("repo/src/b.c", "")
     answer(process, "s\r", "Saved.")
@@ -446,12 +463,12 @@ test "a new file is shown before the save only if it would change owners" with s
 }
 
 test "a folder that can't be read blocks the save" with scenarios {
-  with_edits([good_edit], () => {
+  with_three_files([docs_edit], () => {
     process = start_until_asked()
     main_host().edit_disk((edit disk) => disk.denied = ["repo/src/a.c"])
     answer(process, "s\r", "\"repo/src\": access is denied")
     expect process.wait_for_exit(10s) == 2
-    expect read_file("repo/OWNERS") == original
+    expect read_file("repo/OWNERS") == untidy_rules
   })
 }
 
@@ -462,20 +479,20 @@ fn kept_edit(messages: Str) -> Text? {
 }
 
 test "the edit is kept if the question isn't answered, or the editor fails later" with scenarios {
-  with_edits([good_edit], () => {
+  with_three_files([docs_edit], () => {
     outcome = run_command(command, input: each("", "e\n"))
     expect outcome.exit_code == 2
-    expect kept_edit(outcome.stderr) == good_edit
-    expect read_file("repo/OWNERS") == original
+    expect kept_edit(outcome.stderr) == docs_edit
+    expect read_file("repo/OWNERS") == untidy_rules
   })
 }
 
 test "an edit that's saved by an editor that then fails is kept, and not used" with scenarios {
-  with_edits(["** @new :cq"], () => {
+  with_three_files(["** @new :cq"], () => {
     outcome = run_command(command, input: "s\n")
     expect outcome.exit_code == 2
     expect kept_edit(outcome.stderr) == "** @new :cq"
-    expect read_file("repo/OWNERS") == original
+    expect read_file("repo/OWNERS") == untidy_rules
   })
 }
 
@@ -495,18 +512,17 @@ const last_previewed = "The edit that you last previewed is kept in PATH"
 
 test "if the editor saves a second edit and then fails, the two edits are told apart"
     with scenarios {
-  first = "** @all\ndocs/** @docs\n"
-  second = "{first}src/** @dev # :cq"
-  with_edits([first, second], () => {
+  second = "{docs_edit}src/** @dev # :cq"
+  with_three_files([docs_edit, second], () => {
     outcome = run_command(command, input: "e\n")
     expect outcome.exit_code == 2
-    expect named_edits(outcome.stderr) == [(left_by_editor, second), (last_previewed, first)]
-    expect read_file("repo/OWNERS") == original
+    expect named_edits(outcome.stderr) == [(left_by_editor, second), (last_previewed, docs_edit)]
+    expect read_file("repo/OWNERS") == untidy_rules
   })
 }
 
 test "a kept file's name says which saved rules the edit began from" with scenarios {
-  with_edits([each(good_edit, "** @new :cq")], () => {
+  with_three_files([each(docs_edit, "** @new :cq")], () => {
     write_file("repo/OWNERS", "abc")
     expect run_command(command).stderr.ends_with(".from-ba7816bf8f01cfea\n")
     expect names_in("/tmp").size == 1
@@ -517,7 +533,7 @@ type Ending = no_answer | editor_fails | editor_saves_and_fails
 
 test "however a run fails, only the newest edit is called my edit" with scenarios {
   ending = each(Ending.all)
-  previewed = List.filled_by(each(1..=2), _ => "{each(original, good_edit, bad_edit)}")
+  previewed = List.filled_by(each(1..=2), _ => "{each(untidy_rules, docs_edit, unowned_edit)}")
   latest = previewed[previewed.size - 1]
   var edits = copy previewed, expected = List<(Text, Text?)>()
   if ending is :editor_saves_and_fails {
@@ -525,13 +541,13 @@ test "however a run fails, only the newest edit is called my edit" with scenario
     expected.push((left_by_editor, "** @new :cq"))
   }
 
-  if latest != original {
+  if latest != untidy_rules {
     expected.push(
       (if expected.is_empty() { "Your edit is kept in PATH" } else { last_previewed }, latest)
     )
   }
 
-  with_edits(edits, () => {
+  with_three_files(edits, () => {
     edits_again = previewed.size - if ending is :no_answer { 1 } else { 0 }
     outcome = run_command(command, input: "e\n".repeat(edits_again))
     expect outcome.exit_code == 2
@@ -540,19 +556,19 @@ test "however a run fails, only the newest edit is called my edit" with scenario
 }
 
 test "a colleague's change to the rules survives, and so does the edit" with scenarios {
-  with_edits([good_edit], () => {
+  with_three_files([docs_edit], () => {
     process = start_until_asked()
     write_file("repo/OWNERS", "** @colleague")
     process.type_text("s\r")
     expect process.wait_for_exit(10s) == 2
     expect read_file("repo/OWNERS") == "** @colleague"
-    expect kept_edit(process.terminal_output()) == good_edit
+    expect kept_edit(process.terminal_output()) == docs_edit
   })
 }
 
 test "a colleague's change survives editing again, even if it removed the rules" with scenarios {
   theirs: Text? = each("** @colleague", "", none)
-  with_edits([bad_edit, good_edit], () => {
+  with_three_files([unowned_edit, docs_edit], () => {
     process = start_until_asked()
     if theirs is some(text) { write_file("repo/OWNERS", text) } else { remove_file("repo/OWNERS") }
     answer(process, "e\r", "docs/a.md: @all -> @docs")
@@ -563,7 +579,7 @@ test "a colleague's change survives editing again, even if it removed the rules"
 }
 
 fn editor_that_always_edits(_program: Str) -> u8 {
-  io.save(edited_file(), good_edit) catch _ { return 1 }
+  io.save(edited_file(), docs_edit) catch _ { return 1 }
   0
 }
 
@@ -573,7 +589,7 @@ test "after a crash or a disk failure, the rules are the old ones or the new" wi
     main,
     autostart: false,
     settings: ["EDITOR=ed"],
-    files: [("repo/OWNERS", original), ("repo/docs/a.md", "")],
+    files: [("repo/OWNERS", untidy_rules), ("repo/docs/a.md", "")],
     other_programs: editor_that_always_edits,
     () => check_all_or_nothing(command, input: "s\n", ignored_files: ["/tmp"]),
   )
@@ -626,7 +642,7 @@ test "the list and the save agree with a simple model" (
   }
 
   can_save = all_files.all(path => model_owners(new_lines, path) != "(no owner)")
-  with_edits([rules_text(new_lines)], () => {
+  with_three_files([rules_text(new_lines)], () => {
     write_file("repo/OWNERS", rules_text(old_lines))
     outcome = run_command(command, input: "s\nd\n")
     expect outcome.stdout == expected
@@ -730,7 +746,7 @@ test "the causes and the warning agree with a simple model" (lines: List<(Presen
     if presence is :moved_to_top { new_lines.insert(0, (sample, team)) }
   }
 
-  with_edits([rules_text(new_lines)], () => {
+  with_three_files([rules_text(new_lines)], () => {
     write_file("repo/OWNERS", rules_text(old_lines))
     expect explanation().cut_text("\nCan't save").0 + "\n"
       == model_causes(old_lines, new_lines) + model_warning(old_lines, new_lines)
@@ -772,11 +788,11 @@ test "a save writes the editor's very bytes, and is refused for each line that i
     }
   }
 
-  with_edits([], () => {
+  with_three_files([], () => {
     write_file("edits/0", written)
     outcome = run_command(command, input: "s\nd\n")
     expect read_file_bytes("repo/OWNERS")
-      == if entries.is_empty() { written } else { concat([original]) }
+      == if entries.is_empty() { written } else { concat([untidy_rules]) }
     expect outcome.exit_code == if entries.is_empty() { 0 } else { 1 }
 
     named = entries.first_items(10)
@@ -786,22 +802,12 @@ test "a save writes the editor's very bytes, and is refused for each line that i
   })
 }
 
-// Like `with_edits`, in a tree of five files with these saved rules.
-fn with_saved_rules(saved: Str, edits: [Text], scene: fn()) {
-  with_edits(edits, () => {
-    write_file("repo/OWNERS", saved)
-    write_file("repo/docs/b.md", "")
-    write_file("repo/src/net/tcp.c", "")
-    scene()
-  })
-}
-
 test "each preview says which lines move the files, compared with the saved rules" with scenarios {
   edits: List<Text> = [
     "** @all\ndocs/** @docs\nsrc/a.c @all @ann\n",
     "** @all\nsrc/a.c @all @ann\n",
   ]
-  with_saved_rules("** @all\n", edits, () => {
+  with_five_files(plain_rules, edits, () => {
     summary = """
       3 files would change owners.
         added line 2 "docs/**": 2 files, lost by @all, gained by @docs
@@ -822,7 +828,7 @@ fn explanation() -> Text {
 test "a removed rule and a reordered one are causes, and an overridden one is unused"
     with scenarios {
   saved = "** @all\ndocs/** @docs\nsrc/** @dev\n**/*.c @c\n"
-  with_saved_rules(saved, ["** @all\n**/*.c @c\nsrc/** @dev\n"], () => {
+  with_five_files(saved, ["** @all\n**/*.c @c\nsrc/** @dev\n"], () => {
     expect explanation() == """
       4 files would change owners.
         removed line 2 "docs/**": 2 files, lost by @docs, gained by @all
@@ -835,7 +841,7 @@ test "a removed rule and a reordered one are causes, and an overridden one is un
 
 test "rules that match nothing get a warning with suggestions, and can be saved" with scenarios {
   edited = "** @all\ndcos/** @docs\ndocs/ @docs\n/src @dev\n*.c @c\ndocs/**\u{a0}@docs\n"
-  with_saved_rules("** @all\n", [edited], () => {
+  with_five_files(plain_rules, [edited], () => {
     warning = """
       Warning: 5 rules would be unused:
         line 2: "dcos/**" matches no file
@@ -857,13 +863,13 @@ test "an unused saved rule excuses one that's like it, and no other" with scenar
     ("** @all\nold/** @x @y\nold/** @x @y\n", one_unused(`line 3: "old/**" matches no file`)),
     ("** @all\nold/** @x\n", one_unused(`line 2: "old/**" matches no file`)),
   )
-  with_saved_rules("** @all\nold/** @x @y\n", [edited], () => {
+  with_five_files("** @all\nold/** @x @y\n", [edited], () => {
     expect explanation() + "\n" == no_changes + warning
   })
 }
 
 test "the causes and the warning come before the refusals, and aren't repeated" with scenarios {
-  with_saved_rules("** @all\n", ["OWNERS @all\n\ndocs/** @docs,\ngone/** @x\n"], () => {
+  with_five_files(plain_rules, ["OWNERS @all\n\ndocs/** @docs,\ngone/** @x\n"], () => {
     summary = """
       4 files would change owners.
         added line 3 "docs/**": 2 files, lost by @all, gained by nobody
@@ -896,7 +902,7 @@ test "ten causes, three names and ten unused rules are given, and the rest count
     unused_rules.add("  {line}: \"{file}\" is always overridden, as for {file} by line 14\n")
   }
 
-  with_saved_rules("** @all\n", [edited, "{edited}f* @x\n"], () => {
+  with_five_files(plain_rules, [edited, "{edited}f* @x\n"], () => {
     for number in 1..=12 { write_file("repo/f{number.zero_pad(2)}", "") }
     expect run_command(command, input: "s\n").stderr
       == "12 files would change owners.\n{causes}  and 2 more, for 2 files\n{asked}Saved.\n"
@@ -923,7 +929,7 @@ fn save_after_making(path: Str) -> Text {
 
 test "a new file that ends the warning is previewed before the save" with scenarios {
   edited = "** @all\nnew/** @all\n"
-  with_saved_rules("** @all\n", [edited, edited], () => {
+  with_five_files(plain_rules, [edited, edited], () => {
     expect explanation() + "\n" == no_changes + one_unused(`line 2: "new/**" matches no file`)
     expect save_after_making("new/x") == "{tree_changed}{no_changes}{asked}Saved.\n"
     expect read_file("repo/OWNERS") == edited
@@ -935,24 +941,21 @@ test "so is one that only changes a suggestion, or the file that the warning nam
     ("new @all\n** @all\n", `line 1: "new" matches no file, but "new/**" would`),
     ("**/*.c @all\n** @all\n", `line 1: "**/*.c" is always overridden, as for new/x.c by line 2`),
   )
-  with_saved_rules("** @all\n", [edited], () => {
+  with_five_files(plain_rules, [edited], () => {
     expect save_after_making("new/x.c")
       == "{tree_changed}{no_changes}{one_unused(entry)}{asked}Saved.\n"
   })
 }
 
 test "a new file doesn't hold up the save if the warning reads the same" with scenarios {
-  with_saved_rules("** @all\n", ["gone @all\n".repeat(10) + "new/** @all\n** @all\n"], () => {
+  with_five_files(plain_rules, ["gone @all\n".repeat(10) + "new/** @all\n** @all\n"], () => {
     expect save_after_making("new/x") == "Saved.\n"
   })
 }
 
-const one_line = "** @all\n"
-const two_lines = "** @all\ndocs/** @docs\n"
-const three_lines = "** @all\ndocs/** @docs\nsrc/** @dev\n"
-const docs_list = "docs/a.md: @all -> @docs\ndocs/b.md: @all -> @docs\n"
+const two_docs_list = "docs/a.md: @all -> @docs\ndocs/b.md: @all -> @docs\n"
 
-const docs_summary = "2 files would change owners.\n"
+const two_docs_summary = "2 files would change owners.\n"
   + "  added line 2 \"docs/**\": 2 files, lost by @all, gained by @docs\n"
 
 fn resume_command(kept: Str) -> Text { "--resume {kept} {command}" }
@@ -962,64 +965,64 @@ fn kept_path(messages: Str) -> Text {
   messages.words().list().last_where(word => word.starts_with("/tmp/")) else panic("one is named")
 }
 
-// Runs a scene after a run that kept `two_lines`, and passes it the kept file, which has to be the
+// Runs a scene after a run that kept `docs_edit`, and passes it the kept file, which has to be the
 // same afterward. The first of these edits is given opened/1.
 fn with_kept_edit(edits: [Text], scene: fn(Str)) {
-  var all_edits: List<Text> = [two_lines]
+  var all_edits: List<Text> = [docs_edit]
   all_edits.extend(edits)
-  with_saved_rules(one_line, all_edits, () => {
+  with_five_files(plain_rules, all_edits, () => {
     kept = kept_path(run_command(command).stderr)
     scene(kept)
-    expect read_file(kept) == two_lines
+    expect read_file(kept) == docs_edit
   })
 }
 
 test "a resumed edit is previewed and saved, with no change in the editor" with scenarios {
-  with_kept_edit([two_lines], kept => {
+  with_kept_edit([docs_edit], kept => {
     expect run_command(resume_command(kept), input: "s\n")
-      == CommandResult { stdout: docs_list, stderr: "{docs_summary}{asked}Saved.\n" }
-    expect read_file("opened/1") == two_lines
-    expect read_file("repo/OWNERS") == two_lines
+      == CommandResult { stdout: two_docs_list, stderr: "{two_docs_summary}{asked}Saved.\n" }
+    expect read_file("opened/1") == docs_edit
+    expect read_file("repo/OWNERS") == docs_edit
   })
 }
 
 test "a resumed edit can be discarded, and then resumed again" with scenarios {
-  with_kept_edit([three_lines, two_lines], kept => {
+  with_kept_edit([docs_and_src_edit, docs_edit], kept => {
     outcome = run_command(resume_command(kept), input: "d\n")
-    expect outcome.stdout == "{docs_list}src/a.c: @all -> @dev\nsrc/net/tcp.c: @all -> @dev\n"
-    expect (outcome.exit_code, read_file("repo/OWNERS")) == (1, one_line)
+    expect outcome.stdout == "{two_docs_list}src/a.c: @all -> @dev\nsrc/net/tcp.c: @all -> @dev\n"
+    expect (outcome.exit_code, read_file("repo/OWNERS")) == (1, plain_rules)
     expect names_in("/tmp").size == 1
 
     expect run_command(resume_command(kept), input: "d\n").exit_code == 1
-    expect read_file("opened/2") == two_lines
+    expect read_file("opened/2") == docs_edit
   })
 }
 
 test "if a resumed run fails, the edit is kept in a new file that can be resumed" with scenarios {
-  with_kept_edit([three_lines, three_lines], kept => {
+  with_kept_edit([docs_and_src_edit, docs_and_src_edit], kept => {
     outcome = run_command(resume_command(kept))
     expect outcome.exit_code == 2
-    expect named_edits(outcome.stderr) == [("Your edit is kept in PATH", three_lines)]
+    expect named_edits(outcome.stderr) == [("Your edit is kept in PATH", docs_and_src_edit)]
 
     expect run_command(resume_command(kept_path(outcome.stderr)), input: "s\n").exit_code == 0
-    expect read_file("opened/2") == three_lines
-    expect read_file("repo/OWNERS") == three_lines
+    expect read_file("opened/2") == docs_and_src_edit
+    expect read_file("repo/OWNERS") == docs_and_src_edit
   })
 }
 
 test "a resumed edit is previewed on the tree as it is now" with scenarios {
-  with_kept_edit([two_lines], kept => {
+  with_kept_edit([docs_edit], kept => {
     write_file("repo/docs/c.md", "")
     outcome = run_command(resume_command(kept), input: "s\n")
-    expect (outcome.exit_code, outcome.stdout) == (0, "{docs_list}docs/c.md: @all -> @docs\n")
-    expect read_file("repo/OWNERS") == two_lines
+    expect (outcome.exit_code, outcome.stdout) == (0, "{two_docs_list}docs/c.md: @all -> @docs\n")
+    expect read_file("repo/OWNERS") == docs_edit
   })
 }
 
 test "the file that a failed editor left can be resumed, and its mistake blocks the save"
     with scenarios {
   mistaken = "** @all\ndocs/** @docs,\n"
-  with_saved_rules(one_line, ["{mistaken}:cq", mistaken, two_lines], () => {
+  with_five_files(plain_rules, ["{mistaken}:cq", mistaken, docs_edit], () => {
     kept = kept_path(run_command(command).stderr)
     write_file(kept, mistaken)  // The ":cq" was only there to make the fake editor fail.
     summary = "2 files would change owners.\n"
@@ -1028,36 +1031,36 @@ test "the file that a failed editor left can be resumed, and its mistake blocks 
       + "Can't save, because 2 files would have no owner:\n  docs/a.md\n  docs/b.md\n"
 
     expect run_command(resume_command(kept), input: "s\ne\ns\n") == CommandResult {
-      stdout: "docs/a.md: @all -> (no owner)\ndocs/b.md: @all -> (no owner)\n{docs_list}",
-      stderr: "{refused(summary, refusals)}{docs_summary}{asked}Saved.\n",
+      stdout: "docs/a.md: @all -> (no owner)\ndocs/b.md: @all -> (no owner)\n{two_docs_list}",
+      stderr: "{refused(summary, refusals)}{two_docs_summary}{asked}Saved.\n",
     }
 
     expect (read_file("opened/1"), read_file(kept)) == (mistaken, mistaken)
-    expect read_file("repo/OWNERS") == two_lines
+    expect read_file("repo/OWNERS") == docs_edit
   })
 }
 
 test "the editor isn't opened if the kept file can't be read" with scenarios {
   (name, reason) = each(("gone.txt", "no such file or folder"), ("secret", "access is denied"))
-  with_saved_rules(one_line, [two_lines], () => {
-    write_file("secret", two_lines)
+  with_five_files(plain_rules, [docs_edit], () => {
+    write_file("secret", docs_edit)
     main_host().edit_disk((edit disk) => disk.denied = ["secret"])
     expect run_command(resume_command(name), input: "s\n")
       == CommandResult { exit_code: 2, stderr: "ownership-preview: \"{name}\": {reason}\n" }
-    expect (read_file("opened/0"), read_file("repo/OWNERS")) == (none, one_line)
+    expect (read_file("opened/0"), read_file("repo/OWNERS")) == (none, plain_rules)
   })
 }
 
 test "a run without the option takes no notice of a kept edit" with scenarios {
   with_kept_edit(["** @all\n/a.c @ann\n"], _ => {
     expect explanation() + "\n" == no_changes + one_unused(`line 2: "/a.c" matches no file`)
-    expect read_file("opened/1") == one_line
+    expect read_file("opened/1") == plain_rules
   })
 }
 
 test "a kept file can't be the rules file too, since a save would change it" with scenarios {
-  with_edits([three_lines], () => {
-    write_file("kept", two_lines)
+  with_three_files([docs_and_src_edit], () => {
+    write_file("kept", docs_edit)
     main_host().run_function(() => file_details.make_symlink("kept", "link"))
     expect run_command("--resume kept {each("kept", "./kept", "link")} repo", input: "s\n")
       == CommandResult {
@@ -1065,30 +1068,30 @@ test "a kept file can't be the rules file too, since a save would change it" wit
         stderr: "ownership-preview: can't resume from kept, because it's the rules file\n",
       }
 
-    expect (read_file("opened/0"), read_file("kept")) == (none, two_lines)
+    expect (read_file("opened/0"), read_file("kept")) == (none, docs_edit)
   })
 }
 
 test "a resumed edit is kept again even if I haven't changed it" with scenarios {
   // The input ends, or the editor fails, or there's no editor.
   (edits, setting) = each((1, ""), (0, ""), (0, "EDITOR= "))
-  with_kept_edit(List.filled(edits, two_lines), kept => {
+  with_kept_edit(List.filled(edits, docs_edit), kept => {
     outcome = run_command(setting + resume_command(kept))
     expect outcome.exit_code == 2
-    expect named_edits(outcome.stderr) == [("Your edit is kept in PATH", two_lines)]
+    expect named_edits(outcome.stderr) == [("Your edit is kept in PATH", docs_edit)]
     expect kept_path(outcome.stderr) != kept
   })
 }
 
 test "a resumed edit is only called the last previewed if this run previewed it" with scenarios {
-  newest = "{three_lines}# :cq"
-  with_kept_edit([newest, two_lines, newest, two_lines], kept => {
+  newest = "{docs_and_src_edit}# :cq"
+  with_kept_edit([newest, docs_edit, newest, docs_edit], kept => {
     expect named_edits(run_command(resume_command(kept)).stderr) == [(left_by_editor, newest)]
 
     messages = run_command(resume_command(kept), input: "e\n").stderr
-    expect named_edits(messages) == [(left_by_editor, newest), (last_previewed, two_lines)]
+    expect named_edits(messages) == [(left_by_editor, newest), (last_previewed, docs_edit)]
     expect run_command(resume_command(kept_path(messages)), input: "s\n").exit_code == 0
-    expect read_file("opened/4") == two_lines
+    expect read_file("opened/4") == docs_edit
   })
 }
 
@@ -1100,7 +1103,7 @@ test "a kept file comes up just as it would if I edited again" (lines: List<(Pla
     written.append(concat([place.before, bytes, place.after]))
   }
 
-  with_edits(["", "", ""], () => {
+  with_three_files(["", "", ""], () => {
     write_file("edits/0", written)
     expect run_command(command, input: "e\nd\n").exit_code == 1
     write_file("kept", written)
@@ -1128,17 +1131,17 @@ fn expect_out_of_date(kept: Str) -> Text {
 }
 
 test "an edit that's out of date is previewed against the rules as they are now" with scenarios {
-  with_kept_edit([two_lines], kept => {
+  with_kept_edit([docs_edit], kept => {
     write_file("repo/OWNERS", with_theirs)
     outcome = run_command(resume_command(kept), input: "d\n")
     expect outcome.stdout
-      == "{docs_list}src/a.c: @colleague -> @all\nsrc/net/tcp.c: @colleague -> @all\n"
-    expect (outcome.exit_code, read_file("opened/1")) == (1, two_lines)
+      == "{two_docs_list}src/a.c: @colleague -> @all\nsrc/net/tcp.c: @colleague -> @all\n"
+    expect (outcome.exit_code, read_file("opened/1")) == (1, docs_edit)
   })
 }
 
 test "a colleague's later change survives, however often the edit is resumed" with scenarios {
-  with_kept_edit([two_lines, two_lines], kept => {
+  with_kept_edit([docs_edit, docs_edit], kept => {
     write_file("repo/OWNERS", each(with_theirs, "** @all # a comment\n", ""))
     _ = expect_out_of_date(expect_out_of_date(kept))
   })
@@ -1146,25 +1149,25 @@ test "a colleague's later change survives, however often the edit is resumed" wi
 
 test "so does one that was made before the edit was kept" with scenarios {
   keys = each("s\r", "\u{4}", "e\r")  // The save fails, the input ends, or the editor fails.
-  with_saved_rules(one_line, [two_lines], () => {
+  with_five_files(plain_rules, [docs_edit], () => {
     process = start_until_asked()
     write_file("repo/OWNERS", with_theirs)
-    write_file("edits/1", "{two_lines}# :cq")
+    write_file("edits/1", "{docs_edit}# :cq")
     process.type_text(keys)
     expect process.wait_for_exit(10s) == 2
 
     kept_names = names_in("/tmp")
     expect kept_names.size == if keys == "e\r" { 2 } else { 1 }
     for name in kept_names {
-      write_file("/tmp/{name}", two_lines)  // Without the ":cq", and newer than the rules.
-      write_file("edits/1", two_lines)
+      write_file("/tmp/{name}", docs_edit)  // Without the ":cq", and newer than the rules.
+      write_file("edits/1", docs_edit)
       _ = expect_out_of_date("/tmp/{name}")
     }
   })
 }
 
 test "of two runs that resume one edit and save at once, one is refused" with scenarios {
-  edits: List<Text> = ["{two_lines}src/** @ann\n", "{two_lines}src/** @bob\n"]
+  edits: List<Text> = ["{docs_edit}src/** @ann\n", "{docs_edit}src/** @bob\n"]
   with_kept_edit(edits, kept => {
     processes = [start_until_asked(resume_command(kept)), start_until_asked(resume_command(kept))]
     for process in processes { process.type_text("s\r") }
@@ -1176,11 +1179,11 @@ test "of two runs that resume one edit and save at once, one is refused" with sc
 
 test "an edit isn't out of date if the rules are those it began from, or its own text"
     with scenarios {
-  with_kept_edit([three_lines], kept => {
+  with_kept_edit([docs_and_src_edit], kept => {
     _ = tasks.sleep(1s)
-    write_file("repo/OWNERS", each(one_line, two_lines))
+    write_file("repo/OWNERS", each(plain_rules, docs_edit))
     expect run_command(resume_command(kept), input: "s\n").exit_code == 0
-    expect read_file("repo/OWNERS") == three_lines
+    expect read_file("repo/OWNERS") == docs_and_src_edit
   })
 }
 
@@ -1191,7 +1194,7 @@ const unnamed_warning = "Warning: {why_not_named}.\n"
   + "You can preview it. To save it, resume under the name it was kept with, "
   + "or run without --resume and paste your lines in.\n"
 
-// Resumes `two_lines` under a name with no fingerprint, and returns the new file that it's kept in.
+// Resumes `docs_edit` under a name with no fingerprint, and returns the new file that it's kept in.
 fn expect_only_previewed(name: Str, list: Str) -> Text {
   rules_before = read_file("repo/OWNERS")
   outcome = run_command(resume_command(name), input: "s\n")
@@ -1199,17 +1202,17 @@ fn expect_only_previewed(name: Str, list: Str) -> Text {
   expect outcome.stdout == list
   expect outcome.stderr.starts_with(unnamed_warning)
   expect outcome.stderr.contains("{asked}ownership-preview: {why_not_named}\n")
-  expect named_edits(outcome.stderr) == [("Your edit is kept in PATH", two_lines)]
+  expect named_edits(outcome.stderr) == [("Your edit is kept in PATH", docs_edit)]
   kept_path(outcome.stderr)
 }
 
 test "a file that an older version kept is only previewed, whether or not the rules are newer"
     with scenarios {
-  with_saved_rules(one_line, [two_lines], () => {
-    write_file("/tmp/old", two_lines)
+  with_five_files(plain_rules, [docs_edit], () => {
+    write_file("/tmp/old", docs_edit)
     _ = tasks.sleep(1s)
-    if each(true, false) { write_file("repo/OWNERS", one_line) }
-    _ = expect_only_previewed("/tmp/old", docs_list)
+    if each(true, false) { write_file("repo/OWNERS", plain_rules) }
+    _ = expect_only_previewed("/tmp/old", two_docs_list)
   })
 }
 
@@ -1234,8 +1237,8 @@ fn make_alias(kept: Str, alias: Alias) -> Text {
 
 test "a colleague's change survives resuming from a copy or a link, and from what that keeps"
     with scenarios {
-  list = "{docs_list}src/a.c: @colleague -> @all\nsrc/net/tcp.c: @colleague -> @all\n"
-  with_kept_edit([two_lines, two_lines], kept => {
+  list = "{two_docs_list}src/a.c: @colleague -> @all\nsrc/net/tcp.c: @colleague -> @all\n"
+  with_kept_edit([docs_edit, docs_edit], kept => {
     write_file("repo/OWNERS", with_theirs)
     _ = tasks.sleep(1s)
     name = make_alias(kept, each(Alias.all))
@@ -1245,18 +1248,18 @@ test "a colleague's change survives resuming from a copy or a link, and from wha
 
 test "a copy can be saved only under the kept file's name, or if it's just the saved rules"
     with scenarios {
-  with_kept_edit([two_lines, two_lines, three_lines], kept => {
-    write_file("mine.txt", two_lines)
-    _ = expect_only_previewed("mine.txt", docs_list)
+  with_kept_edit([docs_edit, docs_edit, docs_and_src_edit], kept => {
+    write_file("mine.txt", docs_edit)
+    _ = expect_only_previewed("mine.txt", two_docs_list)
 
     elsewhere = kept.replace("/tmp/", "elsewhere/")
-    write_file(elsewhere, two_lines)
+    write_file(elsewhere, docs_edit)
     expect run_command(resume_command(elsewhere), input: "s\n")
-      == CommandResult { stdout: docs_list, stderr: "{docs_summary}{asked}Saved.\n" }
+      == CommandResult { stdout: two_docs_list, stderr: "{two_docs_summary}{asked}Saved.\n" }
 
     outcome = run_command(resume_command("mine.txt"), input: "s\n")
     expect (outcome.exit_code, outcome.stderr.contains("Warning")) == (0, false)
-    expect read_file("repo/OWNERS") == three_lines
+    expect read_file("repo/OWNERS") == docs_and_src_edit
   })
 }
 
@@ -1273,16 +1276,16 @@ test "a colleague's line survives, whatever names an edit is resumed under and h
     if is_theirs_early { write_file("repo/OWNERS", with_theirs) }
     _ = tasks.sleep(1s)
     match ending {
-      :no_answer => write_file("edits/1", three_lines)
+      :no_answer => write_file("edits/1", docs_and_src_edit)
       :editor_fails => {}
-      :editor_saves_and_fails => write_file("edits/1", "{three_lines}# :cq")
+      :editor_saves_and_fails => write_file("edits/1", "{docs_and_src_edit}# :cq")
     }
 
     kept_again = kept_path(run_command(resume_command(any_name_for(kept))).stderr)
     if not is_theirs_early { write_file("repo/OWNERS", with_theirs) }
     _ = tasks.sleep(1s)
 
-    write_file("edits/1", three_lines)
+    write_file("edits/1", docs_and_src_edit)
     outcome = run_command(resume_command(any_name_for(kept_again)), input: "s\n")
     expect (outcome.exit_code, read_file("repo/OWNERS")) == (2, with_theirs)
     expect outcome.stderr.contains("{asked}ownership-preview: this edit can't be saved")
@@ -1292,7 +1295,7 @@ test "a colleague's line survives, whatever names an edit is resumed under and h
 test "the temporary folder can be in the tree, and the edit's copy isn't one of its files"
     with scenarios {
   edited = "OWNERS @all\n*/a.* @all\n"
-  with_edits([edited], () => {
+  with_three_files([edited], () => {
     main_host().run_function(() => io.make_folders("repo/tmp"))
     expect run_command("TMPDIR=repo/tmp {command}", input: "s\n")
       == CommandResult { stderr: "{no_changes}{asked}Saved.\n" }
@@ -1301,29 +1304,29 @@ test "the temporary folder can be in the tree, and the edit's copy isn't one of 
 }
 
 test "an edit is kept even if the temporary folder is cleaned during the question" with scenarios {
-  with_edits([good_edit], () => {
+  with_three_files([docs_edit], () => {
     process = start_until_asked()
     for name in names_in("/tmp") { remove_file("/tmp/{name}") }
     process.type_text("\u{4}")
     expect process.wait_for_exit(10s) == 2
-    expect kept_edit(process.terminal_output()) == good_edit
+    expect kept_edit(process.terminal_output()) == docs_edit
   })
 }
 
 test "runs at the same time neither replace nor remove each other's copies" with scenarios {
-  with_edits([good_edit, good_edit, bad_edit], () => {
+  with_three_files([docs_edit, docs_edit, unowned_edit], () => {
     (keeping, saving, discarding) = (start_until_asked(), start_until_asked(), start_until_asked())
     saving.type_text("s\r")
     discarding.type_text("d\r")
     expect (saving.wait_for_exit(10s), discarding.wait_for_exit(10s)) == (0, 1)
 
     keeping.signal(:kill)  // So that it can't write its copy again.
-    expect names_in("/tmp").map(name => read_file("/tmp/{name}")) == [good_edit]
+    expect names_in("/tmp").map(name => read_file("/tmp/{name}")) == [docs_edit]
   })
 }
 
 test "an edit that's undone leaves no file behind, even if the run fails" with scenarios {
-  with_edits([good_edit, original], () => {
+  with_three_files([docs_edit, untidy_rules], () => {
     expect run_command(command, input: "e\n").exit_code == 2
     expect names_in("/tmp").is_empty()
   })
@@ -1331,7 +1334,7 @@ test "an edit that's undone leaves no file behind, even if the run fails" with s
 
 test "the last rule wins, whether or not it and the others have wildcards" with scenarios {
   edited = "** @all\nsrc/a.c @ann\nsrc/** @dev\nsrc/net/tcp.c @old\n/src/net/tcp.c @net\n"
-  with_saved_rules(one_line, [edited], () => {
+  with_five_files(plain_rules, [edited], () => {
     outcome = run_command(command, input: "d\n")
     expect outcome.stdout == "src/a.c: @all -> @dev\nsrc/net/tcp.c: @all -> @net\n"
     expect outcome.stderr.contains(
@@ -1352,7 +1355,7 @@ test "a pattern with a private-use character matches its own file, and not one i
   (pattern, also_listed) =
     each((private_name, ""), ("*\u{10fee9}", ""), ("caf*", "caf\\xe9: @all -> @x\n"))
   edited = "** @all\n{pattern} @x\n"
-  with_edits([edited], () => {
+  with_three_files([edited], () => {
     add_file(latin1_name)
     add_file(private_name)
     outcome = run_command(command, input: "s\n")
@@ -1363,7 +1366,7 @@ test "a pattern with a private-use character matches its own file, and not one i
 }
 
 test "with only the file in Latin-1, that pattern matches nothing" with scenarios {
-  with_edits(["** @all\n{private_name} @x\n"], () => {
+  with_three_files(["** @all\n{private_name} @x\n"], () => {
     add_file(latin1_name)
     expect explanation() + "\n"
       == no_changes + one_unused(`line 2: "caf\xf4\x8f\xbb\xa9" matches no file`)
@@ -1388,7 +1391,7 @@ test "any pattern matches just the names whose real bytes it describes" with sce
     (false, false) => name.contains(literal)
   })
 
-  with_edits(["** @all\nnames/{before}{literal}{after} @x\n"], () => {
+  with_three_files(["** @all\nnames/{before}{literal}{after} @x\n"], () => {
     for name in names { add_file(concat(["names/", name])) }
     listed = run_command(command, input: "d\n").stdout.lines()
     expected = matched.map(name => "names/{as_listed(name)}: @all -> @x")
