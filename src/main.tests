@@ -472,17 +472,31 @@ test "a folder that can't be read blocks the save" with scenarios {
   })
 }
 
-// Returns what's in the file that a message says has the edit.
-fn kept_edit(messages: Str) -> Text? {
-  path = try messages.cut_last_text(" in ").1
-  read_file(path.trim())
+// What a message says just before a kept file's path.
+const your_edit = "Your edit is kept in"
+const left_by_editor = "ownership-preview: the editor failed, and left your edit in"
+const last_previewed = "The edit that you last previewed is kept in"
+
+// Returns the temporary files that the messages name, in order.
+fn named_files(messages: Str) -> List<Text> {
+  messages.words().filter(word => word.starts_with("/tmp/")).map(word => "{word}")
+}
+
+// Expects the messages to name just these files. Each is given as its message and its text.
+fn expect_kept(messages: Str, expected: [(Str, Str)]) {
+  paths = named_files(messages)
+  expect paths.size == expected.size
+  for at, (message, text) in expected {
+    expect messages.lines().has("{message} {paths[at]}")
+    expect read_file(paths[at]) == text
+  }
 }
 
 test "the edit is kept if the question isn't answered, or the editor fails later" with scenarios {
   with_three_files([docs_edit], () => {
     outcome = run_command(command, input: each("", "e\n"))
     expect outcome.exit_code == 2
-    expect kept_edit(outcome.stderr) == docs_edit
+    expect_kept(outcome.stderr, [(your_edit, docs_edit)])
     expect read_file("repo/OWNERS") == untidy_rules
   })
 }
@@ -491,24 +505,10 @@ test "an edit that's saved by an editor that then fails is kept, and not used" w
   with_three_files(["** @new :cq"], () => {
     outcome = run_command(command, input: "s\n")
     expect outcome.exit_code == 2
-    expect kept_edit(outcome.stderr) == "** @new :cq"
+    expect_kept(outcome.stderr, [(left_by_editor, "** @new :cq")])
     expect read_file("repo/OWNERS") == untidy_rules
   })
 }
-
-// Returns each message that names a temporary file, with PATH for its name, and what the file has.
-fn named_edits(messages: Str) -> List<(Text, Text?)> {
-  var named = List<(Text, Text?)>()
-  for message in messages.lines() {
-    path = message.words().first_where(word => word.starts_with("/tmp/")) else continue
-    named.push((message.replace(path, "PATH"), read_file(path)))
-  }
-
-  named
-}
-
-const left_by_editor = "ownership-preview: the editor failed, and left your edit in PATH"
-const last_previewed = "The edit that you last previewed is kept in PATH"
 
 test "if the editor saves a second edit and then fails, the two edits are told apart"
     with scenarios {
@@ -516,7 +516,7 @@ test "if the editor saves a second edit and then fails, the two edits are told a
   with_three_files([docs_edit, second], () => {
     outcome = run_command(command, input: "e\n")
     expect outcome.exit_code == 2
-    expect named_edits(outcome.stderr) == [(left_by_editor, second), (last_previewed, docs_edit)]
+    expect_kept(outcome.stderr, [(left_by_editor, second), (last_previewed, docs_edit)])
     expect read_file("repo/OWNERS") == untidy_rules
   })
 }
@@ -535,23 +535,21 @@ test "however a run fails, only the newest edit is called my edit" with scenario
   ending = each(Ending.all)
   previewed = List.filled_by(each(1..=2), _ => "{each(untidy_rules, docs_edit, unowned_edit)}")
   latest = previewed[previewed.size - 1]
-  var edits = copy previewed, expected = List<(Text, Text?)>()
+  var edits = copy previewed, expected = List<(Str, Str)>()
   if ending is :editor_saves_and_fails {
     edits.push("** @new :cq")
     expected.push((left_by_editor, "** @new :cq"))
   }
 
   if latest != untidy_rules {
-    expected.push(
-      (if expected.is_empty() { "Your edit is kept in PATH" } else { last_previewed }, latest)
-    )
+    expected.push((if expected.is_empty() { your_edit } else { last_previewed }, latest))
   }
 
   with_three_files(edits, () => {
     edits_again = previewed.size - if ending is :no_answer { 1 } else { 0 }
     outcome = run_command(command, input: "e\n".repeat(edits_again))
     expect outcome.exit_code == 2
-    expect named_edits(outcome.stderr) == expected
+    expect_kept(outcome.stderr, expected)
   })
 }
 
@@ -562,7 +560,7 @@ test "a colleague's change to the rules survives, and so does the edit" with sce
     process.type_text("s\r")
     expect process.wait_for_exit(10s) == 2
     expect read_file("repo/OWNERS") == "** @colleague"
-    expect kept_edit(process.terminal_output()) == docs_edit
+    expect_kept(process.terminal_output(), [(your_edit, docs_edit)])
   })
 }
 
@@ -960,18 +958,13 @@ const two_docs_summary = "2 files would change owners.\n"
 
 fn resume_command(kept: Str) -> Text { "--resume {kept} {command}" }
 
-// Returns the last temporary file that the messages name.
-fn kept_path(messages: Str) -> Text {
-  messages.words().list().last_where(word => word.starts_with("/tmp/")) else panic("one is named")
-}
-
 // Runs a scene after a run that kept `docs_edit`, and passes it the kept file, which has to be the
 // same afterward. The first of these edits is given opened/1.
 fn with_kept_edit(edits: [Text], scene: fn(Str)) {
   var all_edits: List<Text> = [docs_edit]
   all_edits.extend(edits)
   with_five_files(plain_rules, all_edits, () => {
-    kept = kept_path(run_command(command).stderr)
+    kept = named_files(run_command(command).stderr)[0]
     scene(kept)
     expect read_file(kept) == docs_edit
   })
@@ -1002,9 +995,9 @@ test "if a resumed run fails, the edit is kept in a new file that can be resumed
   with_kept_edit([docs_and_src_edit, docs_and_src_edit], kept => {
     outcome = run_command(resume_command(kept))
     expect outcome.exit_code == 2
-    expect named_edits(outcome.stderr) == [("Your edit is kept in PATH", docs_and_src_edit)]
+    expect_kept(outcome.stderr, [(your_edit, docs_and_src_edit)])
 
-    expect run_command(resume_command(kept_path(outcome.stderr)), input: "s\n").exit_code == 0
+    expect run_command(resume_command(named_files(outcome.stderr)[0]), input: "s\n").exit_code == 0
     expect read_file("opened/2") == docs_and_src_edit
     expect read_file("repo/OWNERS") == docs_and_src_edit
   })
@@ -1023,7 +1016,7 @@ test "the file that a failed editor left can be resumed, and its mistake blocks 
     with scenarios {
   mistaken = "** @all\ndocs/** @docs,\n"
   with_five_files(plain_rules, ["{mistaken}:cq", mistaken, docs_edit], () => {
-    kept = kept_path(run_command(command).stderr)
+    kept = named_files(run_command(command).stderr)[0]
     write_file(kept, mistaken)  // The ":cq" was only there to make the fake editor fail.
     summary = "2 files would change owners.\n"
       + "  added line 2 \"docs/**\": 2 files, lost by @all, gained by nobody\n"
@@ -1078,19 +1071,19 @@ test "a resumed edit is kept again even if I haven't changed it" with scenarios 
   with_kept_edit(List.filled(edits, docs_edit), kept => {
     outcome = run_command(setting + resume_command(kept))
     expect outcome.exit_code == 2
-    expect named_edits(outcome.stderr) == [("Your edit is kept in PATH", docs_edit)]
-    expect kept_path(outcome.stderr) != kept
+    expect_kept(outcome.stderr, [(your_edit, docs_edit)])
+    expect named_files(outcome.stderr)[0] != kept
   })
 }
 
 test "a resumed edit is only called the last previewed if this run previewed it" with scenarios {
   newest = "{docs_and_src_edit}# :cq"
   with_kept_edit([newest, docs_edit, newest, docs_edit], kept => {
-    expect named_edits(run_command(resume_command(kept)).stderr) == [(left_by_editor, newest)]
+    expect_kept(run_command(resume_command(kept)).stderr, [(left_by_editor, newest)])
 
     messages = run_command(resume_command(kept), input: "e\n").stderr
-    expect named_edits(messages) == [(left_by_editor, newest), (last_previewed, docs_edit)]
-    expect run_command(resume_command(kept_path(messages)), input: "s\n").exit_code == 0
+    expect_kept(messages, [(left_by_editor, newest), (last_previewed, docs_edit)])
+    expect run_command(resume_command(named_files(messages)[1]), input: "s\n").exit_code == 0
     expect read_file("opened/4") == docs_edit
   })
 }
@@ -1116,34 +1109,68 @@ test "a kept file comes up just as it would if I edited again" (lines: List<(Pla
 
 const with_theirs = "** @all\nsrc/** @colleague\n"
 
-const why_not = "this edit can't be saved, because the rules have changed since it began"
-const advice = "You can preview it. To save it, run without --resume and paste your lines in."
+// The list for `docs_edit`, once the rules are `with_theirs`.
+const undoing_theirs =
+  "{two_docs_list}src/a.c: @colleague -> @all\nsrc/net/tcp.c: @colleague -> @all\n"
 
-// Resumes an edit that can't be saved, and returns the new file that it's kept in.
-fn expect_out_of_date(kept: Str) -> Text {
-  rules_before = read_file("repo/OWNERS")
-  outcome = run_command(resume_command(kept), input: "s\n")
-  expect (outcome.exit_code, read_file("repo/OWNERS")) == (2, rules_before)
-  expect outcome.stderr.starts_with("Warning: {why_not}.\n{advice}\n")
-  expect outcome.stderr.contains("{asked}ownership-preview: {why_not}\n")
-  expect named_edits(outcome.stderr) == [("Your edit is kept in PATH", read_file(kept))]
-  kept_path(outcome.stderr)
+// Why a resumed edit can't be saved, and what to do about it, in the messages' words.
+data Obstacle { reason: Str, way_out: Str }
+
+const rules_changed = Obstacle {
+  reason: "the rules have changed since it began",
+  way_out: "run without --resume",
 }
+
+const no_fingerprint = Obstacle {
+  reason: "its file's name doesn't say which rules it began from",
+  way_out: "resume under the name it was kept with, or run without --resume",
+}
+
+fn Obstacle.warning(self) -> Text {
+  "Warning: this edit can't be saved, because {@reason}.\n"
+    + "You can preview it. To save it, {@way_out} and paste your lines in.\n"
+}
+
+// Resumes a file that has `docs_edit`, and expects this list and then a save that fails. Returns
+// the new file that the edit is kept in.
+fn expect_only_previewed(kept: Str, obstacle: Obstacle, list: Str) -> Text {
+  files_before = (read_file("repo/OWNERS"), read_file(kept))
+  outcome = run_command(resume_command(kept), input: "s\n")
+  expect outcome.exit_code == 2
+  expect (read_file("repo/OWNERS"), read_file(kept)) == files_before
+  expect outcome.stdout == list
+  expect outcome.stderr.starts_with(obstacle.warning())
+  expect outcome.stderr.contains(
+    "{asked}ownership-preview: this edit can't be saved, because {obstacle.reason}\n"
+  )
+
+  expect_kept(outcome.stderr, [(your_edit, docs_edit)])
+  named_files(outcome.stderr)[0]
+}
+
+// Makes the files that are written next newer than those so far. That shows that files' times don't
+// count when the program decides whether an edit can be saved.
+fn make_later_files_newer() { _ = tasks.sleep(1s) }
 
 test "an edit that's out of date is previewed against the rules as they are now" with scenarios {
   with_kept_edit([docs_edit], kept => {
     write_file("repo/OWNERS", with_theirs)
     outcome = run_command(resume_command(kept), input: "d\n")
-    expect outcome.stdout
-      == "{two_docs_list}src/a.c: @colleague -> @all\nsrc/net/tcp.c: @colleague -> @all\n"
+    expect outcome.stdout == undoing_theirs
     expect (outcome.exit_code, read_file("opened/1")) == (1, docs_edit)
   })
 }
 
 test "a colleague's later change survives, however often the edit is resumed" with scenarios {
+  from_nobody = "OWNERS: (no owner) -> @all\n"
+    + two_docs_list.replace("@all", "(no owner)")
+    + "src/a.c: (no owner) -> @all\nsrc/net/tcp.c: (no owner) -> @all\n"
+  (theirs, list) =
+    each((with_theirs, undoing_theirs), ("** @all # a comment\n", two_docs_list), ("", from_nobody))
   with_kept_edit([docs_edit, docs_edit], kept => {
-    write_file("repo/OWNERS", each(with_theirs, "** @all # a comment\n", ""))
-    _ = expect_out_of_date(expect_out_of_date(kept))
+    write_file("repo/OWNERS", theirs)
+    kept_again = expect_only_previewed(kept, rules_changed, list)
+    _ = expect_only_previewed(kept_again, rules_changed, list)
   })
 }
 
@@ -1161,7 +1188,7 @@ test "so does one that was made before the edit was kept" with scenarios {
     for name in kept_names {
       write_file("/tmp/{name}", docs_edit)  // Without the ":cq", and newer than the rules.
       write_file("edits/1", docs_edit)
-      _ = expect_out_of_date("/tmp/{name}")
+      _ = expect_only_previewed("/tmp/{name}", rules_changed, undoing_theirs)
     }
   })
 }
@@ -1180,39 +1207,20 @@ test "of two runs that resume one edit and save at once, one is refused" with sc
 test "an edit isn't out of date if the rules are those it began from, or its own text"
     with scenarios {
   with_kept_edit([docs_and_src_edit], kept => {
-    _ = tasks.sleep(1s)
+    make_later_files_newer()
     write_file("repo/OWNERS", each(plain_rules, docs_edit))
     expect run_command(resume_command(kept), input: "s\n").exit_code == 0
     expect read_file("repo/OWNERS") == docs_and_src_edit
   })
 }
 
-const why_not_named =
-  "this edit can't be saved, because its file's name doesn't say which rules it began from"
-
-const unnamed_warning = "Warning: {why_not_named}.\n"
-  + "You can preview it. To save it, resume under the name it was kept with, "
-  + "or run without --resume and paste your lines in.\n"
-
-// Resumes `docs_edit` under a name with no fingerprint, and returns the new file that it's kept in.
-fn expect_only_previewed(name: Str, list: Str) -> Text {
-  rules_before = read_file("repo/OWNERS")
-  outcome = run_command(resume_command(name), input: "s\n")
-  expect (outcome.exit_code, read_file("repo/OWNERS")) == (2, rules_before)
-  expect outcome.stdout == list
-  expect outcome.stderr.starts_with(unnamed_warning)
-  expect outcome.stderr.contains("{asked}ownership-preview: {why_not_named}\n")
-  expect named_edits(outcome.stderr) == [("Your edit is kept in PATH", docs_edit)]
-  kept_path(outcome.stderr)
-}
-
 test "a file that an older version kept is only previewed, whether or not the rules are newer"
     with scenarios {
   with_five_files(plain_rules, [docs_edit], () => {
     write_file("/tmp/old", docs_edit)
-    _ = tasks.sleep(1s)
+    make_later_files_newer()
     if each(true, false) { write_file("repo/OWNERS", plain_rules) }
-    _ = expect_only_previewed("/tmp/old", two_docs_list)
+    _ = expect_only_previewed("/tmp/old", no_fingerprint, two_docs_list)
   })
 }
 
@@ -1237,12 +1245,12 @@ fn make_alias(kept: Str, alias: Alias) -> Text {
 
 test "a colleague's change survives resuming from a copy or a link, and from what that keeps"
     with scenarios {
-  list = "{two_docs_list}src/a.c: @colleague -> @all\nsrc/net/tcp.c: @colleague -> @all\n"
   with_kept_edit([docs_edit, docs_edit], kept => {
     write_file("repo/OWNERS", with_theirs)
-    _ = tasks.sleep(1s)
+    make_later_files_newer()
     name = make_alias(kept, each(Alias.all))
-    _ = expect_only_previewed(expect_only_previewed(name, list), list)
+    kept_again = expect_only_previewed(name, no_fingerprint, undoing_theirs)
+    _ = expect_only_previewed(kept_again, no_fingerprint, undoing_theirs)
   })
 }
 
@@ -1250,7 +1258,7 @@ test "a copy can be saved only under the kept file's name, or if it's just the s
     with scenarios {
   with_kept_edit([docs_edit, docs_edit, docs_and_src_edit], kept => {
     write_file("mine.txt", docs_edit)
-    _ = expect_only_previewed("mine.txt", two_docs_list)
+    _ = expect_only_previewed("mine.txt", no_fingerprint, two_docs_list)
 
     elsewhere = kept.replace("/tmp/", "elsewhere/")
     write_file(elsewhere, docs_edit)
@@ -1274,16 +1282,16 @@ test "a colleague's line survives, whatever names an edit is resumed under and h
   (is_theirs_early, ending) = (each(true, false), each(Ending.all))
   with_kept_edit([], kept => {
     if is_theirs_early { write_file("repo/OWNERS", with_theirs) }
-    _ = tasks.sleep(1s)
+    make_later_files_newer()
     match ending {
       :no_answer => write_file("edits/1", docs_and_src_edit)
       :editor_fails => {}
       :editor_saves_and_fails => write_file("edits/1", "{docs_and_src_edit}# :cq")
     }
 
-    kept_again = kept_path(run_command(resume_command(any_name_for(kept))).stderr)
+    kept_again = named_files(run_command(resume_command(any_name_for(kept))).stderr)[0]
     if not is_theirs_early { write_file("repo/OWNERS", with_theirs) }
-    _ = tasks.sleep(1s)
+    make_later_files_newer()
 
     write_file("edits/1", docs_and_src_edit)
     outcome = run_command(resume_command(any_name_for(kept_again)), input: "s\n")
@@ -1309,7 +1317,7 @@ test "an edit is kept even if the temporary folder is cleaned during the questio
     for name in names_in("/tmp") { remove_file("/tmp/{name}") }
     process.type_text("\u{4}")
     expect process.wait_for_exit(10s) == 2
-    expect kept_edit(process.terminal_output()) == docs_edit
+    expect_kept(process.terminal_output(), [(your_edit, docs_edit)])
   })
 }
 
