@@ -1,83 +1,19 @@
 // These tests run the real main on a simulated machine.
 import codec
 import file_details
-import sim
 import system
 import tasks
 import server/scenarios {
-  CommandResult, HostProcess, becomes_true, check_all_or_nothing, main_host, read_file,
-  read_file_bytes, remove_file, run_command, start_command, write_file,
+  CommandResult, becomes_true, check_all_or_nothing, main_host, read_file, read_file_bytes,
+  remove_file, run_command, start_command, write_file,
 }
-
-// Two ways to give every file to @all. The second shows whether the rules' bytes are left alone.
-const plain_rules = "** @all\n"
-const untidy_rules = "# Who owns what\r\n**   @all"
-
-const command = "repo/OWNERS repo"
-const asked = "Save, edit again or discard? [s/e/d]\n"
-const docs_edit = "** @all\ndocs/** @docs\n"
-const docs_and_src_edit = "** @all\ndocs/** @docs\nsrc/** @dev\n"
-const unowned_edit = "** @all\nsrc/**\n"
-
-// The summary of an edit that changes the owners of one file, by adding line 2.
-fn one_change(pattern: Str, lost: Str, gained: Str) -> Text {
-  "1 file would change owners.\n"
-    + "  added line 2 \"{pattern}\": 1 file, lost by {lost}, gained by {gained}\n"
+import ./scenes/helpers {
+  answer, command, docs_and_src_edit, docs_edit, edited_file, explanation, names_in, plain_rules,
+  start_until_asked, unowned_edit, untidy_rules, with_five_files, with_three_files,
 }
-
-const one_doc_summary = one_change("docs/**", "@all", "@docs")
-const no_changes = "0 files would change owners.\n"
-
-fn one_unused(entry: Str) -> Text { "Warning: 1 rule would be unused:\n  {entry}\n" }
-
-const gone_is_unused = one_unused(`line 4: "gone/**" matches no file`)
-
-fn edited_file() -> Path {
-  "{Env.get("APP_FILE") else panic("the editor is given a file")}"
-}
-
-// Stands in for the shell that runs the editor. It saves the first text left in edits/, and keeps
-// what it was given in opened/. It exits with 1 if there's no text, or if that ends with ":cq".
-fn fake_editor(_program: Str) -> u8 {
-  {
-    file = edited_file()
-    name = io.list_names("edits").first() else return 1
-    text = io.read("edits/{name}")
-    io.make_folders("opened")
-    io.copy_file(file, "opened/{name}")
-    io.save(file, text)
-    io.remove("edits/{name}")
-    if text.ends_with(":cq") { 1 } else { 0 }
-  } catch e {
-    io.report(1, "editor: {e}")
-  }
-}
-
-// Runs a scene in a tree of OWNERS, docs/a.md and src/a.c. OWNERS has `untidy_rules`, and the
-// maintainer makes these edits in turn.
-fn with_three_files(edits: [Text], scene: fn()) {
-  scenarios.run(
-    main,
-    autostart: false,
-    settings: ["EDITOR=ed"],
-    files: [("repo/OWNERS", untidy_rules), ("repo/docs/a.md", ""), ("repo/src/a.c", "")],
-    other_programs: fake_editor,
-    () => {
-      main_host().run_function(() => io.make_folders("edits"))
-      for index, text in edits { write_file("edits/{index}", text) }
-      scene()
-    },
-  )
-}
-
-// The same in a tree that also has docs/b.md and src/net/tcp.c, and with these saved rules.
-fn with_five_files(saved: Str, edits: [Text], scene: fn()) {
-  with_three_files(edits, () => {
-    write_file("repo/OWNERS", saved)
-    write_file("repo/docs/b.md", "")
-    write_file("repo/src/net/tcp.c", "")
-    scene()
-  })
+import ./scenes/messages {
+  asked, gone_is_unused, no_changes, one_change, one_doc_summary, one_mistake, one_unused, refused,
+  two_docs_list, two_docs_summary,
 }
 
 test "the editor gets the rules, and the files that change owners are listed" with scenarios {
@@ -194,11 +130,6 @@ test "a lone @ isn't an owner, and both refusals come again after a save" with s
     expect read_file("repo/OWNERS") == untidy_rules
   })
 }
-
-fn one_mistake(entry: Str) -> Text { "Can't save, because 1 line has a mistake:\n  {entry}\n" }
-
-// What standard error has if a preview is shown, and then a save is refused.
-fn refused(summary: Str, refusal: Str) -> Text { "{summary}{refusal}{asked}{refusal}{asked}" }
 
 test "a comma after a name blocks the save until it's removed" with scenarios {
   mended = "** @all\ndocs/** @ann @bob\n"
@@ -369,8 +300,6 @@ test "a file that never had an owner blocks the save, even in a folder such as l
   })
 }
 
-fn names_in(folder: Path) -> List<Text> { main_host().run_function(() => io.list_names(folder)) }
-
 test "neither a save nor a discard leaves a file behind" with scenarios {
   (input, exit_code) = each(("e\ns\n", 0), ("e\nd\n", 1))
   with_three_files([unowned_edit, docs_edit], () => {
@@ -398,13 +327,6 @@ test "an unclear answer is asked for again, and no answer saves nothing" with sc
   })
 }
 
-// Starts the tool at a terminal, and waits for its question.
-fn start_until_asked(arguments: Str = command) -> HostProcess {
-  process = start_command(arguments, has_terminal: true)
-  expect becomes_true(10s, () => process.terminal_output().contains("[s/e/d]"))
-  process
-}
-
 test "at a terminal, only a save changes the rules" with scenarios {
   (keys, exit_code) = each(("s\r", 0), ("d\r", 1), ("\u{3}", 2), ("\u{4}", 2))
   with_three_files([docs_edit], () => {
@@ -424,13 +346,6 @@ test "of two maintainers who save at once, one is refused" with scenarios {
     expect exit_codes.sorted() == [0, 2]
     expect read_file("repo/OWNERS") == edits[if exit_codes[0] == 0 { 0 } else { 1 }]
   })
-}
-
-// Types the keys, and waits for the terminal to show the text.
-fn answer(process: HostProcess, keys: Str, expected: Str) {
-  seen = process.terminal_output().size
-  process.type_text(keys)
-  expect becomes_true(10s, () => process.terminal_output()[seen..].contains(expected))
 }
 
 test "an unowned file that appears during the question blocks the save until it's gone"
@@ -474,7 +389,9 @@ test "a folder that can't be read blocks the save" with scenarios {
 
 // What a message says just before a kept file's path.
 const your_edit = "Your edit is kept in"
+
 const left_by_editor = "ownership-preview: the editor failed, and left your edit in"
+
 const last_previewed = "The edit that you last previewed is kept in"
 
 // Returns the temporary files that the messages name, in order.
@@ -817,12 +734,6 @@ test "each preview says which lines move the files, compared with the saved rule
   })
 }
 
-// Discards the edit, and returns all that standard error had before the question.
-fn explanation() -> Text {
-  outcome = run_command(command, input: "d\n")
-  outcome.stderr.strip_suffix("\n{asked}Discarded.\n") else panic("the question is asked")
-}
-
 test "a removed rule and a reordered one are causes, and an overridden one is unused"
     with scenarios {
   saved = "** @all\ndocs/** @docs\nsrc/** @dev\n**/*.c @c\n"
@@ -950,11 +861,6 @@ test "a new file doesn't hold up the save if the warning reads the same" with sc
     expect save_after_making("new/x") == "Saved.\n"
   })
 }
-
-const two_docs_list = "docs/a.md: @all -> @docs\ndocs/b.md: @all -> @docs\n"
-
-const two_docs_summary = "2 files would change owners.\n"
-  + "  added line 2 \"docs/**\": 2 files, lost by @all, gained by @docs\n"
 
 fn resume_command(kept: Str) -> Text { "--resume {kept} {command}" }
 
@@ -1354,6 +1260,7 @@ test "the last rule wins, whether or not it and the others have wildcards" with 
 }
 
 const latin1_name = concat(["caf", [0xe9]])
+
 const private_name = "caf\u{10fee9}"
 
 fn add_file(name: [u8]) { write_file("repo/{system.decode_file_name(name)}", "") }
