@@ -11,6 +11,9 @@ import ./scenes/helpers {
   answer, command, docs_and_src_edit, docs_edit, edited_file, explanation, names_in, plain_rules,
   start_until_asked, unowned_edit, untidy_rules, with_five_files, with_three_files,
 }
+import ./scenes/keeping {
+  Ending, expect_kept, last_previewed, left_by_editor, named_files, your_edit,
+}
 import ./scenes/messages {
   asked, gone_is_unused, no_changes, one_change, one_doc_summary, one_mistake, one_unused, refused,
   two_docs_list, two_docs_summary,
@@ -300,15 +303,6 @@ test "a file that never had an owner blocks the save, even in a folder such as l
   })
 }
 
-test "neither a save nor a discard leaves a file behind" with scenarios {
-  (input, exit_code) = each(("e\ns\n", 0), ("e\nd\n", 1))
-  with_three_files([unowned_edit, docs_edit], () => {
-    expect run_command(command, input: input).exit_code == exit_code
-    expect names_in("repo") == ["OWNERS", "docs", "src"]
-    expect names_in("/tmp").is_empty()
-  })
-}
-
 test "editing again starts from the draft, and is compared with the saved rules" with scenarios {
   with_three_files([unowned_edit, docs_edit], () => {
     expect run_command(command, input: "e\ns\n").stdout
@@ -384,89 +378,6 @@ test "a folder that can't be read blocks the save" with scenarios {
     answer(process, "s\r", "\"repo/src\": access is denied")
     expect process.wait_for_exit(10s) == 2
     expect read_file("repo/OWNERS") == untidy_rules
-  })
-}
-
-// What a message says just before a kept file's path.
-const your_edit = "Your edit is kept in"
-
-const left_by_editor = "ownership-preview: the editor failed, and left your edit in"
-
-const last_previewed = "The edit that you last previewed is kept in"
-
-// Returns the temporary files that the messages name, in order.
-fn named_files(messages: Str) -> List<Text> {
-  messages.words().filter(word => word.starts_with("/tmp/")).map(word => "{word}")
-}
-
-// Expects the messages to name just these files. Each is given as its message and its text.
-fn expect_kept(messages: Str, expected: [(Str, Str)]) {
-  paths = named_files(messages)
-  expect paths.size == expected.size
-  for at, (message, text) in expected {
-    expect messages.lines().has("{message} {paths[at]}")
-    expect read_file(paths[at]) == text
-  }
-}
-
-test "the edit is kept if the question isn't answered, or the editor fails later" with scenarios {
-  with_three_files([docs_edit], () => {
-    outcome = run_command(command, input: each("", "e\n"))
-    expect outcome.exit_code == 2
-    expect_kept(outcome.stderr, [(your_edit, docs_edit)])
-    expect read_file("repo/OWNERS") == untidy_rules
-  })
-}
-
-test "an edit that's saved by an editor that then fails is kept, and not used" with scenarios {
-  with_three_files(["** @new :cq"], () => {
-    outcome = run_command(command, input: "s\n")
-    expect outcome.exit_code == 2
-    expect_kept(outcome.stderr, [(left_by_editor, "** @new :cq")])
-    expect read_file("repo/OWNERS") == untidy_rules
-  })
-}
-
-test "if the editor saves a second edit and then fails, the two edits are told apart"
-    with scenarios {
-  second = "{docs_edit}src/** @dev # :cq"
-  with_three_files([docs_edit, second], () => {
-    outcome = run_command(command, input: "e\n")
-    expect outcome.exit_code == 2
-    expect_kept(outcome.stderr, [(left_by_editor, second), (last_previewed, docs_edit)])
-    expect read_file("repo/OWNERS") == untidy_rules
-  })
-}
-
-test "a kept file's name says which saved rules the edit began from" with scenarios {
-  with_three_files([each(docs_edit, "** @new :cq")], () => {
-    write_file("repo/OWNERS", "abc")
-    expect run_command(command).stderr.ends_with(".from-ba7816bf8f01cfea\n")
-    expect names_in("/tmp").size == 1
-  })
-}
-
-type Ending = no_answer | editor_fails | editor_saves_and_fails
-
-test "however a run fails, only the newest edit is called my edit" with scenarios {
-  ending = each(Ending.all)
-  previewed = List.filled_by(each(1..=2), _ => "{each(untidy_rules, docs_edit, unowned_edit)}")
-  latest = previewed[previewed.size - 1]
-  var edits = copy previewed, expected = List<(Str, Str)>()
-  if ending is :editor_saves_and_fails {
-    edits.push("** @new :cq")
-    expected.push((left_by_editor, "** @new :cq"))
-  }
-
-  if latest != untidy_rules {
-    expected.push((if expected.is_empty() { your_edit } else { last_previewed }, latest))
-  }
-
-  with_three_files(edits, () => {
-    edits_again = previewed.size - if ending is :no_answer { 1 } else { 0 }
-    outcome = run_command(command, input: "e\n".repeat(edits_again))
-    expect outcome.exit_code == 2
-    expect_kept(outcome.stderr, expected)
   })
 }
 
@@ -1203,46 +1114,6 @@ test "a colleague's line survives, whatever names an edit is resumed under and h
     outcome = run_command(resume_command(any_name_for(kept_again)), input: "s\n")
     expect (outcome.exit_code, read_file("repo/OWNERS")) == (2, with_theirs)
     expect outcome.stderr.contains("{asked}ownership-preview: this edit can't be saved")
-  })
-}
-
-test "the temporary folder can be in the tree, and the edit's copy isn't one of its files"
-    with scenarios {
-  edited = "OWNERS @all\n*/a.* @all\n"
-  with_three_files([edited], () => {
-    main_host().run_function(() => io.make_folders("repo/tmp"))
-    expect run_command("TMPDIR=repo/tmp {command}", input: "s\n")
-      == CommandResult { stderr: "{no_changes}{asked}Saved.\n" }
-    expect (read_file("repo/OWNERS"), names_in("repo/tmp").size) == (edited, 0)
-  })
-}
-
-test "an edit is kept even if the temporary folder is cleaned during the question" with scenarios {
-  with_three_files([docs_edit], () => {
-    process = start_until_asked()
-    for name in names_in("/tmp") { remove_file("/tmp/{name}") }
-    process.type_text("\u{4}")
-    expect process.wait_for_exit(10s) == 2
-    expect_kept(process.terminal_output(), [(your_edit, docs_edit)])
-  })
-}
-
-test "runs at the same time neither replace nor remove each other's copies" with scenarios {
-  with_three_files([docs_edit, docs_edit, unowned_edit], () => {
-    (keeping, saving, discarding) = (start_until_asked(), start_until_asked(), start_until_asked())
-    saving.type_text("s\r")
-    discarding.type_text("d\r")
-    expect (saving.wait_for_exit(10s), discarding.wait_for_exit(10s)) == (0, 1)
-
-    keeping.signal(:kill)  // So that it can't write its copy again.
-    expect names_in("/tmp").map(name => read_file("/tmp/{name}")) == [docs_edit]
-  })
-}
-
-test "an edit that's undone leaves no file behind, even if the run fails" with scenarios {
-  with_three_files([docs_edit, untidy_rules], () => {
-    expect run_command(command, input: "e\n").exit_code == 2
-    expect names_in("/tmp").is_empty()
   })
 }
 
