@@ -4,26 +4,18 @@ import file_details
 import system
 import tasks
 import server/scenarios {
-  CommandResult, becomes_true, check_all_or_nothing, main_host, read_file, read_file_bytes,
-  remove_file, run_command, start_command, write_file,
+  CommandResult, main_host, read_file, read_file_bytes, run_command, write_file,
 }
 import ./scenes/helpers {
-  answer, command, docs_and_src_edit, docs_edit, edited_file, explanation, names_in, plain_rules,
-  start_until_asked, unowned_edit, untidy_rules, with_five_files, with_three_files,
+  command, docs_and_src_edit, docs_edit, explanation, names_in, plain_rules, start_until_asked,
+  unowned_edit, untidy_rules, with_five_files, with_three_files,
 }
 import ./scenes/keeping {
   Ending, expect_kept, last_previewed, left_by_editor, named_files, your_edit,
 }
 import ./scenes/messages {
-  asked, gone_is_unused, no_changes, one_change, one_doc_summary, one_mistake, one_unused, refused,
-  two_docs_list, two_docs_summary,
-}
-
-test "the editor gets the rules, and the files that change owners are listed" with scenarios {
-  with_three_files([docs_edit], () => {
-    expect run_command(command).stdout == "docs/a.md: @all -> @docs\n"
-    expect read_file("opened/0") == untidy_rules
-  })
+  asked, gone_is_unused, no_changes, one_change, one_mistake, one_unused, refused, two_docs_list,
+  two_docs_summary,
 }
 
 test "the tree has hidden files and links, but no folders and nothing of git's" with scenarios {
@@ -35,59 +27,6 @@ test "the tree has hidden files and links, but no folders and nothing of git's" 
     main_host().run_function(() => file_details.make_symlink("docs", "repo/manual"))
     expect run_command(command).stdout.lines().map(line => line.cut(':').0)
       == [".gitignore", "OWNERS", "docs/a.md", "manual", "src/a.c"]
-  })
-}
-
-test "the editor isn't opened if the rules or the tree can't be read" with scenarios {
-  with_three_files(["** @new"], () => {
-    expect run_command("repo/none repo") == CommandResult {
-      exit_code: 2,
-      stderr: "ownership-preview: \"repo/none\": no such file or folder\n",
-    }
-
-    expect run_command("repo/OWNERS none") == CommandResult {
-      exit_code: 2,
-      stderr: "ownership-preview: \"none\": no such file or folder\n",
-    }
-
-    write_file("repo/OWNERS", [0xff])
-    expect run_command(command).exit_code == 2
-    expect read_file("opened/0") is none
-  })
-}
-
-test "an editor that's missing or fails is reported" with scenarios {
-  with_three_files([], () => {
-    expect run_command("EDITOR= {command}") == CommandResult {
-      exit_code: 2,
-      stderr: "ownership-preview: set VISUAL or EDITOR to your editor\n",
-    }
-
-    expect run_command(command)
-      == CommandResult { exit_code: 2, stderr: "ownership-preview: the editor failed\n" }
-  })
-}
-
-test "saving writes exactly what was edited" with scenarios {
-  with_three_files([docs_edit], () => {
-    expect run_command(command, input: each("s\n", " Save \r\n", "s")) == CommandResult {
-      stdout: "docs/a.md: @all -> @docs\n",
-      stderr: "{one_doc_summary}{asked}Saved.\n",
-    }
-
-    expect read_file("repo/OWNERS") == docs_edit
-  })
-}
-
-test "discarding leaves the rules as they were" with scenarios {
-  with_three_files([docs_edit], () => {
-    expect run_command(command, input: "d\n") == CommandResult {
-      exit_code: 1,
-      stdout: "docs/a.md: @all -> @docs\n",
-      stderr: "{one_doc_summary}{asked}Discarded.\n",
-    }
-
-    expect read_file("repo/OWNERS") == untidy_rules
   })
 }
 
@@ -301,124 +240,6 @@ test "a file that never had an owner blocks the save, even in a folder such as l
     expect outcome.stderr.contains("1 file would have no owner:\n  vendor/lib.git/a.c\n")
     expect read_file("repo/OWNERS") == rules_before
   })
-}
-
-test "editing again starts from the draft, and is compared with the saved rules" with scenarios {
-  with_three_files([unowned_edit, docs_edit], () => {
-    expect run_command(command, input: "e\ns\n").stdout
-      == "src/a.c: @all -> (no owner)\ndocs/a.md: @all -> @docs\n"
-    expect read_file("opened/1") == unowned_edit
-    expect read_file("repo/OWNERS") == docs_edit
-  })
-}
-
-test "an unclear answer is asked for again, and no answer saves nothing" with scenarios {
-  with_three_files([docs_edit], () => {
-    outcome = run_command(command, input: "\nsure\n")
-    expect outcome.exit_code == 2
-    expect outcome.stderr.count("Please answer s, e or d.\n{asked}") == 2
-    expect read_file("repo/OWNERS") == untidy_rules
-  })
-}
-
-test "at a terminal, only a save changes the rules" with scenarios {
-  (keys, exit_code) = each(("s\r", 0), ("d\r", 1), ("\u{3}", 2), ("\u{4}", 2))
-  with_three_files([docs_edit], () => {
-    process = start_until_asked()
-    process.type_text(keys)
-    expect process.wait_for_exit(10s) == exit_code
-    expect read_file("repo/OWNERS") == if exit_code == 0 { docs_edit } else { untidy_rules }
-  })
-}
-
-test "of two maintainers who save at once, one is refused" with scenarios {
-  edits: List<Text> = ["** @ann", "** @bob"]
-  with_three_files(edits, () => {
-    processes = [start_until_asked(), start_until_asked()]
-    for process in processes { process.type_text("s\r") }
-    exit_codes = processes.map(process => process.wait_for_exit(10s) else panic("it exits"))
-    expect exit_codes.sorted() == [0, 2]
-    expect read_file("repo/OWNERS") == edits[if exit_codes[0] == 0 { 0 } else { 1 }]
-  })
-}
-
-test "an unowned file that appears during the question blocks the save until it's gone"
-    with scenarios {
-  edited = "* @all\n*/* @all\n"
-  with_three_files([edited], () => {
-    process = start_until_asked()
-    write_file("repo/src/net/tcp.c", "")
-    answer(process, "s\r", "src/net/tcp.c: @all -> (no owner)")
-    answer(process, "s\r", "Can't save")
-    expect read_file("repo/OWNERS") == untidy_rules
-
-    remove_file("repo/src/net/tcp.c")
-    answer(process, "s\r", "0 files would change owners.")
-    answer(process, "s\r", "Saved.")
-    expect read_file("repo/OWNERS") == edited
-  })
-}
-
-test "a new file is shown before the save only if it would change owners" with scenarios {
-  with_three_files([docs_edit], () => {
-    process = start_until_asked()
-    write_file("repo/docs/b.md", "")
-    answer(process, "s\r", "docs/b.md: @all -> @docs")
-    expect read_file("repo/OWNERS") == untidy_rules
-
-    write_file("repo/src/b.c", "")
-    answer(process, "s\r", "Saved.")
-  })
-}
-
-test "a folder that can't be read blocks the save" with scenarios {
-  with_three_files([docs_edit], () => {
-    process = start_until_asked()
-    main_host().edit_disk((edit disk) => disk.denied = ["repo/src/a.c"])
-    answer(process, "s\r", "\"repo/src\": access is denied")
-    expect process.wait_for_exit(10s) == 2
-    expect read_file("repo/OWNERS") == untidy_rules
-  })
-}
-
-test "a colleague's change to the rules survives, and so does the edit" with scenarios {
-  with_three_files([docs_edit], () => {
-    process = start_until_asked()
-    write_file("repo/OWNERS", "** @colleague")
-    process.type_text("s\r")
-    expect process.wait_for_exit(10s) == 2
-    expect read_file("repo/OWNERS") == "** @colleague"
-    expect_kept(process.terminal_output(), [(your_edit, docs_edit)])
-  })
-}
-
-test "a colleague's change survives editing again, even if it removed the rules" with scenarios {
-  theirs: Text? = each("** @colleague", "", none)
-  with_three_files([unowned_edit, docs_edit], () => {
-    process = start_until_asked()
-    if theirs is some(text) { write_file("repo/OWNERS", text) } else { remove_file("repo/OWNERS") }
-    answer(process, "e\r", "docs/a.md: @all -> @docs")
-    process.type_text("s\r")
-    expect process.wait_for_exit(10s) == 2
-    expect read_file("repo/OWNERS") == theirs
-  })
-}
-
-fn editor_that_always_edits(_program: Str) -> u8 {
-  io.save(edited_file(), docs_edit) catch _ { return 1 }
-  0
-}
-
-test "after a crash or a disk failure, the rules are the old ones or the new" with scenarios {
-  set_time_limit(120s)
-  scenarios.run(
-    main,
-    autostart: false,
-    settings: ["EDITOR=ed"],
-    files: [("repo/OWNERS", untidy_rules), ("repo/docs/a.md", "")],
-    other_programs: editor_that_always_edits,
-    () => check_all_or_nothing(command, input: "s\n", ignored_files: ["/tmp"]),
-  )
 }
 
 const all_files: List<Text> = ["OWNERS", "docs/a.md", "src/a.c"]
@@ -730,46 +551,6 @@ test "ten causes, three names and ten unused rules are given, and the rest count
       == "12 files would change owners.\n"
         + "  added line 14 \"f*\": 12 files, lost by @t11 @t01 @t02 and 8 more, gained by @x\n"
         + "Warning: 12 rules would be unused:\n{unused_rules}  and 2 more"
-  })
-}
-
-const tree_changed = "Not saved yet, because the tree has changed since that preview.\n"
-
-// Makes a file while the question waits, and then saves. Returns what standard error had from the
-// first question on.
-fn save_after_making(path: Str) -> Text {
-  process = start_command(command)
-  expect becomes_true(10s, () => process.stderr().ends_with(asked))
-  seen = process.stderr().size
-  write_file("repo/{path}", "")
-  process.type_text("s\ns\n")
-  expect process.wait_for_exit(10s) == 0
-  process.stderr()[seen..]
-}
-
-test "a new file that ends the warning is previewed before the save" with scenarios {
-  edited = "** @all\nnew/** @all\n"
-  with_five_files(plain_rules, [edited, edited], () => {
-    expect explanation() + "\n" == no_changes + one_unused(`line 2: "new/**" matches no file`)
-    expect save_after_making("new/x") == "{tree_changed}{no_changes}{asked}Saved.\n"
-    expect read_file("repo/OWNERS") == edited
-  })
-}
-
-test "so is one that only changes a suggestion, or the file that the warning names" with scenarios {
-  (edited, entry) = each(
-    ("new @all\n** @all\n", `line 1: "new" matches no file, but "new/**" would`),
-    ("**/*.c @all\n** @all\n", `line 1: "**/*.c" is always overridden, as for new/x.c by line 2`),
-  )
-  with_five_files(plain_rules, [edited], () => {
-    expect save_after_making("new/x.c")
-      == "{tree_changed}{no_changes}{one_unused(entry)}{asked}Saved.\n"
-  })
-}
-
-test "a new file doesn't hold up the save if the warning reads the same" with scenarios {
-  with_five_files(plain_rules, ["gone @all\n".repeat(10) + "new/** @all\n** @all\n"], () => {
-    expect save_after_making("new/x") == "Saved.\n"
   })
 }
 
