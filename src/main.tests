@@ -6,9 +6,10 @@ import tasks
 import server/scenarios {
   CommandResult, main_host, read_file, read_file_bytes, run_command, write_file,
 }
+import ./scenes/encodings { Place, Snippet }
 import ./scenes/helpers {
   command, docs_and_src_edit, docs_edit, explanation, names_in, plain_rules, start_until_asked,
-  unowned_edit, untidy_rules, with_five_files, with_three_files,
+  with_five_files, with_three_files,
 }
 import ./scenes/keeping {
   Ending, expect_kept, last_previewed, left_by_editor, named_files, your_edit,
@@ -27,218 +28,6 @@ test "the tree has hidden files and links, but no folders and nothing of git's" 
     main_host().run_function(() => file_details.make_symlink("docs", "repo/manual"))
     expect run_command(command).stdout.lines().map(line => line.cut(':').0)
       == [".gitignore", "OWNERS", "docs/a.md", "manual", "src/a.c"]
-  })
-}
-
-test "a save is refused while a file would have no owner" with scenarios {
-  with_three_files([unowned_edit], () => {
-    refusal = "Can't save, because 1 file would have no owner:\n  src/a.c\n"
-    expect run_command(command, input: "s\nd\n") == CommandResult {
-      exit_code: 1,
-      stdout: "src/a.c: @all -> (no owner)\n",
-      stderr: refused(one_change("src/**", "@all", "nobody"), refusal) + "Discarded.\n",
-    }
-
-    expect read_file("repo/OWNERS") == untidy_rules
-  })
-}
-
-test "a stray no-break space isn't an owner, and doesn't let a save through" with scenarios {
-  with_three_files(
-    [each("** @all\nsrc/** \u{a0}\n", "** @all\nsrc/** \u{a0}# nobody yet\n")],
-    () => {
-      outcome = run_command(command, input: "s\nd\n")
-      expect (outcome.exit_code, outcome.stdout) == (1, "src/a.c: @all -> (no owner)\n")
-      expect read_file("repo/OWNERS") == untidy_rules
-    },
-  )
-}
-
-test "a lone @ isn't an owner, and both refusals come again after a save" with scenarios {
-  with_three_files(["** @all\ndocs/** @\n"], () => {
-    refusals = """
-      Can't save, because 1 line has a mistake:
-        line 2: "@" isn't an owner's name
-      Can't save, because 1 file would have no owner:
-        docs/a.md
-      """
-
-    expect run_command(command, input: "s\nd\n") == CommandResult {
-      exit_code: 1,
-      stdout: "docs/a.md: @all -> (no owner)\n",
-      stderr: refused(one_change("docs/**", "@all", "nobody"), "{refusals}\n") + "Discarded.\n",
-    }
-
-    expect read_file("repo/OWNERS") == untidy_rules
-  })
-}
-
-test "a comma after a name blocks the save until it's removed" with scenarios {
-  mended = "** @all\ndocs/** @ann @bob\n"
-  with_three_files(["** @all\ndocs/** @ann, @bob\n", mended], () => {
-    refusal = one_mistake(`line 2: "@ann," isn't an owner's name`)
-    expect run_command(command, input: "s\ne\ns\n") == CommandResult {
-      stdout: "docs/a.md: @all -> @bob\ndocs/a.md: @all -> @ann @bob\n",
-      stderr: refused(one_change("docs/**", "@all", "@bob"), refusal)
-        + one_change("docs/**", "@all", "@ann @bob")
-        + "{asked}Saved.\n",
-    }
-
-    expect read_file("repo/OWNERS") == mended
-  })
-}
-
-test "addresses and teams are names, and a comment can have any words" with scenarios {
-  edited = "** @all\ndocs/** ann.lee+docs@example.com @org/web/docs-team # ask José, or (me)\n"
-  with_three_files([edited], () => {
-    expect run_command(command, input: "s\n") == CommandResult {
-      stdout: "docs/a.md: @all -> @org/web/docs-team ann.lee+docs@example.com\n",
-      stderr: one_change("docs/**", "@all", "@org/web/docs-team ann.lee+docs@example.com")
-        + "{asked}Saved.\n",
-    }
-
-    expect read_file("repo/OWNERS") == edited
-  })
-}
-
-test "a word that isn't a name blocks the save, even if its rule matches no file" with scenarios {
-  word = each("TODO", "@org/", "@a//b", "@-", "@docs#why", "ann@", "a@b@c", "a@b/c", "@bob\u{200b}")
-  with_three_files(["** @all\n\n# a comment\ngone/** @ann {word}\n"], () => {
-    printed = word.replace("\u{200b}", `\xe2\x80\x8b`)
-    refusal = one_mistake("line 4: \"{printed}\" isn't an owner's name")
-    expect run_command(command, input: "s\nd\n") == CommandResult {
-      exit_code: 1,
-      stderr: refused(no_changes + gone_is_unused, refusal) + "Discarded.\n",
-    }
-
-    expect read_file("repo/OWNERS") == untidy_rules
-  })
-}
-
-test "a word that can't be seen is no mistake" with scenarios {
-  edited = "** @all\n\n# a comment\ngone/** @ann \u{200b}\n"
-  with_three_files([edited], () => {
-    expect run_command(command, input: "s\n")
-      == CommandResult { stderr: "{no_changes}{gone_is_unused}{asked}Saved.\n" }
-    expect read_file("repo/OWNERS") == edited
-  })
-}
-
-const rules_with_a_mistake = "** @all\ndocs/** (no owner)\n"
-
-test "a mistake that was there before blocks the save" with scenarios {
-  with_three_files([rules_with_a_mistake], () => {
-    write_file("repo/OWNERS", rules_with_a_mistake)
-    refusals = one_mistake(`line 2: "(no" isn't an owner's name`)
-      + "Can't save, because 1 file would have no owner:\n  docs/a.md\n"
-
-    expect run_command(command, input: "s\nd\n")
-      == CommandResult { exit_code: 1, stderr: refused(no_changes, refusals) + "Discarded.\n" }
-
-    expect read_file("repo/OWNERS") == rules_with_a_mistake
-  })
-}
-
-test "a mistake in the saved rules owns nothing, and can be mended" with scenarios {
-  with_three_files([docs_edit], () => {
-    write_file("repo/OWNERS", rules_with_a_mistake)
-    expect run_command(command, input: "s\n") == CommandResult {
-      stdout: "docs/a.md: (no owner) -> @docs\n",
-      stderr: one_change("docs/**", "nobody", "@docs") + "{asked}Saved.\n",
-    }
-
-    expect read_file("repo/OWNERS") == docs_edit
-  })
-}
-
-test "a refusal has the first bad word of ten lines, and counts the rest" with scenarios {
-  with_three_files(["** @all\n" + "src/** @dev x y\n".repeat(12)], () => {
-    var refusal = "Can't save, because 12 lines have mistakes:\n"
-    for number in 2..=11 {
-      refusal.add("  line {number}: \"x\" isn't an owner's name\n")
-    }
-
-    refusal.add("  and 2 more\n")
-    var summary = """
-      1 file would change owners.
-        added line 13 "src/**": 1 file, lost by @all, gained by @dev
-      Warning: 11 rules would be unused:
-      """
-
-    for number in 2..=11 {
-      summary.add("\n  line {number}: \"src/**\" is always overridden, as for src/a.c by line 13")
-    }
-
-    summary.add("\n  and 1 more")
-    expect run_command(command, input: "s\nd\n") == CommandResult {
-      exit_code: 1,
-      stdout: "src/a.c: @all -> @dev\n",
-      stderr: refused("{summary}\n", refusal) + "Discarded.\n",
-    }
-
-    expect read_file("repo/OWNERS") == untidy_rules
-  })
-}
-
-test "an edit in Latin-1 blocks the save until its spoiled text is mended" with scenarios {
-  saved = "# José\n** @all\n"
-  spoiled = "# Jos\u{fffd}\n** @all\ndocs/** @j\u{fffd}rg @ann\n"
-  mended = "# José\n** @all\ndocs/** @ann\n"
-  with_three_files(["", spoiled, mended], () => {
-    write_file("repo/OWNERS", saved)
-    write_file("edits/0", concat(["# Jos", [0xe9], "\n** @all\ndocs/** @j", [0xf6], "rg @ann\n"]))
-    refusal = """
-      Can't save, because 2 lines have mistakes:
-        line 1: has text that isn't UTF-8
-        line 3: has text that isn't UTF-8
-      """
-
-    summary = """
-      1 file would change owners.
-        added line 3 "docs/**": 1 file, lost by @all, gained by @ann
-      """
-
-    expect run_command(command, input: "s\ne\ns\ne\ns\n") == CommandResult {
-      stdout: "docs/a.md: @all -> @ann\n".repeat(3),
-      stderr: refused("{summary}\n", "{refusal}\n").repeat(2) + "{summary}\n{asked}Saved.\n",
-    }
-
-    expect read_file("opened/1") == spoiled  // So the second edit changed nothing.
-    expect read_file("repo/OWNERS") == mended
-  })
-}
-
-test "a comment in Latin-1 isn't saved with its letters replaced" with scenarios {
-  with_three_files([], () => {
-    write_file("repo/OWNERS", "# José\n** @all\n")
-    write_file("edits/0", concat(["# Jos", [0xe9], "\n** @all\n"]))
-    exit_code = run_command(command, input: "s\nd\n").exit_code
-    expect (exit_code, read_file("repo/OWNERS")) == (1, "# José\n** @all\n")
-  })
-}
-
-test "saved rules that have U+FFFD open, and can be saved once it's gone" with scenarios {
-  spoiled = "** @all # Jos\u{fffd}\n"
-  with_three_files([spoiled, "** @all # José\n"], () => {
-    write_file("repo/OWNERS", spoiled)
-    refusal = one_mistake("line 1: has text that isn't UTF-8")
-    expect run_command(command, input: "s\ne\ns\n")
-      == CommandResult { stderr: refused(no_changes, refusal) + "{no_changes}{asked}Saved.\n" }
-
-    expect read_file("repo/OWNERS") == "** @all # José\n"
-  })
-}
-
-test "a file that never had an owner blocks the save, even in a folder such as lib.git"
-    with scenarios {
-  with_three_files(["* @all\n*/*.* @all\n# a new comment"], () => {
-    rules_before = "* @all\n*/*.* @all\n"
-    write_file("repo/OWNERS", rules_before)
-    write_file("repo/vendor/lib.git/a.c", "")
-    outcome = run_command(command, input: "s\nd\n")
-    expect (outcome.exit_code, outcome.stdout) == (1, "")
-    expect outcome.stderr.contains("1 file would have no owner:\n  vendor/lib.git/a.c\n")
-    expect read_file("repo/OWNERS") == rules_before
   })
 }
 
@@ -397,55 +186,6 @@ test "the causes and the warning agree with a simple model" (lines: List<(Presen
     write_file("repo/OWNERS", rules_text(old_lines))
     expect explanation().cut_text("\nCan't save").0 + "\n"
       == model_causes(old_lines, new_lines) + model_warning(old_lines, new_lines)
-  })
-}
-
-// Things that an editor might write, and whether each would reach the rules file unspoiled.
-table Snippet     | hex: Str   | is_sound: Bool {
-  accented        | "c3a9"     | true
-  emoji           | "f09f9880" | true
-  byte_order_mark | "efbbbf"   | true
-  noncharacter    | "efbfbe"   | true
-  private_use     | "f48fbfbd" | true
-  nul             | "00"       | true
-  latin1          | "e9"       | false
-  cut_short       | "f09f98"   | false
-  overlong        | "c0af"     | false
-  surrogate       | "eda080"   | false
-  replacement     | "efbfbd"   | false
-}
-
-table Place    | before: Str  | after: Str {
-  comment      | "# "         | "\n"
-  windows_line | "# "         | "\r\n"
-  after_a_rule | "** @all # " | "\n"
-  pattern      | "gone/"      | " @ann\n"
-  lone_pattern | ""           | "\n"
-}
-
-test "a save writes the editor's very bytes, and is refused for each line that it would spoil" (
-  lines: List<(Place, Snippet)>,
-) with scenarios {
-  var written = concat(["** @all\n"]), entries = List<Text>()
-  for index, (place, snippet) in lines {
-    bytes = codec.from_hex(snippet.hex) else panic("it's hex")
-    written.append(concat([place.before, bytes, place.after]))
-    if not snippet.is_sound {
-      entries.push("  line {index + 2}: has text that isn't UTF-8")
-    }
-  }
-
-  with_three_files([], () => {
-    write_file("edits/0", written)
-    outcome = run_command(command, input: "s\nd\n")
-    expect read_file_bytes("repo/OWNERS")
-      == if entries.is_empty() { written } else { concat([untidy_rules]) }
-    expect outcome.exit_code == if entries.is_empty() { 0 } else { 1 }
-
-    named = entries.first_items(10)
-    refusals = outcome.stderr.cut_text("Can't save").1 else ""  // The warning comes before them.
-    printed = refusals.lines().filter(line => line.starts_with("  line "))
-    expect printed.join("\n") == (named + named).join("\n")
   })
 }
 
