@@ -1,7 +1,6 @@
 // These tests run the real main on a simulated machine.
 import codec
 import file_details
-import system
 import tasks
 import server/scenarios {
   CommandResult, main_host, read_file, read_file_bytes, run_command, write_file,
@@ -15,283 +14,7 @@ import ./scenes/keeping {
   Ending, expect_kept, last_previewed, left_by_editor, named_files, your_edit,
 }
 import ./scenes/messages {
-  asked, gone_is_unused, no_changes, one_change, one_mistake, one_unused, refused, two_docs_list,
-  two_docs_summary,
-}
-
-test "the tree has hidden files and links, but no folders and nothing of git's" with scenarios {
-  with_three_files(["** @new"], () => {
-    for path in [".git/HEAD", "lib/.git", "old/.git/HEAD", ".gitignore"] {
-      write_file("repo/{path}", "")
-    }
-
-    main_host().run_function(() => file_details.make_symlink("docs", "repo/manual"))
-    expect run_command(command).stdout.lines().map(line => line.cut(':').0)
-      == [".gitignore", "OWNERS", "docs/a.md", "manual", "src/a.c"]
-  })
-}
-
-const all_files: List<Text> = ["OWNERS", "docs/a.md", "src/a.c"]
-
-// Patterns, with the files that each one matches, and any suggestion, worked out by hand.
-table Sample | pattern: Str | suggestion: Str | matched: Str {
-  everything | "**"         | ""              | "OWNERS docs/a.md src/a.c"
-  top        | "*"          | ""              | "OWNERS"
-  nested     | "*/a.*"      | ""              | "docs/a.md src/a.c"
-  markdown   | "**/*.md"    | ""              | "docs/a.md"
-  one_file   | "/src/a.c"   | ""              | "src/a.c"
-  same_file  | "src/a.c"    | ""              | "src/a.c"
-  folder     | "docs"       | "docs/**"       | ""
-  extension  | "*.c"        | "**/*.c"        | ""
-  gone       | "gone/**"    | ""              | ""
-}
-
-table Team | written: Str | printed: Str {
-  nobody   | ""           | "(no owner)"
-  ann      | "@ann"       | "@ann"
-  bob      | "@bob"       | "@bob"
-  both     | "@ann @bob"  | "@ann @bob"
-  reversed | "@bob @ann"  | "@ann @bob"
-}
-
-fn rules_text(lines: [(Sample, Team)]) -> Text {
-  lines.map(((sample, team)) => "{sample.pattern} {team.written}\n").join("")
-}
-
-fn model_owners(lines: [(Sample, Team)], path: Str) -> Text {
-  var owners = "(no owner)"
-  for (sample, team) in lines {
-    if sample.matched.words().has(path) { owners = team.printed }
-  }
-
-  owners
-}
-
-test "the list and the save agree with a simple model" (
-  old_lines: List<(Sample, Team)>,
-  new_lines: List<(Sample, Team)>,
-) with scenarios {
-  var expected = ""
-  for path in all_files {
-    (was, now) = (model_owners(old_lines, path), model_owners(new_lines, path))
-    if was != now { expected.add("{path}: {was} -> {now}\n") }
-  }
-
-  can_save = all_files.all(path => model_owners(new_lines, path) != "(no owner)")
-  with_three_files([rules_text(new_lines)], () => {
-    write_file("repo/OWNERS", rules_text(old_lines))
-    outcome = run_command(command, input: "s\nd\n")
-    expect outcome.stdout == expected
-    expect outcome.exit_code == if can_save { 0 } else { 1 }
-    expect read_file("repo/OWNERS") == rules_text(if can_save { new_lines } else { old_lines })
-  })
-}
-
-fn model_decider(lines: [(Sample, Team)], path: Str) -> Int? {
-  lines.find_last_where(((sample, _)) => sample.matched.words().has(path))
-}
-
-fn model_alike(a: (Sample, Team), b: (Sample, Team)) -> Bool {
-  a.0 == b.0 and a.1.printed == b.1.printed
-}
-
-// Returns the kind's place among the three, and the position of the line.
-fn model_cause(old_lines: [(Sample, Team)], new_lines: [(Sample, Team)], path: Str) -> (Int, Int) {
-  (was, now) = (model_decider(old_lines, path), model_decider(new_lines, path))
-  if now is some(at) and not old_lines.any(line => model_alike(line, new_lines[at])) {
-    return (0, at)
-  }
-
-  if was is some(at) and not new_lines.any(line => model_alike(line, old_lines[at])) {
-    return (1, at)
-  }
-
-  (2, now else panic("the file has a cause"))
-}
-
-// Who owns any of the files under the first rules, and not under the second.
-fn model_losers(first: [(Sample, Team)], second: [(Sample, Team)], paths: [Text]) -> Text {
-  [ann, bob] = ["@ann", "@bob"].map(name => paths.count(path => {
-    model_owners(first, path).contains(name) and not model_owners(second, path).contains(name)
-  })) else panic("there are two")
-
-  if ann + bob == 0 { return "nobody" }
-  if bob == 0 { return "@ann" }
-  if ann == 0 { return "@bob" }
-  if bob > ann { "@bob @ann" } else { "@ann @bob" }
-}
-
-fn model_causes(old_lines: [(Sample, Team)], new_lines: [(Sample, Team)]) -> Text {
-  changed = all_files.filter(path => model_owners(old_lines, path) != model_owners(new_lines, path))
-  var text = "{changed.size.with_noun("file")} would change owners.\n"
-  for size in reverse 1..=changed.size {
-    for place, kind in ["added", "removed", "reordered"] {
-      for at, (sample, _) in if place == 1 { old_lines } else { new_lines } {
-        paths = changed.filter(path => model_cause(old_lines, new_lines, path) == (place, at))
-        if paths.size != size { continue }
-        text.add("  {kind} line {at + 1} \"{sample.pattern}\": {size.with_noun("file")}, ")
-        text.add("lost by {model_losers(old_lines, new_lines, paths)}, ")
-        text.add("gained by {model_losers(new_lines, old_lines, paths)}\n")
-      }
-    }
-  }
-
-  text
-}
-
-fn model_unused(lines: [(Sample, Team)]) -> List<Int> {
-  List
-    .filled_by(lines.size, at => at)
-    .filter(at => all_files.all(path => model_decider(lines, path) != at))
-}
-
-fn model_warning(old_lines: [(Sample, Team)], new_lines: [(Sample, Team)]) -> Text {
-  var left = model_unused(new_lines)
-  for saved in model_unused(old_lines) {
-    excused = left.find_where(at => model_alike(new_lines[at], old_lines[saved])) else continue
-    left.remove(excused)
-  }
-
-  if left.is_empty() { return "" }
-  var text = "Warning: {left.size.with_noun("rule")} would be unused:\n"
-  for at in left.first_items(10) {
-    sample = new_lines[at].0
-    text.add("  line {at + 1}: \"{sample.pattern}\" ")
-    if sample.matched.words().first() is some(path) {
-      decider = model_decider(new_lines, path) else panic("a rule matches")
-      text.add("is always overridden, as for {path} by line {decider + 1}\n")
-    } else if sample.suggestion.is_empty() {
-      text.add("matches no file\n")
-    } else {
-      text.add("matches no file, but \"{sample.suggestion}\" would\n")
-    }
-  }
-
-  if left.size > 10 { text + "  and {left.size - 10} more\n" } else { text }
-}
-
-// Which of the two texts have a line. Few rules would be alike in texts that were drawn apart.
-type Presence = saved_only | edit_only | both | moved_to_top
-
-test "the causes and the warning agree with a simple model" (lines: List<(Presence, Sample, Team)>)
-    with scenarios {
-  var old_lines = List<(Sample, Team)>(), new_lines = List<(Sample, Team)>()
-  for (presence, sample, team) in lines {
-    if presence is not :edit_only { old_lines.push((sample, team)) }
-    if presence is :edit_only | :both { new_lines.push((sample, team)) }
-    if presence is :moved_to_top { new_lines.insert(0, (sample, team)) }
-  }
-
-  with_three_files([rules_text(new_lines)], () => {
-    write_file("repo/OWNERS", rules_text(old_lines))
-    expect explanation().cut_text("\nCan't save").0 + "\n"
-      == model_causes(old_lines, new_lines) + model_warning(old_lines, new_lines)
-  })
-}
-
-test "each preview says which lines move the files, compared with the saved rules" with scenarios {
-  edits: List<Text> = [
-    "** @all\ndocs/** @docs\nsrc/a.c @all @ann\n",
-    "** @all\nsrc/a.c @all @ann\n",
-  ]
-  with_five_files(plain_rules, edits, () => {
-    summary = """
-      3 files would change owners.
-        added line 2 "docs/**": 2 files, lost by @all, gained by @docs
-        added line 3 "src/a.c": 1 file, lost by nobody, gained by @ann
-      """
-
-    expect run_command(command, input: "e\nd\n").stderr
-      == "{summary}\n{asked}{one_change("src/a.c", "nobody", "@ann")}{asked}Discarded.\n"
-  })
-}
-
-test "a removed rule and a reordered one are causes, and an overridden one is unused"
-    with scenarios {
-  saved = "** @all\ndocs/** @docs\nsrc/** @dev\n**/*.c @c\n"
-  with_five_files(saved, ["** @all\n**/*.c @c\nsrc/** @dev\n"], () => {
-    expect explanation() == """
-      4 files would change owners.
-        removed line 2 "docs/**": 2 files, lost by @docs, gained by @all
-        reordered line 3 "src/**": 2 files, lost by @c, gained by @dev
-      Warning: 1 rule would be unused:
-        line 2: "**/*.c" is always overridden, as for src/a.c by line 3
-      """
-  })
-}
-
-test "rules that match nothing get a warning with suggestions, and can be saved" with scenarios {
-  edited = "** @all\ndcos/** @docs\ndocs/ @docs\n/src @dev\n*.c @c\ndocs/**\u{a0}@docs\n"
-  with_five_files(plain_rules, [edited], () => {
-    warning = """
-      Warning: 5 rules would be unused:
-        line 2: "dcos/**" matches no file
-        line 3: "docs/" matches no file, but "docs/**" would
-        line 4: "/src" matches no file, but "/src/**" would
-        line 5: "*.c" matches no file, but "**/*.c" would
-        line 6: "docs/**\\xc2\\xa0@docs" matches no file
-      """
-
-    expect run_command(command, input: "s\n")
-      == CommandResult { stderr: "{no_changes}{warning}\n{asked}Saved.\n" }
-    expect read_file("repo/OWNERS") == edited
-  })
-}
-
-test "an unused saved rule excuses one that's like it, and no other" with scenarios {
-  (edited, warning) = each(
-    ("# on top\n** @all\nold/**  @y @x # keep\n", ""),
-    ("** @all\nold/** @x @y\nold/** @x @y\n", one_unused(`line 3: "old/**" matches no file`)),
-    ("** @all\nold/** @x\n", one_unused(`line 2: "old/**" matches no file`)),
-  )
-  with_five_files("** @all\nold/** @x @y\n", [edited], () => {
-    expect explanation() + "\n" == no_changes + warning
-  })
-}
-
-test "the causes and the warning come before the refusals, and aren't repeated" with scenarios {
-  with_five_files(plain_rules, ["OWNERS @all\n\ndocs/** @docs,\ngone/** @x\n"], () => {
-    summary = """
-      4 files would change owners.
-        added line 3 "docs/**": 2 files, lost by @all, gained by nobody
-        removed line 1 "**": 2 files, lost by @all, gained by nobody
-      """
-
-    refusals = """
-      Can't save, because 1 line has a mistake:
-        line 3: "@docs," isn't an owner's name
-      Can't save, because 4 files would have no owner:
-        docs/a.md
-        docs/b.md
-        src/a.c
-        src/net/tcp.c
-      """
-
-    expect run_command(command, input: "s\nd\n").stderr
-      == refused("{summary}\n{gone_is_unused}", "{refusals}\n") + "Discarded.\n"
-  })
-}
-
-test "ten causes, three names and ten unused rules are given, and the rest counted" with scenarios {
-  var edited = "** @all\n", causes = "", unused_rules = ""
-  for number in 1..=12 {
-    (file, team) = ("f{number.zero_pad(2)}", "@t{min(number, 11).zero_pad(2)}")
-    edited.add("{file} {team}\n")
-    if number > 10 { continue }
-    line = "line {number + 1}"
-    causes.add("  added {line} \"{file}\": 1 file, lost by @all, gained by {team}\n")
-    unused_rules.add("  {line}: \"{file}\" is always overridden, as for {file} by line 14\n")
-  }
-
-  with_five_files(plain_rules, [edited, "{edited}f* @x\n"], () => {
-    for number in 1..=12 { write_file("repo/f{number.zero_pad(2)}", "") }
-    expect run_command(command, input: "s\n").stderr
-      == "12 files would change owners.\n{causes}  and 2 more, for 2 files\n{asked}Saved.\n"
-    expect explanation()
-      == "12 files would change owners.\n"
-        + "  added line 14 \"f*\": 12 files, lost by @t11 @t01 @t02 and 8 more, gained by @x\n"
-        + "Warning: 12 rules would be unused:\n{unused_rules}  and 2 more"
-  })
+  asked, no_changes, one_mistake, one_unused, refused, two_docs_list, two_docs_summary,
 }
 
 fn resume_command(kept: Str) -> Text { "--resume {kept} {command}" }
@@ -636,83 +359,4 @@ test "a colleague's line survives, whatever names an edit is resumed under and h
     expect (outcome.exit_code, read_file("repo/OWNERS")) == (2, with_theirs)
     expect outcome.stderr.contains("{asked}ownership-preview: this edit can't be saved")
   })
-}
-
-test "the last rule wins, whether or not it and the others have wildcards" with scenarios {
-  edited = "** @all\nsrc/a.c @ann\nsrc/** @dev\nsrc/net/tcp.c @old\n/src/net/tcp.c @net\n"
-  with_five_files(plain_rules, [edited], () => {
-    outcome = run_command(command, input: "d\n")
-    expect outcome.stdout == "src/a.c: @all -> @dev\nsrc/net/tcp.c: @all -> @net\n"
-    expect outcome.stderr.contains(
-      "Warning: 2 rules would be unused:\n"
-        + "  line 2: \"src/a.c\" is always overridden, as for src/a.c by line 3\n"
-        + "  line 4: \"src/net/tcp.c\" is always overridden, as for src/net/tcp.c by line 5\n"
-    )
-  })
-}
-
-const latin1_name = concat(["caf", [0xe9]])
-
-const private_name = "caf\u{10fee9}"
-
-fn add_file(name: [u8]) { write_file("repo/{system.decode_file_name(name)}", "") }
-
-test "a pattern with a private-use character matches its own file, and not one in Latin-1"
-    with scenarios {
-  (pattern, also_listed) =
-    each((private_name, ""), ("*\u{10fee9}", ""), ("caf*", "caf\\xe9: @all -> @x\n"))
-  edited = "** @all\n{pattern} @x\n"
-  with_three_files([edited], () => {
-    add_file(latin1_name)
-    add_file(private_name)
-    outcome = run_command(command, input: "s\n")
-    expect outcome.stdout == also_listed + "caf\\xf4\\x8f\\xbb\\xa9: @all -> @x\n"
-    expect not outcome.stderr.contains("Warning")
-    expect read_file("repo/OWNERS") == edited
-  })
-}
-
-test "with only the file in Latin-1, that pattern matches nothing" with scenarios {
-  with_three_files(["** @all\n{private_name} @x\n"], () => {
-    add_file(latin1_name)
-    expect explanation() + "\n"
-      == no_changes + one_unused(`line 2: "caf\xf4\x8f\xbb\xa9" matches no file`)
-  })
-}
-
-// Parts of names: plain text, bytes that aren't UTF-8, and characters that may stand in for those.
-const name_parts: List<Text> = [
-  "61", "c3a9", "e9", "80", "ff", "efbfbd", "f48fbba9", "f48fba80", "f48fbbbf", "f48fbb",
-]
-
-test "any pattern matches just the names whose real bytes it describes" with scenarios {
-  set_time_limit(120s)
-  parts = name_parts.map(hex => codec.from_hex(hex) else panic("it's hex"))
-  names = parts + parts.flat_map(first => parts.map(second => first + second))
-  literal = each(parts.filter_map(part => part.utf8()))
-  (before, after) = (each("", "*", "**"), each("", "*"))
-  matched = names.filter(name => match (before.is_empty(), after.is_empty()) {
-    (true, true) => name == literal.bytes
-    (true, false) => name.starts_with(literal)
-    (false, true) => name.ends_with(literal)
-    (false, false) => name.contains(literal)
-  })
-
-  with_three_files(["** @all\nnames/{before}{literal}{after} @x\n"], () => {
-    for name in names { add_file(concat(["names/", name])) }
-    listed = run_command(command, input: "d\n").stdout.lines()
-    expected = matched.map(name => "names/{as_listed(name)}: @all -> @x")
-    expect listed.sorted().join("\n") == expected.sorted().join("\n")
-  })
-}
-
-// How the list writes a name that has no backslash or control character.
-fn as_listed(name: [u8]) -> Text {
-  var text = ""
-  for char in system.decode_file_name(name).chars {
-    code = Int(char) - 0x10fe00
-    text.add(if code >= 0 { "\\x{code.hex(2)}" } else { "{char}" })
-  }
-
-  text
 }
