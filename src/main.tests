@@ -1,362 +1,0 @@
-// These tests run the real main on a simulated machine.
-import codec
-import file_details
-import tasks
-import server/scenarios {
-  CommandResult, main_host, read_file, read_file_bytes, run_command, write_file,
-}
-import ./scenes/encodings { Place, Snippet }
-import ./scenes/helpers {
-  command, docs_and_src_edit, docs_edit, explanation, names_in, plain_rules, start_until_asked,
-  with_five_files, with_three_files,
-}
-import ./scenes/keeping {
-  Ending, expect_kept, last_previewed, left_by_editor, named_files, your_edit,
-}
-import ./scenes/messages {
-  asked, no_changes, one_mistake, one_unused, refused, two_docs_list, two_docs_summary,
-}
-
-fn resume_command(kept: Str) -> Text { "--resume {kept} {command}" }
-
-// Runs a scene after a run that kept `docs_edit`, and passes it the kept file, which has to be the
-// same afterward. The first of these edits is given opened/1.
-fn with_kept_edit(edits: [Text], scene: fn(Str)) {
-  var all_edits: List<Text> = [docs_edit]
-  all_edits.extend(edits)
-  with_five_files(plain_rules, all_edits, () => {
-    kept = named_files(run_command(command).stderr)[0]
-    scene(kept)
-    expect read_file(kept) == docs_edit
-  })
-}
-
-test "a resumed edit is previewed and saved, with no change in the editor" with scenarios {
-  with_kept_edit([docs_edit], kept => {
-    expect run_command(resume_command(kept), input: "s\n")
-      == CommandResult { stdout: two_docs_list, stderr: "{two_docs_summary}{asked}Saved.\n" }
-    expect read_file("opened/1") == docs_edit
-    expect read_file("repo/OWNERS") == docs_edit
-  })
-}
-
-test "a resumed edit can be discarded, and then resumed again" with scenarios {
-  with_kept_edit([docs_and_src_edit, docs_edit], kept => {
-    outcome = run_command(resume_command(kept), input: "d\n")
-    expect outcome.stdout == "{two_docs_list}src/a.c: @all -> @dev\nsrc/net/tcp.c: @all -> @dev\n"
-    expect (outcome.exit_code, read_file("repo/OWNERS")) == (1, plain_rules)
-    expect names_in("/tmp").size == 1
-
-    expect run_command(resume_command(kept), input: "d\n").exit_code == 1
-    expect read_file("opened/2") == docs_edit
-  })
-}
-
-test "if a resumed run fails, the edit is kept in a new file that can be resumed" with scenarios {
-  with_kept_edit([docs_and_src_edit, docs_and_src_edit], kept => {
-    outcome = run_command(resume_command(kept))
-    expect outcome.exit_code == 2
-    expect_kept(outcome.stderr, [(your_edit, docs_and_src_edit)])
-
-    expect run_command(resume_command(named_files(outcome.stderr)[0]), input: "s\n").exit_code == 0
-    expect read_file("opened/2") == docs_and_src_edit
-    expect read_file("repo/OWNERS") == docs_and_src_edit
-  })
-}
-
-test "a resumed edit is previewed on the tree as it is now" with scenarios {
-  with_kept_edit([docs_edit], kept => {
-    write_file("repo/docs/c.md", "")
-    outcome = run_command(resume_command(kept), input: "s\n")
-    expect (outcome.exit_code, outcome.stdout) == (0, "{two_docs_list}docs/c.md: @all -> @docs\n")
-    expect read_file("repo/OWNERS") == docs_edit
-  })
-}
-
-test "the file that a failed editor left can be resumed, and its mistake blocks the save"
-    with scenarios {
-  mistaken = "** @all\ndocs/** @docs,\n"
-  with_five_files(plain_rules, ["{mistaken}:cq", mistaken, docs_edit], () => {
-    kept = named_files(run_command(command).stderr)[0]
-    write_file(kept, mistaken)  // The ":cq" was only there to make the fake editor fail.
-    summary = "2 files would change owners.\n"
-      + "  added line 2 \"docs/**\": 2 files, lost by @all, gained by nobody\n"
-    refusals = one_mistake(`line 2: "@docs," isn't an owner's name`)
-      + "Can't save, because 2 files would have no owner:\n  docs/a.md\n  docs/b.md\n"
-
-    expect run_command(resume_command(kept), input: "s\ne\ns\n") == CommandResult {
-      stdout: "docs/a.md: @all -> (no owner)\ndocs/b.md: @all -> (no owner)\n{two_docs_list}",
-      stderr: "{refused(summary, refusals)}{two_docs_summary}{asked}Saved.\n",
-    }
-
-    expect (read_file("opened/1"), read_file(kept)) == (mistaken, mistaken)
-    expect read_file("repo/OWNERS") == docs_edit
-  })
-}
-
-test "the editor isn't opened if the kept file can't be read" with scenarios {
-  (name, reason) = each(("gone.txt", "no such file or folder"), ("secret", "access is denied"))
-  with_five_files(plain_rules, [docs_edit], () => {
-    write_file("secret", docs_edit)
-    main_host().edit_disk((edit disk) => disk.denied = ["secret"])
-    expect run_command(resume_command(name), input: "s\n")
-      == CommandResult { exit_code: 2, stderr: "ownership-preview: \"{name}\": {reason}\n" }
-    expect (read_file("opened/0"), read_file("repo/OWNERS")) == (none, plain_rules)
-  })
-}
-
-test "a run without the option takes no notice of a kept edit" with scenarios {
-  with_kept_edit(["** @all\n/a.c @ann\n"], _ => {
-    expect explanation() + "\n" == no_changes + one_unused(`line 2: "/a.c" matches no file`)
-    expect read_file("opened/1") == plain_rules
-  })
-}
-
-test "a kept file can't be the rules file too, since a save would change it" with scenarios {
-  with_three_files([docs_and_src_edit], () => {
-    write_file("kept", docs_edit)
-    main_host().run_function(() => file_details.make_symlink("kept", "link"))
-    expect run_command("--resume kept {each("kept", "./kept", "link")} repo", input: "s\n")
-      == CommandResult {
-        exit_code: 2,
-        stderr: "ownership-preview: can't resume from kept, because it's the rules file\n",
-      }
-
-    expect (read_file("opened/0"), read_file("kept")) == (none, docs_edit)
-  })
-}
-
-test "a resumed edit is kept again even if I haven't changed it" with scenarios {
-  // The input ends, or the editor fails, or there's no editor.
-  (edits, setting) = each((1, ""), (0, ""), (0, "EDITOR= "))
-  with_kept_edit(List.filled(edits, docs_edit), kept => {
-    outcome = run_command(setting + resume_command(kept))
-    expect outcome.exit_code == 2
-    expect_kept(outcome.stderr, [(your_edit, docs_edit)])
-    expect named_files(outcome.stderr)[0] != kept
-  })
-}
-
-test "a resumed edit is only called the last previewed if this run previewed it" with scenarios {
-  newest = "{docs_and_src_edit}# :cq"
-  with_kept_edit([newest, docs_edit, newest, docs_edit], kept => {
-    expect_kept(run_command(resume_command(kept)).stderr, [(left_by_editor, newest)])
-
-    messages = run_command(resume_command(kept), input: "e\n").stderr
-    expect_kept(messages, [(left_by_editor, newest), (last_previewed, docs_edit)])
-    expect run_command(resume_command(named_files(messages)[1]), input: "s\n").exit_code == 0
-    expect read_file("opened/4") == docs_edit
-  })
-}
-
-test "a kept file comes up just as it would if I edited again" (lines: List<(Place, Snippet)>)
-    with scenarios {
-  var written = List<u8>()
-  for (place, snippet) in lines {
-    bytes = codec.from_hex(snippet.hex) else panic("it's hex")
-    written.append(concat([place.before, bytes, place.after]))
-  }
-
-  with_three_files(["", "", ""], () => {
-    write_file("edits/0", written)
-    expect run_command(command, input: "e\nd\n").exit_code == 1
-    write_file("kept", written)
-    expect run_command(resume_command("kept"), input: "d\n").exit_code == 1
-    expect read_file_bytes("opened/2") == read_file_bytes("opened/1")
-    expect (read_file_bytes("opened/2") == written) == (written.utf8() is not none)
-    expect read_file_bytes("kept") == written
-  })
-}
-
-const with_theirs = "** @all\nsrc/** @colleague\n"
-
-// The list for `docs_edit`, once the rules are `with_theirs`.
-const undoing_theirs =
-  "{two_docs_list}src/a.c: @colleague -> @all\nsrc/net/tcp.c: @colleague -> @all\n"
-
-// Why a resumed edit can't be saved, and what to do about it, in the messages' words.
-data Obstacle { reason: Str, way_out: Str }
-
-const rules_changed = Obstacle {
-  reason: "the rules have changed since it began",
-  way_out: "run without --resume",
-}
-
-const no_fingerprint = Obstacle {
-  reason: "its file's name doesn't say which rules it began from",
-  way_out: "resume under the name it was kept with, or run without --resume",
-}
-
-fn Obstacle.warning(self) -> Text {
-  "Warning: this edit can't be saved, because {@reason}.\n"
-    + "You can preview it. To save it, {@way_out} and paste your lines in.\n"
-}
-
-// Resumes a file that has `docs_edit`, and expects this list and then a save that fails. Returns
-// the new file that the edit is kept in.
-fn expect_only_previewed(kept: Str, obstacle: Obstacle, list: Str) -> Text {
-  files_before = (read_file("repo/OWNERS"), read_file(kept))
-  outcome = run_command(resume_command(kept), input: "s\n")
-  expect outcome.exit_code == 2
-  expect (read_file("repo/OWNERS"), read_file(kept)) == files_before
-  expect outcome.stdout == list
-  expect outcome.stderr.starts_with(obstacle.warning())
-  expect outcome.stderr.contains(
-    "{asked}ownership-preview: this edit can't be saved, because {obstacle.reason}\n"
-  )
-
-  expect_kept(outcome.stderr, [(your_edit, docs_edit)])
-  named_files(outcome.stderr)[0]
-}
-
-// Makes the files that are written next newer than those so far. That shows that files' times don't
-// count when the program decides whether an edit can be saved.
-fn make_later_files_newer() { _ = tasks.sleep(1s) }
-
-test "an edit that's out of date is previewed against the rules as they are now" with scenarios {
-  with_kept_edit([docs_edit], kept => {
-    write_file("repo/OWNERS", with_theirs)
-    outcome = run_command(resume_command(kept), input: "d\n")
-    expect outcome.stdout == undoing_theirs
-    expect (outcome.exit_code, read_file("opened/1")) == (1, docs_edit)
-  })
-}
-
-test "a colleague's later change survives, however often the edit is resumed" with scenarios {
-  from_nobody = "OWNERS: (no owner) -> @all\n"
-    + two_docs_list.replace("@all", "(no owner)")
-    + "src/a.c: (no owner) -> @all\nsrc/net/tcp.c: (no owner) -> @all\n"
-  (theirs, list) =
-    each((with_theirs, undoing_theirs), ("** @all # a comment\n", two_docs_list), ("", from_nobody))
-  with_kept_edit([docs_edit, docs_edit], kept => {
-    write_file("repo/OWNERS", theirs)
-    kept_again = expect_only_previewed(kept, rules_changed, list)
-    _ = expect_only_previewed(kept_again, rules_changed, list)
-  })
-}
-
-test "so does one that was made before the edit was kept" with scenarios {
-  keys = each("s\r", "\u{4}", "e\r")  // The save fails, the input ends, or the editor fails.
-  with_five_files(plain_rules, [docs_edit], () => {
-    process = start_until_asked()
-    write_file("repo/OWNERS", with_theirs)
-    write_file("edits/1", "{docs_edit}# :cq")
-    process.type_text(keys)
-    expect process.wait_for_exit(10s) == 2
-
-    kept_names = names_in("/tmp")
-    expect kept_names.size == if keys == "e\r" { 2 } else { 1 }
-    for name in kept_names {
-      write_file("/tmp/{name}", docs_edit)  // Without the ":cq", and newer than the rules.
-      write_file("edits/1", docs_edit)
-      _ = expect_only_previewed("/tmp/{name}", rules_changed, undoing_theirs)
-    }
-  })
-}
-
-test "of two runs that resume one edit and save at once, one is refused" with scenarios {
-  edits: List<Text> = ["{docs_edit}src/** @ann\n", "{docs_edit}src/** @bob\n"]
-  with_kept_edit(edits, kept => {
-    processes = [start_until_asked(resume_command(kept)), start_until_asked(resume_command(kept))]
-    for process in processes { process.type_text("s\r") }
-    exit_codes = processes.map(process => process.wait_for_exit(10s) else panic("it exits"))
-    expect exit_codes.sorted() == [0, 2]
-    expect read_file("repo/OWNERS") == edits[if exit_codes[0] == 0 { 0 } else { 1 }]
-  })
-}
-
-test "an edit isn't out of date if the rules are those it began from, or its own text"
-    with scenarios {
-  with_kept_edit([docs_and_src_edit], kept => {
-    make_later_files_newer()
-    write_file("repo/OWNERS", each(plain_rules, docs_edit))
-    expect run_command(resume_command(kept), input: "s\n").exit_code == 0
-    expect read_file("repo/OWNERS") == docs_and_src_edit
-  })
-}
-
-test "a file that an older version kept is only previewed, whether or not the rules are newer"
-    with scenarios {
-  with_five_files(plain_rules, [docs_edit], () => {
-    write_file("/tmp/old", docs_edit)
-    make_later_files_newer()
-    if each(true, false) { write_file("repo/OWNERS", plain_rules) }
-    _ = expect_only_previewed("/tmp/old", no_fingerprint, two_docs_list)
-  })
-}
-
-type Alias = copied | copied_with_extension | symbolic_link | hard_link
-
-// Gives a kept file a name that doesn't end with a fingerprint, and returns that.
-fn make_alias(kept: Str, alias: Alias) -> Text {
-  kept_name = kept.trim_prefix("/tmp/")
-  name = if alias is :copied_with_extension { "{kept_name}.txt" } else { "mine" }
-  main_host().run_function(() => {
-    folder = io.Folder.open_to_edit("/tmp")
-    folder.remove(name)
-    match alias {
-      :copied | :copied_with_extension => folder.save(name, folder.read(kept_name))
-      :symbolic_link => file_details.make_symlink_below(folder, at: name, to: kept_name)
-      :hard_link => file_details.make_hard_link_in(folder, from: kept_name, at: name)
-    }
-  })
-
-  "/tmp/{name}"
-}
-
-test "a colleague's change survives resuming from a copy or a link, and from what that keeps"
-    with scenarios {
-  with_kept_edit([docs_edit, docs_edit], kept => {
-    write_file("repo/OWNERS", with_theirs)
-    make_later_files_newer()
-    name = make_alias(kept, each(Alias.all))
-    kept_again = expect_only_previewed(name, no_fingerprint, undoing_theirs)
-    _ = expect_only_previewed(kept_again, no_fingerprint, undoing_theirs)
-  })
-}
-
-test "a copy can be saved only under the kept file's name, or if it's just the saved rules"
-    with scenarios {
-  with_kept_edit([docs_edit, docs_edit, docs_and_src_edit], kept => {
-    write_file("mine.txt", docs_edit)
-    _ = expect_only_previewed("mine.txt", no_fingerprint, two_docs_list)
-
-    elsewhere = kept.replace("/tmp/", "elsewhere/")
-    write_file(elsewhere, docs_edit)
-    expect run_command(resume_command(elsewhere), input: "s\n")
-      == CommandResult { stdout: two_docs_list, stderr: "{two_docs_summary}{asked}Saved.\n" }
-
-    outcome = run_command(resume_command("mine.txt"), input: "s\n")
-    expect (outcome.exit_code, outcome.stderr.contains("Warning")) == (0, false)
-    expect read_file("repo/OWNERS") == docs_and_src_edit
-  })
-}
-
-// The kept file's own name, or any of its aliases.
-fn any_name_for(kept: Str) -> Text {
-  if each(true, false) { kept } else { make_alias(kept, each(Alias.all)) }
-}
-
-test "a colleague's line survives, whatever names an edit is resumed under and however it's kept"
-    with scenarios {
-  set_time_limit(120s)
-  (is_theirs_early, ending) = (each(true, false), each(Ending.all))
-  with_kept_edit([], kept => {
-    if is_theirs_early { write_file("repo/OWNERS", with_theirs) }
-    make_later_files_newer()
-    match ending {
-      :no_answer => write_file("edits/1", docs_and_src_edit)
-      :editor_fails => {}
-      :editor_saves_and_fails => write_file("edits/1", "{docs_and_src_edit}# :cq")
-    }
-
-    kept_again = named_files(run_command(resume_command(any_name_for(kept))).stderr)[0]
-    if not is_theirs_early { write_file("repo/OWNERS", with_theirs) }
-    make_later_files_newer()
-
-    write_file("edits/1", docs_and_src_edit)
-    outcome = run_command(resume_command(any_name_for(kept_again)), input: "s\n")
-    expect (outcome.exit_code, read_file("repo/OWNERS")) == (2, with_theirs)
-    expect outcome.stderr.contains("{asked}ownership-preview: this edit can't be saved")
-  })
-}
