@@ -80,6 +80,17 @@ printf '** @all\ncaf\364\217\273\251 @x\n' > edited
 echo save | expect_exit 0 env VISUAL='cp edited' "$PROGRAM" names/OWNERS names
 printf '%s\n' 'caf\xf4\x8f\xbb\xa9: @all -> @x' | diff - out
 
+# VISUAL comes before EDITOR, unless it's empty.
+mkdir -p five/docs five/src/net
+touch five/docs/a.md five/docs/b.md five/src/a.c five/src/net/tcp.c
+echo '** @all' > five/OWNERS
+printf '** @all\ndocs/** @docs\n' > docs_edit
+printf '** @all\nsrc/** @dev\n' > src_edit
+echo d | expect_exit 1 env VISUAL='cp docs_edit' EDITOR='cp src_edit' "$PROGRAM" five/OWNERS five
+printf '%s: @all -> @docs\n' docs/a.md docs/b.md | diff - out
+echo d | expect_exit 1 env VISUAL= EDITOR='cp src_edit' "$PROGRAM" five/OWNERS five
+printf '%s: @all -> @dev\n' src/a.c src/net/tcp.c | diff - out
+
 expect_exit 2 "$PROGRAM" --resume kept repo/OWNERS repo
 expect_text err '"kept"'
 

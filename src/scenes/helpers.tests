@@ -76,6 +76,13 @@ pub fn start_until_asked(arguments: Str = command) -> HostProcess {
   process
 }
 
+// Starts the tool with no terminal, and waits for its question.
+pub fn start_plainly_until_asked() -> HostProcess {
+  process = start_command(command)
+  expect becomes_true(10s, () => process.stderr().ends_with(asked))
+  process
+}
+
 // Types the keys, and waits for the terminal to show the text.
 pub fn answer(process: HostProcess, keys: Str, expected: Str) {
   seen = process.terminal_output().size

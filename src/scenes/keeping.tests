@@ -4,7 +4,8 @@ import server/scenarios {
   CommandResult, main_host, read_file, remove_file, run_command, write_file,
 }
 import ./helpers {
-  command, docs_edit, names_in, start_until_asked, unowned_edit, untidy_rules, with_three_files,
+  command, docs_edit, names_in, plain_rules, start_plainly_until_asked, start_until_asked,
+  unowned_edit, untidy_rules, with_five_files, with_three_files,
 }
 import ./messages { asked, no_changes }
 
@@ -96,6 +97,20 @@ test "an edit is kept even if the temporary folder is cleaned during the questio
     process.type_text("\u{4}")
     expect process.wait_for_exit(10s) == 2
     expect_kept(process.terminal_output(), [(your_edit, docs_edit)])
+  })
+}
+
+test "if the temporary folder itself is removed, the edit is printed instead" with scenarios {
+  with_five_files(plain_rules, [docs_edit], () => {
+    process = start_plainly_until_asked()
+    main_host().run_function(() => io.remove_tree("/tmp"))
+    process.close_input()
+    expect process.wait_for_exit(10s) == 2
+    expect read_file("repo/OWNERS") == plain_rules
+    expect process.stderr().cut_text(asked).1
+      == "ownership-preview: the question wasn't answered\n"
+        + "Your edit couldn't be kept (\"/tmp\": no such file or folder), so here it is:\n"
+        + "{docs_edit}\n"
   })
 }
 

@@ -1,17 +1,18 @@
 // Going on with a kept edit, by --resume.
 import codec
 import file_details
+import io
 import server/scenarios {
   CommandResult, main_host, read_file, read_file_bytes, run_command, write_file,
 }
 import ./encodings { Place, Snippet }
 import ./helpers {
-  command, docs_and_src_edit, docs_edit, explanation, names_in, plain_rules, with_five_files,
-  with_three_files,
+  command, docs_and_src_edit, docs_edit, explanation, names_in, plain_rules,
+  start_plainly_until_asked, with_five_files, with_three_files,
 }
 import ./keeping { expect_kept, last_previewed, left_by_editor, named_files, your_edit }
 import ./messages {
-  asked, no_changes, one_mistake, one_unused, refused, two_docs_list, two_docs_summary,
+  asked, no_changes, one_change, one_mistake, one_unused, refused, two_docs_list, two_docs_summary,
 }
 
 pub fn resume_command(kept: Str) -> Text { "--resume {kept} {command}" }
@@ -61,12 +62,56 @@ test "if a resumed run fails, the edit is kept in a new file that can be resumed
   })
 }
 
+test "a resumed edit that's undone isn't kept again" with scenarios {
+  with_kept_edit([plain_rules], kept => {
+    expect run_command(resume_command(kept)) == CommandResult {
+      exit_code: 2,
+      stderr: "{no_changes}{asked}ownership-preview: the question wasn't answered\n",
+    }
+
+    expect names_in("/tmp").map(name => "/tmp/{name}") == [kept]
+  })
+}
+
+test "kill -9 leaves one private file, which can be resumed and saved" with scenarios {
+  with_five_files(plain_rules, [docs_edit, docs_edit], () => {
+    start_plainly_until_asked().signal(:kill)
+    [name] = names_in("/tmp") else panic("one file is left")
+    expect name.starts_with("edit-")
+    details = main_host().run_function(() => file_details.metadata("/tmp/{name}", follow: false))
+    expect details?.mode == 0o600
+
+    expect run_command(resume_command("/tmp/{name}"), input: "s\n").exit_code == 0
+    expect (read_file("opened/1"), read_file("repo/OWNERS")) == (docs_edit, docs_edit)
+    expect names_in("/tmp") == [name]
+  })
+}
+
 test "a resumed edit is previewed on the tree as it is now" with scenarios {
   with_kept_edit([docs_edit], kept => {
     write_file("repo/docs/c.md", "")
     outcome = run_command(resume_command(kept), input: "s\n")
     expect (outcome.exit_code, outcome.stdout) == (0, "{two_docs_list}docs/c.md: @all -> @docs\n")
     expect read_file("repo/OWNERS") == docs_edit
+  })
+}
+
+test "if the temporary folder is in the tree, an earlier run's kept file is too" with scenarios {
+  edited = "** @all\ntmp/** @x\n"
+  with_five_files(plain_rules, [edited, edited], () => {
+    main_host().run_function(() => io.make_folders("repo/tmp"))
+    first = run_command("TMPDIR=repo/tmp {command}")
+    [name] = names_in("repo/tmp") else panic("one file is kept")
+    expect (first.exit_code, first.stdout) == (2, "")
+    expect first.stderr.contains(one_unused(`line 2: "tmp/**" matches no file`))
+
+    expect run_command("TMPDIR=repo/tmp {resume_command("repo/tmp/{name}")}", input: "s\n")
+      == CommandResult {
+        stdout: "tmp/{name}: @all -> @x\n",
+        stderr: "{one_change("tmp/**", "@all", "@x")}{asked}Saved.\n",
+      }
+
+    expect read_file("repo/OWNERS") == edited
   })
 }
 

@@ -5,11 +5,11 @@ import server/scenarios {
 }
 import ../main
 import ./helpers {
-  answer, command, docs_edit, edited_file, start_until_asked, unowned_edit, untidy_rules,
-  with_three_files,
+  answer, command, docs_edit, edited_file, names_in, plain_rules, start_until_asked, unowned_edit,
+  untidy_rules, with_five_files, with_three_files,
 }
 import ./keeping { expect_kept, your_edit }
-import ./messages { asked, one_doc_summary }
+import ./messages { asked, one_doc_summary, two_docs_list, two_docs_summary }
 
 fn editor_that_always_edits(_program: Str) -> u8 {
   io.save(edited_file(), docs_edit) catch _ { return 1 }
@@ -45,6 +45,20 @@ test "an unclear answer is asked for again, and no answer saves nothing" with sc
     expect outcome.exit_code == 2
     expect outcome.stderr.count("Please answer s, e or d.\n{asked}") == 2
     expect read_file("repo/OWNERS") == untidy_rules
+  })
+}
+
+test "an answer can be spelled out, in any case and with spaces around it" with scenarios {
+  with_five_files(plain_rules, [docs_edit, docs_edit, docs_edit], () => {
+    previews = "{two_docs_summary}{asked}".repeat(3)
+    expect run_command(command, input: "Edit\n edit again \nyes\nDISCARD\n") == CommandResult {
+      exit_code: 1,
+      stdout: two_docs_list.repeat(3),
+      stderr: "{previews}Please answer s, e or d.\n{asked}Discarded.\n",
+    }
+
+    expect read_file("repo/OWNERS") == plain_rules
+    expect names_in("/tmp").is_empty()
   })
 }
 

@@ -1,10 +1,8 @@
 // A tree that changes while the question waits.
-import server/scenarios {
-  becomes_true, main_host, read_file, remove_file, start_command, write_file,
-}
+import server/scenarios { main_host, read_file, remove_file, write_file }
 import ./helpers {
-  answer, command, docs_edit, explanation, plain_rules, start_until_asked, untidy_rules,
-  with_five_files, with_three_files,
+  answer, docs_edit, explanation, plain_rules, start_plainly_until_asked, start_until_asked,
+  untidy_rules, with_five_files, with_three_files,
 }
 import ./messages { asked, no_changes, one_unused }
 
@@ -13,8 +11,7 @@ const tree_changed = "Not saved yet, because the tree has changed since that pre
 // Makes a file while the question waits, and then saves. Returns what standard error had from the
 // first question on.
 fn save_after_making(path: Str) -> Text {
-  process = start_command(command)
-  expect becomes_true(10s, () => process.stderr().ends_with(asked))
+  process = start_plainly_until_asked()
   seen = process.stderr().size
   write_file("repo/{path}", "")
   process.type_text("s\ns\n")

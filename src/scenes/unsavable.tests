@@ -4,10 +4,10 @@ import io
 import tasks
 import server/scenarios { CommandResult, main_host, read_file, run_command, write_file }
 import ./helpers {
-  docs_and_src_edit, docs_edit, names_in, plain_rules, start_until_asked, with_five_files,
+  command, docs_and_src_edit, docs_edit, names_in, plain_rules, start_until_asked, with_five_files,
 }
 import ./keeping { Ending, expect_kept, named_files, your_edit }
-import ./messages { asked, two_docs_list, two_docs_summary }
+import ./messages { asked, refused, two_docs_list, two_docs_summary }
 import ./resuming { resume_command, with_kept_edit }
 
 const with_theirs = "** @all\nsrc/** @colleague\n"
@@ -85,6 +85,23 @@ test "an edit that's out of date is previewed against the rules as they are now"
     outcome = run_command(resume_command(kept), input: "d\n")
     expect outcome.stdout == undoing_theirs
     expect (outcome.exit_code, read_file("opened/1")) == (1, docs_edit)
+  })
+}
+
+test "a refusal asks again, even if the edit is out of date too" with scenarios {
+  edited = "** @all\ndocs/**\n"
+  with_five_files(plain_rules, [edited, edited], () => {
+    kept = named_files(run_command(command).stderr)[0]
+    write_file("repo/OWNERS", with_theirs)
+    summary = "4 files would change owners.\n"
+      + "  added line 2 \"docs/**\": 2 files, lost by @all, gained by nobody\n"
+      + "  removed line 2 \"src/**\": 2 files, lost by @colleague, gained by @all\n"
+    refusal = "Can't save, because 2 files would have no owner:\n  docs/a.md\n  docs/b.md\n"
+
+    outcome = run_command(resume_command(kept), input: "s\nd\n")
+    expect outcome.stderr == "{rules_changed.warning()}{refused(summary, refusal)}Discarded.\n"
+    expect (outcome.exit_code, read_file("repo/OWNERS")) == (1, with_theirs)
+    expect names_in("/tmp").map(name => "/tmp/{name}") == [kept]
   })
 }
 
