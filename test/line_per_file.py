@@ -1,39 +1,19 @@
 #!/usr/bin/env python3
-"""Times the built program, $PROGRAM, on rules that have a line for each file."""
+"""Times the built program on rules that have a line for each file."""
 import os
-import subprocess
-from pathlib import Path
+
+from checks import check, check_each, run_checks
+from program import RULES, SharedTree, expect_save, make_tree
 
 
-def make_tree(teams):
-    """Returns the paths, of which there are a thousand for each team."""
-    paths = []
-    for team in range(teams):
-        for component in range(100):
-            folder = f"services/team{team:03}/component{component:02}"
-            Path("repo", folder).mkdir(parents=True, exist_ok=True)
-            paths += [f"{folder}/file{number}.py" for number in range(10)]
-    for path in paths:
-        Path("repo", path).touch()
-    return paths
-
-
-def save(saved, edited, seconds=10):
-    """Saves an edit within that time, and returns the list."""
-    Path("repo/OWNERS").write_text(saved)
-    Path("edited").write_text(edited)
-    outcome = subprocess.run(
-        [os.environ["PROGRAM"], "repo/OWNERS", "repo"],
-        env={**os.environ, "VISUAL": "cp edited", "TMPDIR": os.getcwd()},
-        input="s\n",
-        capture_output=True,
-        start_new_session=True,
-        text=True,
-        timeout=seconds,
-    )
-    assert outcome.returncode == 0, outcome.stderr
-    assert Path("repo/OWNERS").read_text() == edited
-    return outcome.stdout.splitlines()
+def paths_for(teams):
+    """Returns a thousand for each team."""
+    return [
+        f"services/team{team:03}/component{component:02}/file{number}.py"
+        for team in range(teams)
+        for component in range(100)
+        for number in range(10)
+    ]
 
 
 def rules_for(patterns, owner="@team"):
@@ -45,32 +25,50 @@ def cpu_time():
 
 
 def least_cpu_time(paths):
+    """Returns the best of three times for saving a change to one owner."""
     saved = rules_for(paths)
+    make_tree(paths, saved)
     times = []
     for _ in range(3):
+        RULES.write_text(saved)
         before = cpu_time()
-        assert len(save(saved, saved.replace("@team", "@new", 1), seconds=20)) == 1
+        outcome = expect_save(saved.replace("@team", "@new", 1), seconds=20)
         times.append(cpu_time() - before)
+        assert len(outcome.stdout.splitlines()) == 1
     return min(times)
 
 
-# One owner changes.
-paths = make_tree(teams=50)
-saved = rules_for(paths)
-assert save(saved, saved.replace("@team", "@new", 1)) == [f"{paths[0]}: @team -> @new"]
+PATHS = paths_for(teams=50)
+SAVED = rules_for(PATHS)
+TREE = SharedTree(PATHS, SAVED)
+RESPELLED = ["/" + path.replace(".", "\\.") for path in reversed(PATHS)]
 
-# No such rules take long, however they're written or ordered, and whatever the edit does to them.
-everything = [f"{path}: @team -> @new" for path in paths]
-respelled = ["/" + path.replace(".", "\\.") for path in reversed(paths)]
-assert save(saved, rules_for(respelled, "@new")) == everything
-assert save(saved, saved + rules_for(paths, "@new")) == everything
-assert save(saved, rules_for(paths, "@new") + saved) == []
-assert save(saved, "** @new\n" + rules_for(f"old/{path}" for path in paths)) == everything
-assert save(saved, "** @all\n" + saved + "**/*.py @new\n") == everything
-assert save(saved, saved + rules_for([paths[0]] * len(paths), "@new")) == everything[:1]
+# Each edit, and the files that it gives to @new.
+EDITS = {
+    "one owner changes": (SAVED.replace("@team", "@new", 1), PATHS[:1]),
+    "the lines are respelled and reversed": (rules_for(RESPELLED, "@new"), PATHS),
+    "later lines override them": (SAVED + rules_for(PATHS, "@new"), PATHS),
+    "they override earlier lines": (rules_for(PATHS, "@new") + SAVED, []),
+    "no line matches": ("** @new\n" + rules_for(f"old/{path}" for path in PATHS), PATHS),
+    "a wildcard overrides them": ("** @all\n" + SAVED + "**/*.py @new\n", PATHS),
+    "one line is repeated": (SAVED + rules_for(PATHS[:1] * len(PATHS), "@new"), PATHS[:1]),
+}
 
-# Twice the files and lines take about twice as long. Were each file tried against each line, it
-# would be four times.
-once = least_cpu_time(paths)
-twice = least_cpu_time(make_tree(teams=100))
-assert twice < 3.2 * once, (once, twice)
+
+@check_each([(name,) for name in EDITS])
+def an_edit_of_50_000_lines_is_saved_in_ten_seconds(name):
+    TREE.use()
+    edit, moved = EDITS[name]
+    listed = expect_save(edit, seconds=10).stdout.splitlines()
+    assert listed == [f"{path}: @team -> @new" for path in moved]
+
+
+@check
+def twice_the_files_and_lines_take_about_twice_as_long():
+    """Were each file tried against each line, it would be four times."""
+    once = least_cpu_time(PATHS)
+    twice = least_cpu_time(paths_for(teams=100))
+    assert twice < 3.2 * once, (once, twice)
+
+
+run_checks()
