@@ -1,26 +1,27 @@
 #!/usr/bin/env python3
-"""Runs the built program, $PROGRAM, on a real terminal with the real less."""
+"""Runs the built program on a real terminal with the real less."""
 import os
 import select
 import shutil
-import signal
-import sys
 import time
 from itertools import product
 from pathlib import Path
 
-from sessions import ORIGINAL, QUESTION, ROWS, RULES, Session
+from checks import check, check_each, run_checks
+from program import RULES, SAVED, editor_that_writes, make_tree
+from sessions import QUESTION, ROWS, Session
 
-if not shutil.which("less"):
-    Path(os.environ["SKIP_FILE"]).write_text("less isn't installed")
-    sys.exit()
+DOCS = [f"docs/{number}" for number in range(ROWS)]
 
-signal.alarm(120)
+# Its list of twelve lines would fit on the screen, but not with its causes and the warning.
+TWELVE = "".join(f"docs/{number} @team{number}\nold{number}/** @x\n" for number in range(12))
+
+# These fill the screen, so that every list is paged.
+MISTAKES = "gone @x TODO\n" * 11
 
 
 def start(added, pager=None, **options):
-    Path("edited").write_text(ORIGINAL + added)
-    return Session(pager, editor="cp edited", **options)
+    return Session(pager, editor=editor_that_writes(SAVED + added), **options)
 
 
 def read_until_dismissed(session, lines):
@@ -37,44 +38,53 @@ def read_until_dismissed(session, lines):
     return after
 
 
-# A short list waits in the pager, if it doesn't fit with its causes and the warning.
-Path("repo/docs").mkdir(parents=True)
-for number in range(13):
-    Path(f"repo/docs/{number}").touch()
-TWELVE = "".join(f"docs/{number} @team{number}\nold{number}/** @x\n" for number in range(12))
-lines = [f"docs/{number}: @all -> @team{number}" for number in sorted(range(12), key=str)]
-after = read_until_dismissed(start(TWELVE), lines)
-places = [after.index(part) for part in ["12 files would change owners.", "added line", "Warning"]]
-assert places == sorted(places), after
+@check
+def a_short_list_waits_in_the_pager_if_it_does_not_fit_with_the_footer():
+    make_tree(DOCS)
+    lines = [f"docs/{number}: @all -> @team{number}" for number in sorted(range(12), key=str)]
+    after = read_until_dismissed(start(TWELVE), lines)
+    parts = ["12 files would change owners.", "added line", "Warning"]
+    assert sorted(parts, key=after.index) == parts, after
 
-# One that fits is printed, and the question comes at once.
-session = start("docs/0 @docs\ndocs/1 @docs\n")
-assert session.answer(QUESTION, "d\r").startswith("docs/0: @all -> @docs\r\ndocs/1: @all -> @docs")
-assert session.finish("Discarded.") == 1
 
-# A paged list of any length waits, with less as the default or by name.
-for number in range(13, ROWS):
-    Path(f"repo/docs/{number}").touch()
-MISTAKES = "gone @x TODO\n" * 11  # They fill the screen, so that every list is paged.
-for count, pager in product(range(1, ROWS), [None, "less"]):
-    names = sorted(f"docs/{number}" for number in range(count))
-    session = start(MISTAKES + "".join(f"{name} @docs\n" for name in names), pager)
-    read_until_dismissed(session, [f"{name}: @all -> @docs" for name in names])
+@check
+def a_list_that_fits_is_printed_and_the_question_comes_at_once():
+    make_tree(DOCS)
+    session = start("docs/0 @docs\ndocs/1 @docs\n")
+    shown = session.answer(QUESTION, "d\r")
+    assert shown.startswith("docs/0: @all -> @docs\r\ndocs/1: @all -> @docs")
+    assert session.finish("Discarded.") == 1
 
-# Any other setting stands, even one that has less quit by itself.
-for pager, setting in [(None, "LESS=F"), ("less", "LESS=FRX"), ("less -R", "")]:
+
+@check_each(product(range(1, ROWS), [None, "less"]))
+def a_paged_list_of_any_length_waits_with_less_as_the_default_or_by_name(count, pager):
+    make_tree(DOCS)
+    paths = sorted(DOCS[:count])
+    session = start(MISTAKES + "".join(f"{path} @docs\n" for path in paths), pager)
+    read_until_dismissed(session, [f"{path}: @all -> @docs" for path in paths])
+
+
+@check_each([(None, "LESS=F"), ("less", "LESS=FRX"), ("less -R", "")])
+def any_other_setting_stands_even_if_it_has_less_quit_by_itself(pager, setting):
+    make_tree(DOCS)
     session = start(TWELVE, pager, shell_line=f'{setting} exec "$@"')
     assert session.answer(QUESTION, "d\r").count("@all -> @team") == 12
     assert session.finish("Discarded.") == 1
 
-# One Ctrl-C keeps the edit, though less has stopped reading both the list and the messages.
-Path("repo/src").mkdir()
-for number in range(50_000):
-    Path(f"repo/src/file_{number + 1:05}.c").touch()
-session = start("src/** @dev\n", shell_line='trap : INT; "$@" 2>&1 | less')
-session.answer("src/file_00023.c: @all -> @dev", "\x03")
-time.sleep(8)
-session.type("qq")  # If Ctrl-C comes just before less waits for a key, it drops the next one.
-os.waitpid(session.pid, 0)
-assert session.kept_edits() == [ORIGINAL + "src/** @dev\n"]
-assert RULES.read_text() == ORIGINAL
+
+@check
+def one_ctrl_c_keeps_the_edit_though_less_has_stopped_reading_a_pipe():
+    make_tree(f"src/file_{number + 1:05}.c" for number in range(50_000))
+    session = start("src/** @dev\n", shell_line='trap : INT; "$@" 2>&1 | less')
+    session.answer("src/file_00023.c: @all -> @dev", "\x03")
+    time.sleep(8)  # That's longer than a run is given to clean up.
+    session.type("qq")  # If Ctrl-C comes just before less waits for a key, it drops the next one.
+    os.waitpid(session.pid, 0)
+    assert session.kept_edits() == [SAVED + "src/** @dev\n"]
+    assert RULES.read_text() == SAVED
+
+
+if shutil.which("less"):
+    run_checks()
+else:
+    Path(os.environ["SKIP_FILE"]).write_text("less isn't installed")

@@ -1,4 +1,4 @@
-"""Helps the scripts that run the built program, $PROGRAM, on a real terminal."""
+"""Runs the built program on a real terminal, and takes it to a stage of its run."""
 import contextlib
 import fcntl
 import os
@@ -6,46 +6,55 @@ import pty
 import select
 import signal
 import struct
-import subprocess
-import tempfile
 import termios
 from pathlib import Path
 
-ORIGINAL = "** @all\n"
+from program import RULES, SAVED, command, environment, run
+
 QUESTION = "[s/e/d]"
 ROWS, COLUMNS = 24, 80
-RULES = Path("repo/OWNERS")
-PAGED = Path("paged")
 STOP_SIGNALS = [signal.SIGINT, signal.SIGHUP, signal.SIGTERM]
+SIGNALS_BUT_CTRL_C = [signal.SIGHUP, signal.SIGTERM]  # The editor or the pager gets Ctrl-C alone.
+
+# Two editors that ask for a rule on the terminal, and add it. The second then asks how to exit.
+ADD_RULE = 'printf "rule? "; read -r rule; echo "$rule" >> "$1"'
+EDITOR = f"edit() {{ {ADD_RULE}; }}; edit"
+WAITING_EDITOR = f'edit() {{ {ADD_RULE}; printf "code? "; read -r code; return "$code"; }}; edit'
+
+# Has a pager wait for a line from the terminal.
+WAIT = "printf waiting; read -r _ < /dev/tty"
+
+# What the stages add, and the edits that that makes.
+FIRST_RULE, SECOND_RULE = "src/** @dev", "src/** @bob"
+FIRST_EDIT = f"{SAVED}{FIRST_RULE}\n"
+SECOND_EDIT = f"{FIRST_EDIT}{SECOND_RULE}\n"
+
+
+def become_the_program(variables, stdout, shell_line):
+    # The program would go on ignoring any signal that this script was started to ignore.
+    for number in STOP_SIGNALS:
+        signal.signal(number, signal.SIG_DFL)
+    fcntl.ioctl(0, termios.TIOCSWINSZ, struct.pack("4H", ROWS, COLUMNS, 0, 0))
+    if stdout:
+        os.dup2(os.open(stdout, os.O_WRONLY | os.O_CREAT | os.O_TRUNC), 1)
+    words = ["sh", "-c", shell_line, "sh", *command()] if shell_line else command()
+    os.execvpe(words[0], words, variables)
 
 
 class Session:
-    """One run, whose editor reads a line from the terminal and adds it to the rules."""
+    """One run on a terminal of its own."""
 
-    def __init__(self, pager, term="xterm", editor="sh editor", stdout=None, shell_line=None):
+    def __init__(self, pager="cat", term="xterm", editor=EDITOR, stdout=None, shell_line=None):
         """A pager of None leaves PAGER unset. A shell line has the run's command as "$@"."""
-        RULES.write_text(ORIGINAL)
-        PAGED.unlink(missing_ok=True)
-        Path("editor").write_text('printf "rule? "; read -r rule; echo "$rule" >> "$1"')
-        self.temp_folder = Path(tempfile.mkdtemp(dir=os.getcwd()))
+        variables = environment(editor, pager, term)
+        self.temp_folder = Path(variables["TMPDIR"])
         self.unread = b""
         self.pid, self.terminal = pty.fork()
         if self.pid == 0:
-            # The program would go on ignoring any signal that this script was started to ignore.
-            for number in STOP_SIGNALS:
-                signal.signal(number, signal.SIG_DFL)
-            fcntl.ioctl(0, termios.TIOCSWINSZ, struct.pack("4H", ROWS, COLUMNS, 0, 0))
-            os.environ.update(TERM=term, VISUAL=editor, TMPDIR=str(self.temp_folder))
-            for name in ["PAGER", "LESS"]:
-                os.environ.pop(name, None)
-            if pager is not None:
-                os.environ.update(PAGER=pager)
-            if stdout:
-                os.dup2(os.open(stdout, os.O_WRONLY | os.O_CREAT | os.O_TRUNC), 1)
-            command = [os.environ["PROGRAM"], str(RULES), "repo"]
-            if shell_line:
-                command = ["sh", "-c", shell_line, "sh", *command]
-            os.execvp(command[0], command)
+            try:
+                become_the_program(variables, stdout, shell_line)
+            finally:
+                os._exit(127)  # Or the child would go on to run the other checks.
 
     def answer(self, question, keys):
         """Waits for the question, types the keys, and returns what was shown before it."""
@@ -56,11 +65,13 @@ class Session:
         self.type(keys)
         return shown.decode()
 
-    def stall(self):
-        """Makes the terminal stop taking output, as a stalled connection does."""
+    def stall(self, keys=""):
+        """Makes the terminal stop taking output, as a stalled connection does, and then types."""
         ours = os.open(f"/proc/{self.pid}/fd/0", os.O_RDWR | os.O_NOCTTY)
         termios.tcflow(ours, termios.TCOOFF)
         os.close(ours)
+        self.type(keys)
+        return self
 
     def type(self, keys):
         os.write(self.terminal, keys.encode())
@@ -84,12 +95,58 @@ class Session:
 
 
 def save_resumed(kept):
-    """Resumes an edit, saves it with no change, and returns the exit code and the rules."""
-    outcome = subprocess.run(
-        [os.environ["PROGRAM"], "--resume", kept, RULES, "repo"],
-        env={**os.environ, "VISUAL": "true", "TMPDIR": tempfile.mkdtemp(dir=os.getcwd())},
-        input=b"s\n",
-        capture_output=True,
-        start_new_session=True,
-    )
-    return outcome.returncode, RULES.read_text()
+    """Resumes an edit, tries to save it with no change, and returns the exit code and the rules."""
+    return run("s\n", resume=kept).returncode, RULES.read_text()
+
+
+# Each stage starts a session with Session's options, and returns it once it has got that far.
+
+
+def editor_is_open(**options):
+    session = Session(**options)
+    session.answer("rule? ", "")
+    return session
+
+
+def first_rule_is_typed(**options):
+    session = editor_is_open(**options)
+    session.type(f"{FIRST_RULE}\r")
+    return session
+
+
+def editor_has_written(**options):
+    session = first_rule_is_typed(editor=WAITING_EDITOR, **options)
+    session.answer("code? ", "")
+    return session
+
+
+def pager_is_waiting():
+    session = first_rule_is_typed(pager=f"cat > paged; {WAIT}")
+    session.answer("waiting", "")
+    return session
+
+
+def question_is_waiting(**options):
+    session = first_rule_is_typed(**options)
+    session.answer(QUESTION, "")
+    return session
+
+
+def plain_question_is_waiting(**options):
+    return question_is_waiting(term="dumb", **options)
+
+
+def editor_is_open_again(**options):
+    session = question_is_waiting(**options)
+    session.type("e\r")
+    session.answer("rule? ", "")
+    return session
+
+
+def editor_has_written_again(**options):
+    session = editor_has_written(**options)
+    session.type("0\r")
+    session.answer(QUESTION, "e\r")
+    session.answer("rule? ", f"{SECOND_RULE}\r")
+    session.answer("code? ", "")
+    return session

@@ -1,5 +1,8 @@
 #!/usr/bin/env python3
-"""Stops the built program, $PROGRAM, with one signal while nobody reads its output."""
+"""Stops the built program with one signal while nobody reads its output.
+
+Such a run takes seconds to end, so each check starts all of its runs before it signals them.
+"""
 import os
 import select
 import signal
@@ -7,12 +10,15 @@ import time
 from itertools import product
 from pathlib import Path
 
-from sessions import ORIGINAL, QUESTION, RULES, STOP_SIGNALS, Session, save_resumed
+import sessions
+from checks import check, run_checks
+from program import RULES, SAVED, make_tree
+from sessions import FIRST_EDIT, SECOND_EDIT, SIGNALS_BUT_CTRL_C, STOP_SIGNALS
 
-EDIT = ORIGINAL + "src/** @dev\n"
+SOURCES = [f"src/file_{number + 1:05}.c" for number in range(1000)]
 
 
-def signal_all(runs, seconds=10, rules=ORIGINAL):
+def signal_all(runs, seconds=10, rules=SAVED):
     """Signals each (session, signal) once it's stuck, and expects that to end it in time."""
     time.sleep(2)
     for session, number in runs:
@@ -25,40 +31,20 @@ def signal_all(runs, seconds=10, rules=ORIGINAL):
     assert RULES.read_text() == rules
 
 
-def edited(session):
-    session.answer("rule? ", "src/** @dev\r")
-    return session
+def can_save_just(session, edits):
+    """Whether the session kept just these edits, and each can be resumed and saved."""
+    outcomes = []
+    for kept in session.temp_folder.iterdir():
+        outcomes.append(sessions.save_resumed(kept))
+        RULES.write_text(SAVED)
+    return sorted(outcomes) == [(0, edit) for edit in edits]
 
 
-signal.alarm(120)
-Path("repo/src").mkdir(parents=True)
-for number in range(1000):
-    Path(f"repo/src/file_{number + 1:05}.c").touch()
-
-# The list fills a terminal that nobody reads.
-runs = [(edited(Session(pager="")), number) for number in STOP_SIGNALS]
-signal_all(runs)
-for session, number in runs:
-    assert session.kept_edits() == [EDIT], number
-    RULES.write_text(ORIGINAL)
-    assert save_resumed(*session.temp_folder.iterdir()) == (0, EDIT)
-
-# Whatever the run is doing when the terminal stalls, each edit that would be named is kept, and can
-# be saved. A stage returns its session and those edits.
-RULES.write_text(ORIGINAL)
-SECOND_EDIT = EDIT + "src/** @bob\n"
-EDIT_AND_WAIT = 'edit() { sh editor "$1"; printf waiting; read -r code; return "$code"; }; edit'
-
-
-def stalled(session, sign, keys):
-    session.answer(sign, "")
-    session.stall()
-    session.type(keys)
-    return session
+# Each of these returns a session whose terminal has stalled, and names what the run is stuck in.
 
 
 def showing_the_list(pager="", **options):
-    return stalled(Session(pager, **options), "rule? ", "src/** @dev\r"), [EDIT]
+    return sessions.editor_is_open(pager=pager, **options).stall(f"{sessions.FIRST_RULE}\r")
 
 
 def showing_it_on_a_plain_terminal():
@@ -67,6 +53,10 @@ def showing_it_on_a_plain_terminal():
 
 def showing_it_after_the_pager_fails():
     return showing_the_list(pager="false")
+
+
+def paging_it():
+    return showing_the_list(pager="cat")
 
 
 def counting_the_files():
@@ -78,97 +68,108 @@ def asking():
 
 
 def waiting_for_the_answer():
-    return stalled(edited(Session("")), QUESTION, ""), [EDIT]
+    return sessions.question_is_waiting(pager="").stall()
 
 
 def echoing_the_answer():
-    return stalled(edited(Session("")), QUESTION, "e"), [EDIT]
+    return sessions.question_is_waiting(pager="").stall("e")
 
 
 def asking_again():
-    return stalled(edited(Session("", term="dumb")), QUESTION, "what\r"), [EDIT]
+    return sessions.plain_question_is_waiting(pager="").stall("what\r")
 
 
 def reporting_the_end_of_input():
-    return stalled(edited(Session("", term="dumb")), QUESTION, "\x04"), [EDIT]
-
-
-def showing_a_second_list():
-    session = edited(Session(""))
-    session.answer(QUESTION, "e\r")
-    return stalled(session, "rule? ", "src/** @bob\r"), [SECOND_EDIT]
-
-
-def in_the_pager():
-    return showing_the_list(pager="cat")
-
-
-def in_the_editor():
-    return stalled(edited(Session("", editor=EDIT_AND_WAIT)), "waiting", ""), [EDIT]
-
-
-def in_the_editor_again(keys=""):
-    session = edited(Session("", editor=EDIT_AND_WAIT))
-    session.answer("waiting", "0\r")
-    session.answer(QUESTION, "e\r")
-    session.answer("rule? ", "src/** @bob\r")
-    return stalled(session, "waiting", keys), [EDIT, SECOND_EDIT]
-
-
-def reporting_that_the_editor_failed():
-    return in_the_editor_again(keys="1\r")
+    return sessions.plain_question_is_waiting(pager="").stall("\x04")
 
 
 def reporting_a_discard():
-    return stalled(edited(Session("", term="dumb")), QUESTION, "d\r"), []
+    return sessions.plain_question_is_waiting(pager="").stall("d\r")
 
 
-stages = [
-    showing_the_list,
-    showing_it_on_a_plain_terminal,
-    showing_it_after_the_pager_fails,
-    counting_the_files,
-    asking,
-    waiting_for_the_answer,
-    echoing_the_answer,
-    asking_again,
-    reporting_the_end_of_input,
-    showing_a_second_list,
-    reporting_that_the_editor_failed,
-    reporting_a_discard,
+def showing_a_second_list():
+    return sessions.editor_is_open_again(pager="").stall(f"{sessions.SECOND_RULE}\r")
+
+
+def waiting_for_the_editor():
+    return sessions.editor_has_written(pager="").stall()
+
+
+def waiting_for_the_second_editor():
+    return sessions.editor_has_written_again(pager="").stall()
+
+
+def reporting_that_the_second_editor_failed():
+    return sessions.editor_has_written_again(pager="").stall("1\r")
+
+
+# The signals that can stop a run at each of those, and the edits that it then has to keep.
+STALLS = [
+    (showing_the_list, STOP_SIGNALS, [FIRST_EDIT]),
+    (showing_it_on_a_plain_terminal, STOP_SIGNALS, [FIRST_EDIT]),
+    (showing_it_after_the_pager_fails, STOP_SIGNALS, [FIRST_EDIT]),
+    (paging_it, SIGNALS_BUT_CTRL_C, [FIRST_EDIT]),
+    (counting_the_files, STOP_SIGNALS, [FIRST_EDIT]),
+    (asking, STOP_SIGNALS, [FIRST_EDIT]),
+    (waiting_for_the_answer, STOP_SIGNALS, [FIRST_EDIT]),
+    (echoing_the_answer, STOP_SIGNALS, [FIRST_EDIT]),
+    (asking_again, STOP_SIGNALS, [FIRST_EDIT]),
+    (reporting_the_end_of_input, STOP_SIGNALS, [FIRST_EDIT]),
+    (reporting_a_discard, STOP_SIGNALS, []),
+    (showing_a_second_list, STOP_SIGNALS, [SECOND_EDIT]),
+    (waiting_for_the_editor, SIGNALS_BUT_CTRL_C, [FIRST_EDIT]),
+    (waiting_for_the_second_editor, SIGNALS_BUT_CTRL_C, [FIRST_EDIT, SECOND_EDIT]),
+    (reporting_that_the_second_editor_failed, STOP_SIGNALS, [FIRST_EDIT, SECOND_EDIT]),
 ]
 
-# While the editor or the pager runs, Ctrl-C is for that program alone.
-cases = [
-    *product(stages, STOP_SIGNALS),
-    *product([in_the_pager, in_the_editor, in_the_editor_again], [signal.SIGHUP, signal.SIGTERM]),
-]
-runs = [(*stage(), number, stage.__name__) for stage, number in cases]
-signal_all([(session, number) for session, _, number, _ in runs], seconds=20)
-wrong = []
-for session, edits, number, stage in runs:
-    saved = []
-    for path in session.temp_folder.iterdir():
-        saved.append(save_resumed(path))
-        RULES.write_text(ORIGINAL)
-    if sorted(saved) != [(0, edit) for edit in edits]:
-        wrong.append(f"{number.name} {stage}")
-assert not wrong, wrong
 
-# If only the list is stuck, the file is named.
-runs = [
-    (showing_the_list(pager, term=term, shell_line='exec "$@" 2> "$TMPDIR.log"')[0], number)
-    for pager, term in [("", "xterm"), (" ", "xterm"), ("cat", "dumb"), ("false", "xterm")]
-    for number in STOP_SIGNALS
-]
-signal_all(runs)
-for session, number in runs:
-    [kept] = session.temp_folder.iterdir()
-    assert Path(f"{session.temp_folder}.log").read_text().endswith(f"is kept in {kept}\n"), number
+@check
+def the_edit_is_kept_if_the_list_fills_a_terminal_that_nobody_reads():
+    make_tree(SOURCES)
+    runs = [(sessions.first_rule_is_typed(pager=""), number) for number in STOP_SIGNALS]
+    signal_all(runs)
+    for session, number in runs:
+        assert session.kept_edits() == [FIRST_EDIT], number
+        assert can_save_just(session, [FIRST_EDIT]), number
 
-# A save leaves no file behind, even if it can't be reported.
-session = stalled(edited(Session("", term="dumb")), QUESTION, "s\r")
-while RULES.read_text() != EDIT:
-    time.sleep(0.1)
-signal_all([(session, signal.SIGTERM)], rules=EDIT)
-assert session.kept_edits() == []
+
+@check
+def wherever_the_terminal_stalls_each_edit_is_kept_and_can_be_saved():
+    make_tree(SOURCES)
+    cases = [(stall, number, edits) for stall, numbers, edits in STALLS for number in numbers]
+    runs = [(stall(), number) for stall, number, _ in cases]
+    signal_all(runs, seconds=20)
+    wrong = [
+        f"{number.name} {stall.__name__}"
+        for (session, _), (stall, number, edits) in zip(runs, cases)
+        if not can_save_just(session, edits)
+    ]
+    assert not wrong, wrong
+
+
+@check
+def the_kept_file_is_named_if_only_the_list_is_stuck():
+    make_tree(SOURCES)
+    screens = [("", "xterm"), (" ", "xterm"), ("cat", "dumb"), ("false", "xterm")]
+    runs = [
+        (showing_the_list(pager, term=term, shell_line='exec "$@" 2> "$TMPDIR.log"'), number)
+        for (pager, term), number in product(screens, STOP_SIGNALS)
+    ]
+    signal_all(runs)
+    for session, number in runs:
+        [kept] = session.temp_folder.iterdir()
+        messages = Path(f"{session.temp_folder}.log").read_text()
+        assert messages.endswith(f"is kept in {kept}\n"), number
+
+
+@check
+def a_save_leaves_no_file_behind_even_if_it_cannot_be_reported():
+    make_tree(SOURCES)
+    session = sessions.plain_question_is_waiting(pager="").stall("s\r")
+    while RULES.read_text() != FIRST_EDIT:
+        time.sleep(0.1)
+    signal_all([(session, signal.SIGTERM)], rules=FIRST_EDIT)
+    assert session.kept_edits() == []
+
+
+run_checks()
