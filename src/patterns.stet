@@ -33,6 +33,8 @@ spec fn spells(pieces: [Piece], path: [u8], start: Int) -> Bool {
 pub spec fn Pattern.fits(self, path: [u8]) -> Bool { spells(@pieces, path, 0) }
 
 // Every pattern matches just the paths that its text describes, as meaning.stet defines that.
+// The two proofs after this one follow from it. They add that the definition keeps SPEC.md's two
+// rules about patterns, which a slip in meaning.stet could break while this one stayed true.
 pub proof fn matches_what_it_describes(text: Str, path: [u8]) {
   spec pattern = from_top(text)
   claim Pattern.parse(text).matches(path) == describes(pattern, 0, pattern.size, path, 0, path.size)
@@ -72,21 +74,6 @@ pub proof fn single_star_stays_in_a_name(text: Str, star: Int, path: [u8]) {
   cuts_at_star(pattern, 0, star, path, 0)
 }
 
-// Unless a pattern has a double star, each slash in a path that it matches is one that it spells
-// out. So a single star never matches across a slash.
-pub proof fn single_stars_match_no_slash(text: Str, path: [u8]) {
-  require not has_double_star(text.bytes)
-  claim if Pattern.parse(text).matches(path) {
-    path.count_of('/') == (text.bytes.strip_prefix("/") else text.bytes).count_of('/')
-  }
-
-  slashes_are_literal(Pattern.parse(text).pieces, path, 0)
-}
-
-spec fn has_double_star(text: [u8]) -> Bool {
-  any at in 1..text.size { text[at - 1] == '*' and text[at] == '*' }
-}
-
 // Reads a pattern, which always starts at the top of the tree. Every text is a pattern, though one
 // such as `docs/` matches no file.
 pub fn Pattern.parse(text: Str) -> Pattern {
@@ -95,16 +82,10 @@ pub fn Pattern.parse(text: Str) -> Pattern {
 
 fn parse_pieces(text: [u8]) -> List<Piece> {
   claim are_pieces(result, text, 0, text.size)
-  claim if not has_double_star(text) {
-    is_narrow(result) and literal_slashes(result) == text.count_of('/')
-  }
 
   var pieces = List<Piece>(), at = 0
   while at < text.size {
     invariant are_pieces(pieces, text, 0, at)  // All that's before `at` has been read.
-    invariant if not has_double_star(text) {
-      is_narrow(pieces) and literal_slashes(pieces) == text[..at].count_of('/')
-    }
 
     (piece, end) = if text[at] == '*' { read_wildcard(text, at) } else { read_literal(text, at) }
     proof one_more_piece(pieces, piece, text, 0, at)
@@ -120,7 +101,6 @@ fn read_wildcard(text: [u8], start: Size) -> (Piece, Size) {
   require start < text.size and text[start] == '*'
   claim start < result.1 <= text.size
   claim is_piece(result.0, text, start) and result.1 == piece_end(text, start)
-  claim if not has_double_star(text) { result.0 is :star and result.1 == start + 1 }
 
   var end = start + 1
   while text.get(end) == '*' { end += 1 }
@@ -137,7 +117,6 @@ fn read_literal(text: [u8], start: Size) -> (Piece, Size) {
   claim start <= result.1 <= text.size
   claim result.0 is :literal(found) and found == literal_at(text, start)
   claim result.1 == literal_end(text, start)
-  claim result.0 is :literal(found) and found.count_of('/') == text[start..result.1].count_of('/')
 
   var bytes = List<u8>(), end = start
   while end < text.size and text[end] != '*' {

@@ -35,6 +35,9 @@ pub spec fn Preview.is_of(self, files: [RawPath], old_rules: [Rule], new_rules: 
 pub fn Preview.of(files: [RawPath], old_rules: [Rule], new_rules: [Rule]) -> Preview {
   claim if succeeds { result.is_of(files, old_rules, new_rules) }
 
+  // The other claims name the harms that mustn't happen, without `is_of`, so that a slip in its
+  // definition can't let them through.
+
   // Nobody gains or loses a file without its being listed.
   claim if succeeds {
     every path in files {

@@ -11,9 +11,6 @@ pub type Rule {
 }
   claim identical(@pattern, Pattern.parse(@written))
 
-  // No file is ever left to an owner that's just a blank.
-  claim every owner in @owners { can_be_seen(owner) }
-
 // What two rules have in common if they're alike. A Map's key can't hold a Set.
 pub data Likeness { written: Text, sorted_owners: List<Owner> }
 
@@ -23,12 +20,6 @@ pub data Mistake { line_number: Int, problem: Problem }
 pub type Problem =
   | not_utf8
   | not_a_name(Text)  // the line's first such word
-
-spec fn can_be_seen(name: Str) -> Bool {
-  any char in name.chars {
-    not char.is_space() and not unicode.is_default_ignorable(char)
-  }
-}
 
 // Returns the file's rules in order. Any line that isn't blank or a comment is a rule. Lines are
 // numbered from 1, counting those too.
@@ -91,6 +82,8 @@ pub proof fn likeness_tells_alike(a: Rule, b: Rule) {
 // Returns them in order. Lines are numbered from 1, counting blank lines and comments.
 pub fn find_mistakes(text: Str) -> List<Mistake> {
   claim result.is_empty() == text.lines().all(is_sound)
+
+  // That's about each line. This adds that splitting the text into lines loses no U+FFFD.
   claim if result.is_empty() { not is_spoiled(text) }
 
   proof some_line_is_spoiled(text)
@@ -150,6 +143,12 @@ spec fn pattern_end(line: [u8], at: Int) -> Int {
 spec fn lists(words: [Str], word: Str) -> Bool {
   can_be_seen(word) and any at, found in words {
     found == word and every earlier in words[..at + 1] { not earlier.starts_with("#") }
+  }
+}
+
+spec fn can_be_seen(word: Str) -> Bool {
+  any char in word.chars {
+    not char.is_space() and not unicode.is_default_ignorable(char)
   }
 }
 

@@ -30,34 +30,6 @@ proof fn literals_appear(pieces: [Piece], path: [u8], start: Int) {
   }
 }
 
-// Whether the only wildcards are single stars.
-spec fn is_narrow(pieces: [Piece]) -> Bool {
-  every piece in pieces { piece is :literal(_) | :star }
-}
-
-spec fn slashes_in(piece: Piece) -> Int {
-  if piece is :literal(bytes) { bytes.count_of('/') } else { 0 }
-}
-
-spec fn literal_slashes(pieces: [Piece]) -> Int { pieces.sum(piece => slashes_in(piece)) }
-
-proof fn slashes_are_literal(pieces: [Piece], path: [u8], start: Int) {
-  require 0 <= start <= path.size
-  decreases pieces.size
-  claim if is_narrow(pieces) and spells(pieces, path, start) {
-    path[start..].count_of('/') == literal_slashes(pieces)
-  }
-
-  if pieces.size == 0 or not is_narrow(pieces) { return }
-  prove every end in start..path.size + 1 {
-    if covers(pieces[0], path, start, end) and spells(pieces[1..], path, end) {
-      path[start..].count_of('/') == literal_slashes(pieces)
-    }
-  } by {
-    slashes_are_literal(pieces[1..], path, end)
-  }
-}
-
 // The bytes that the symbols from `at` to the next wildcard stand for.
 spec fn literal_at(text: [u8], at: Int) -> [u8] {
   decreases text.size - at
