@@ -1,28 +1,24 @@
 // Which line of the rules moves a file.
-import ./rules { Rule, deciding_rule, likeness_tells_alike }
+import ./rules { Rule, Source, deciding_rule, likeness_tells_alike }
 
 // In the order in which they're tried.
 pub type Kind = added | removed | reordered
 
 // The line is in the saved rules if it was removed, and else in the edit.
-pub data Cause { kind: Kind, line_number: Int, pattern: Text }
+pub data Cause { kind: Kind, source: Source }
 
 // Whether this is the first cause that applies to the file.
 pub spec fn Cause.explains(self, path: [u8], old_rules: [Rule], new_rules: [Rule]) -> Bool {
   (old_decider, new_decider) = (deciding_rule(old_rules, path), deciding_rule(new_rules, path))
   if new_decider is some(at) and has_none_like(old_rules, new_rules[at]) {
-    return @kind is :added and @is_at(new_rules[at])
+    return @kind is :added and @source == new_rules[at].source
   }
 
   if old_decider is some(at) and has_none_like(new_rules, old_rules[at]) {
-    return @kind is :removed and @is_at(old_rules[at])
+    return @kind is :removed and @source == old_rules[at].source
   }
 
-  new_decider is some(at) and @kind is :reordered and @is_at(new_rules[at])
-}
-
-spec fn Cause.is_at(self, rule: Rule) -> Bool {
-  @line_number == rule.line_number and @pattern == rule.written
+  new_decider is some(at) and @kind is :reordered and @source == new_rules[at].source
 }
 
 spec fn has_none_like(others: [Rule], rule: Rule) -> Bool {
@@ -77,6 +73,4 @@ pub fn Comparison.cause(self, old_decider: Int?, new_decider: Int?) -> Cause {
   blame(:reordered, @new_rules[at])
 }
 
-fn blame(kind: Kind, rule: Rule) -> Cause {
-  Cause { kind, line_number: rule.line_number, pattern: rule.written }
-}
+fn blame(kind: Kind, rule: Rule) -> Cause { Cause { kind, source: rule.source } }

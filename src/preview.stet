@@ -55,10 +55,12 @@ pub fn Preview.of(files: [RawPath], old_rules: [Rule], new_rules: [Rule]) -> Pre
   }
 
   // Nobody is told that a line is unused while a file depends on it.
-  claim if succeeds and new_rules.all_distinct(rule => rule.line_number) {
+  claim if succeeds and new_rules.all_distinct(rule => rule.source.line_number) {
     every path in files {
       if deciding_rule(new_rules, path) is some(at) {
-        every entry in result.warning.named { entry.line_number != new_rules[at].line_number }
+        every entry in result.warning.named {
+          entry.source.line_number != new_rules[at].source.line_number
+        }
       }
     }
   }

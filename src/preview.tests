@@ -1,3 +1,5 @@
+import ./rules { Source }
+
 const files: List<RawPath> = ["README.md", "docs/a.md", "docs/api/b.md"]
 
 fn preview_of(old_text: Str, new_text: Str) -> Preview {
@@ -9,7 +11,7 @@ fn changed_paths(old_text: Str, new_text: Str) -> List<RawPath> {
 }
 
 test "a change has the owners before and after, and its cause" {
-  cause = Cause { kind: :added, line_number: 2, pattern: "docs/*" }
+  cause = Cause { kind: :added, source: Source { line_number: 2, written: "docs/*" } }
   expect preview_of("** @all", "** @all\ndocs/* @ann @bob").changes
     == [Change { path: "docs/a.md", was: Set.of(["@all"]), now: Set.of(["@ann", "@bob"]), cause }]
 }
@@ -41,7 +43,7 @@ test "an empty tree has nothing unowned" { expect Preview.of([], [], []).unowned
 fn readme_cause(old_text: Str, new_text: Str) -> Text {
   change = preview_of(old_text, new_text).changes[0]
   expect change.path == "README.md"
-  "{change.cause.kind.name} {change.cause.line_number} {change.cause.pattern}"
+  "{change.cause.kind.name} {change.cause.source.line_number} {change.cause.source.written}"
 }
 
 test "a new deciding rule is the cause, even if the old one has gone" {

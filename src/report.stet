@@ -1,5 +1,6 @@
 // The preview as the maintainer reads it.
 import system
+import ./causes { Cause }
 import ./names { Owner }
 import ./preview { Change, Preview }
 import ./rules { Mistake }
@@ -46,8 +47,8 @@ fn summary(preview: Preview) -> Text {
 }
 
 fn cause_entry(tally: Tally) -> Text {
-  cause = tally.cause
-  "{cause.kind.name} line {cause.line_number} {quoted(cause.pattern)}: "
+  Cause { kind, source } = tally.cause
+  "{kind.name} line {source.line_number} {quoted(source.written)}: "
     + "{tally.file_count.with_noun("file", "files")}, "
     + "lost by {top_owners(tally.lost)}, gained by {top_owners(tally.gained)}"
 }
@@ -72,7 +73,7 @@ fn unused_entry(rule: UnusedRule) -> Text {
     :overridden(path, line) => "is always overridden, as for {printable(path)} by line {line}"
   }
 
-  "line {rule.line_number}: {quoted(rule.pattern)} {reason}"
+  "line {rule.source.line_number}: {quoted(rule.source.written)} {reason}"
 }
 
 fn unowned_refusal(unowned: [RawPath]) -> Text {

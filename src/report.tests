@@ -1,7 +1,6 @@
-import ./causes { Cause }
-import ./rules
+import ./rules { Source }
 
-const cause = Cause { kind: :added, line_number: 1, pattern: "**" }
+const cause = Cause { kind: :added, source: Source { line_number: 1, written: "**" } }
 
 test "a line has the path, and the sorted owners before and after" {
   expect change_line(Change { path: "a.c", was: Set.of(["@bob", "@ann"]), now: Set(), cause })

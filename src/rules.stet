@@ -3,13 +3,15 @@ import unicode
 import ./names { Owner, is_name }
 import ./patterns { Pattern, is_escaped }
 
+// How a message points to a rule: by its line, and its pattern just as that line has it.
+pub data Source { line_number: Int, written: Text }
+
 pub type Rule {
-  pub readonly line_number: Int,
-  pub readonly written: Text,  // the pattern, just as the line has it
+  pub readonly source: Source,
   pub readonly pattern: Pattern,
   pub readonly owners: Set<Owner>,
 }
-  claim identical(@pattern, Pattern.parse(@written))
+  claim identical(@pattern, Pattern.parse(@source.written))
 
 // What two rules have in common if they're alike. A Map's key can't hold a Set.
 pub data Likeness { written: Text, sorted_owners: List<Owner> }
@@ -30,7 +32,7 @@ pub fn parse(text: Str) -> List<Rule> {
     range_list(0, lines.size).filter_map(index => parse_line(lines[index], index + 1)),
   )
 
-  claim result.all_distinct(rule => rule.line_number)
+  claim result.all_distinct(rule => rule.source.line_number)
 
   var rules = List<Rule>()
   for index, line in text.lines() {
@@ -45,7 +47,7 @@ fn parse_line(line: Str, line_number: Int) -> Rule? {
   spec end = pattern_end(text, 0)
   claim (result is none) == (text.is_empty() or text[0] == '#')
   claim if result is some(rule) {
-    rule.line_number == line_number and rule.written == text[..end]
+    rule.source.line_number == line_number and rule.source.written == text[..end]
   }
 
   claim if result is some(rule) {
@@ -54,21 +56,21 @@ fn parse_line(line: Str, line_number: Int) -> Rule? {
     }
   }
 
-  (pattern, words) = try split_rule(line)
+  (written, words) = try split_rule(line)
   var owners = Set<Owner>()
   for word in words {
     if is_name(word) { owners.add(word) }
   }
 
-  Rule { line_number, written: pattern, pattern: Pattern.parse(pattern), owners }
+  Rule { source: Source { line_number, written }, pattern: Pattern.parse(written), owners }
 }
 
 pub spec fn Rule.is_like(self, other: Rule) -> Bool {
-  @written == other.written and @owners == other.owners
+  @source.written == other.source.written and @owners == other.owners
 }
 
 pub fn Rule.likeness(self) -> Likeness {
-  Likeness { written: @written, sorted_owners: @owners.keys().sorted() }
+  Likeness { written: @source.written, sorted_owners: @owners.keys().sorted() }
 }
 
 pub proof fn likeness_tells_alike(a: Rule, b: Rule) {

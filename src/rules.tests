@@ -44,7 +44,8 @@ test "an escaped space is part of the pattern" {
 
 test "a rule keeps its line's number, and its pattern as it's written" {
   parsed = parse("\u{feff}/a @ann\r\n\r\n # b\r\n  my\\ c*** # d")
-  expect parsed.map(rule => "{rule.line_number} {rule.written}") == ["1 /a", `4 my\ c***`]
+  expect parsed.map(rule => "{rule.source.line_number} {rule.source.written}")
+    == ["1 /a", `4 my\ c***`]
 }
 
 fn are_alike(first: Str, second: Str) -> Bool {

@@ -36,7 +36,7 @@ pub fn by_cause(changes: [Change]) -> List<Tally> {
   }
 
   tallies.values()
-    .sorted_by(tally => (-tally.file_count, Int(tally.cause.kind), tally.cause.line_number))
+    .sorted_by(tally => (-tally.file_count, Int(tally.cause.kind), tally.cause.source.line_number))
 }
 
 fn Tally.add(edit self, change: Change) {

@@ -2,7 +2,7 @@
 import ./deciders { Deciders }
 import ./interruption { fail_if_canceled }
 import ./patterns { Pattern }
-import ./rules { Likeness, Rule, deciding_rule, likeness_tells_alike }
+import ./rules { Likeness, Rule, Source, deciding_rule, likeness_tells_alike }
 import ./tree { RawPath }
 
 const max_named = 10
@@ -13,7 +13,7 @@ const files_per_check = 64
 // Holds only what's printed, so two warnings are equal just if they read the same.
 pub data Warning { count: Int, named: List<UnusedRule> }
 
-pub data UnusedRule { line_number: Int, pattern: Text, reason: Reason }
+pub data UnusedRule { source: Source, reason: Reason }
 
 pub type Reason = no_match(suggestion: Text?) | overridden(first_file: RawPath, by_line: Int)
 
@@ -28,11 +28,7 @@ pub spec fn Warning.is_of(self, files: [RawPath], old_rules: [Rule], new_rules: 
   )
   @count == positions.size
     and @named.size == min(positions.size, 10)
-    and every index, entry in @named { entry.is_at(new_rules[positions[index]]) }
-}
-
-spec fn UnusedRule.is_at(self, rule: Rule) -> Bool {
-  @line_number == rule.line_number and @pattern == rule.written
+    and every index, entry in @named { entry.source == new_rules[positions[index]].source }
 }
 
 // Says for each rule whether it's the deciding rule of any file.
@@ -120,23 +116,26 @@ pub fn Warning.of(files: [RawPath], deciders: Deciders, positions: [Int]) -> War
   claim if succeeds {
     result.count == positions.size
       and result.named.size == min(positions.size, 10)
-      and every index, entry in result.named { entry.is_at(deciders.rules[positions[index]]) }
+      and every index, entry in result.named {
+        entry.source == deciders.rules[positions[index]].source
+      }
   }
 
   var named = List<UnusedRule>()
   for at in positions.first_items(max_named) {
     rule = deciders.rules[at]
     reason = why_unused(files, deciders, rule)
-    named.push(UnusedRule { line_number: rule.line_number, pattern: rule.written, reason })
+    named.push(UnusedRule { source: rule.source, reason })
   }
 
   Warning { count: positions.size, named }
 }
 
 fn why_unused(files: [RawPath], deciders: Deciders, rule: Rule) -> Reason {
-  path = first_match(files, rule.pattern) else return :no_match(suggestion(files, rule.written))
+  written = rule.source.written
+  path = first_match(files, rule.pattern) else return :no_match(suggestion(files, written))
   decider = deciders.find(path) else panic("at least one rule matches the file")
-  :overridden(path, deciders.rules[decider].line_number)
+  :overridden(path, deciders.rules[decider].source.line_number)
 }
 
 fn suggestion(files: [RawPath], written: Str) -> Text? {

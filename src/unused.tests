@@ -7,7 +7,7 @@ fn warning_for(saved: Str, edited: Str) -> Warning {
 }
 
 fn unused_lines(saved: Str, edited: Str) -> List<Int> {
-  warning_for(saved, edited).named.map(rule => rule.line_number)
+  warning_for(saved, edited).named.map(rule => rule.source.line_number)
 }
 
 fn first_reason(edited: Str) -> Reason { warning_for("", edited).named[0].reason }
@@ -42,7 +42,7 @@ test "the folder's contents are suggested first, and then the name in any folder
 
 test "in an empty tree every rule is unused, and nothing is suggested" {
   expect Preview.of([], [], rules.parse("** @all")).warning.named
-    == [UnusedRule { line_number: 1, pattern: "**", reason: :no_match(none) }]
+    == [UnusedRule { source: Source { line_number: 1, written: "**" }, reason: :no_match(none) }]
 }
 
 test "ten rules are named, and all are counted" {
