@@ -1,5 +1,6 @@
 // Which line of the rules moves a file.
 import ./rules { Rule, Source, deciding_rule, likeness_tells_alike }
+import ./tree { RawPath }
 
 // In the order in which they're tried.
 pub type Kind = added | removed | reordered
@@ -8,7 +9,7 @@ pub type Kind = added | removed | reordered
 pub data Cause { kind: Kind, source: Source }
 
 // Whether this is the first cause that applies to the file.
-pub spec fn Cause.explains(self, path: [u8], old_rules: [Rule], new_rules: [Rule]) -> Bool {
+pub spec fn Cause.explains(self, path: RawPath, old_rules: [Rule], new_rules: [Rule]) -> Bool {
   (old_decider, new_decider) = (deciding_rule(old_rules, path), deciding_rule(new_rules, path))
   if new_decider is some(at) and has_none_like(old_rules, new_rules[at]) {
     return @kind is :added and @source == new_rules[at].source
@@ -60,7 +61,7 @@ fn missing_from(others: [Rule], rules: [Rule]) -> List<Bool> {
 
 // Takes the positions of the deciding rules of a file that changes owners.
 pub fn Comparison.cause(self, old_decider: Int?, new_decider: Int?) -> Cause {
-  claim every path: List<u8> {
+  claim every path: RawPath {
     if old_decider == deciding_rule(@old_rules, path)
         and new_decider == deciding_rule(@new_rules, path) {
       result.explains(path, @old_rules, @new_rules)

@@ -1,20 +1,25 @@
 // Finds each file's deciding rule, without trying every rule that only names one path.
 import ./patterns { Pattern }
 import ./rules { Rule, deciding_rule }
+import ./tree { RawPath }
 
 // A rule's position and its pattern. Looking the pattern up would add a quarter to the time.
 data Placed { at: Int, pattern: Pattern }
 
+// For each pattern that has no wildcard, the position of the last rule that has it. A key is the
+// pattern's own bytes, which are borrowed to save a copy for each rule.
+type LastNaming = Map<[u8], Int>
+
 pub type Deciders {
   pub readonly rules: [Rule],
-  last_naming: Map<[u8], Int>,   // for each path, the last rule with no wildcard that names it
+  last_naming: LastNaming,
   with_wildcards: List<Placed>,  // the other rules, in order
 }
   claim is_index(@last_naming, @with_wildcards, @rules, @rules.size)
 
 // Whether each rule before `end` can be found in one of the two, and they hold nothing else.
 spec fn is_index(
-  last_naming: Map<[u8], Int>,
+  last_naming: LastNaming,
   with_wildcards: [Placed],
   rules: [Rule],
   end: Int,
@@ -37,7 +42,7 @@ spec fn is_index(
 }
 
 pub fn Deciders.new(rules: [Rule]) -> Deciders {
-  var last_naming = Map<[u8], Int>(), with_wildcards = List<Placed>()
+  var last_naming = LastNaming(), with_wildcards = List<Placed>()
   for at, rule in rules {
     invariant is_index(last_naming, with_wildcards, rules, at)
 
@@ -52,7 +57,7 @@ pub fn Deciders.new(rules: [Rule]) -> Deciders {
 }
 
 // Returns the position of the last rule that matches.
-pub fn Deciders.find(self, path: [u8]) -> Int? {
+pub fn Deciders.find(self, path: RawPath) -> Int? {
   claim result == deciding_rule(@rules, path)
 
   naming = @last_naming.get(path)

@@ -140,7 +140,7 @@ fn owner_names(owners: Set<Owner>) -> Text {
 
 // Escapes whatever could forge a line of the list or control the terminal. Backslashes are doubled,
 // so that two different names are never printed the same.
-fn printable(name: [u8]) -> Text {
+fn printable(name: RawPath) -> Text {
   claim is_one_line(result)
   claim if is_ordinary(name) { result.bytes == name }
 

@@ -2,6 +2,7 @@
 import unicode
 import ./names { Owner, is_name }
 import ./patterns { Pattern, is_escaped }
+import ./tree { RawPath }
 
 // How a message points to a rule: by its line, and its pattern just as that line has it.
 pub data Source { line_number: Int, written: Text }
@@ -198,7 +199,7 @@ fn listed_words(text: Str) -> List<Str> {
 fn is_blank(char: Char) -> Bool { char.is_space() or unicode.is_default_ignorable(char) }
 
 // It's an empty set if no rule matches, or if the last one that does names nobody.
-pub spec fn owners_of(rules: [Rule], path: [u8]) -> Set<Owner> {
+pub spec fn owners_of(rules: [Rule], path: RawPath) -> Set<Owner> {
   claim every index, rule in rules {
     if rule.pattern.fits(path) and rules[index + 1..].all(later => not later.pattern.fits(path)) {
       result == rule.owners
@@ -211,7 +212,7 @@ pub spec fn owners_of(rules: [Rule], path: [u8]) -> Set<Owner> {
 }
 
 // The position of the last rule that matches.
-pub spec fn deciding_rule(rules: [Rule], path: [u8]) -> Int? {
+pub spec fn deciding_rule(rules: [Rule], path: RawPath) -> Int? {
   claim (result is none) == rules.all(rule => not rule.pattern.fits(path))
   claim if result is some(at) {
     0 <= at < rules.size

@@ -2,7 +2,7 @@ import ./deciders { Deciders }
 
 fn owners(text: Str, path: Str) -> Text {
   rules = parse(text)
-  owners_at(rules, Deciders(rules).find(path)).keys().sorted().join(" ")
+  owners_at(rules, Deciders(rules).find(path.bytes)).keys().sorted().join(" ")
 }
 
 fn bad_word(line_number: Int, word: Str) -> Mistake {
