@@ -12,7 +12,7 @@ import ./origins { Origin }
 import ./output
 import ./preview { Preview }
 import ./question
-import ./report
+import ./report { Footer }
 import ./rules { Mistake, Rule }
 import ./tree { RawPath }
 
@@ -199,10 +199,9 @@ fn show(preview: Preview, mistakes: [Mistake]) {
     lines == preview.changes.map(report.change_line) and output.print_list never called
   }
 
-  footer = report.footer(preview, mistakes)
-  lines_after_count = footer.lines()[1..]
-  output.print_list(preview.changes.map(report.change_line), lines_after_count)
-  io.print_error(footer)
+  footer = Footer.of(preview, mistakes)
+  output.print_list(preview.changes.map(report.change_line), footer)
+  io.print_error(footer.joined())
 }
 
 // Previews the draft until the maintainer makes a choice that's allowed.

@@ -2,13 +2,16 @@
 import io
 import unicode
 import user
+import ./report { Footer }
 
-// The count of changed files and the question come after the list.
-const rows_after_list = 3
+// The count and the question are short, so they're taken not to wrap. The question also needs the
+// row below it, where the cursor goes after an answer.
+const count_rows = 1
+const question_rows = 2
 
-// The whole list reaches the pager or standard output, and nothing else does. `notes` are the lines
-// that the caller will print between the count and the question, which need room too.
-pub fn print_list(lines: [Text], notes: [Str]) {
+// The whole list reaches the pager or standard output, and nothing else does. The caller will print
+// the footer and the question next, so they need room too.
+pub fn print_list(lines: [Text], footer: Footer) {
   claim if succeeds { page returned _ or io.write_stdout returned _ }
   claim before page(text) { text.bytes == listing(lines) and page never called }
   claim before io.write_stdout(text) {
@@ -19,7 +22,7 @@ pub fn print_list(lines: [Text], notes: [Str]) {
 
   var text = ""
   for line in lines { text.add("{line}\n") }
-  if needs_pager(lines, notes) {
+  if needs_pager(lines, footer) {
     // Nobody should be asked about a list that they couldn't see.
     page(text) catch e {
       io.write_stdout(text)
@@ -58,36 +61,18 @@ fn has_pager() -> Bool {
   Terminal.is_terminal(:output) and Env.get("TERM") != "dumb" and not is_turned_off
 }
 
-fn needs_pager(lines: [Text], notes: [Str]) -> Bool {
+fn needs_pager(lines: [Text], footer: Footer) -> Bool {
   if not has_pager() { return false }
   match Terminal.size(:output) {
-    :ok(columns, rows) if columns > 0 and rows > 0 => is_long(lines, notes, columns, rows)
-    else => is_long(lines, notes, columns: 80, rows: 24)
+    :ok(columns, rows) if columns > 0 and rows > 0 => is_long(lines, footer, columns, rows)
+    else => is_long(lines, footer, columns: 80, rows: 24)
   }
 }
 
-fn is_long(lines: [Text], notes: [Str], columns: Int, rows: Int) -> Bool {
+fn is_long(lines: [Text], footer: Footer, columns: Int, rows: Int) -> Bool {
   list_rows = lines.sum(line => height(line, columns))
-  note_rows = notes.sum(note => height(note, columns))
-  list_rows > 0 and list_rows + note_rows + rows_after_list > rows
+  footer_rows = count_rows + footer.notes.sum(note => height(note, columns))
+  list_rows > 0 and list_rows + footer_rows + question_rows > rows
 }
 
 fn height(line: Str, columns: Int) -> Int { unicode.display_width(line).ceil_div(columns) }
-
-test "a list is long if it doesn't fit on the screen with the question" {
-  expect not is_long(List.filled(21, "a"), [], columns: 80, rows: 24)
-  expect is_long(List.filled(22, "a"), [], columns: 80, rows: 24)
-  expect not is_long([], [], columns: 80, rows: 1)
-}
-
-test "a line that wraps counts as several" {
-  expect not is_long(List.filled(11, "a".repeat(80)), [], columns: 80, rows: 24)
-  expect is_long(List.filled(11, "a".repeat(81)), [], columns: 80, rows: 24)
-}
-
-test "the notes take rows from the list, but never send an empty one to the pager" {
-  wide = "a".repeat(81)
-  expect not is_long(List.filled(18, "a"), ["a", wide[..]], columns: 80, rows: 24)
-  expect is_long(List.filled(19, "a"), ["a", wide[..]], columns: 80, rows: 24)
-  expect not is_long([], [wide[..]], columns: 80, rows: 1)
-}

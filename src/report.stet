@@ -4,11 +4,11 @@ import ./causes { Cause }
 import ./names { Owner }
 import ./preview { Change, Preview }
 import ./rules { Mistake }
+import ./sections { and_more, max_named }
 import ./tallies { Tally }
 import ./tree { RawPath }
 import ./unused { UnusedRule, Warning }
 
-const entries_shown = 10
 const owners_shown = 3
 const hex_digits = "0123456789abcdef"
 
@@ -20,30 +20,34 @@ pub fn change_line(change: Change) -> Text {
   "{printable(change.path)}: {owner_names(change.was)} -> {owner_names(change.now)}"
 }
 
-// All that comes between the list and the question. Its first line is the count of changed files.
-pub fn footer(preview: Preview, mistakes: [Mistake]) -> Text {
-  var sections: List<Text> = [summary(preview)]
-  if preview.warning.count > 0 { sections.push(unused_warning(preview.warning)) }
-  sections.append(refusals(mistakes, preview.unowned))
-  sections.join("\n")
+// All that comes between the list and the question.
+pub data Footer {
+  count: Text,        // the line that counts the changed files
+  notes: List<Text>,  // the lines of the causes, the warning and the refusals
 }
 
+pub fn Footer.of(preview: Preview, mistakes: [Mistake]) -> Footer {
+  Footer {
+    count: "{preview.changes.size.with_noun("file", "files")} would change owners.",
+    notes: cause_lines(preview.changes)
+      + unused_warning(preview.warning)
+      + refusals(mistakes, preview.unowned),
+  }
+}
+
+pub fn Footer.joined(self) -> Text { ([@count] + @notes).join("\n") }
+
+// Returns no lines if the edit can be saved.
 pub fn refusals(mistakes: [Mistake], unowned: [RawPath]) -> List<Text> {
-  var sections = List<Text>()
-  if not mistakes.is_empty() { sections.push(mistakes_refusal(mistakes)) }
-  if not unowned.is_empty() { sections.push(unowned_refusal(unowned)) }
-  sections
+  mistakes_refusal(mistakes) + unowned_refusal(unowned)
 }
 
-// The count of changed files, and then their causes.
-fn summary(preview: Preview) -> Text {
-  heading = "{preview.changes.size.with_noun("file", "files")} would change owners."
-  causes = tallies.by_cause(preview.changes)
-  text = section(heading, causes, cause_entry)
-  if causes.size <= entries_shown { return text }
-
-  other_files = causes[entries_shown..].sum(tally => tally.file_count)
-  "{text}, for {other_files.with_noun("file", "files")}"
+fn cause_lines(changes: [Change]) -> List<Text> {
+  causes = tallies.by_cause(changes)
+  named = causes.first_items(max_named)
+  others = causes[named.size..]
+  other_files = others.sum(tally => tally.file_count).with_noun("file", "files")
+  sections.lines(named.map(cause_entry), others.size, remark: ", for {other_files}")
 }
 
 fn cause_entry(tally: Tally) -> Text {
@@ -61,9 +65,10 @@ fn top_owners(file_counts: Map<Owner, Int>) -> Text {
   if owners.size > owners_shown { "{named} {and_more(owners.size - owners_shown)}" } else { named }
 }
 
-fn unused_warning(warning: Warning) -> Text {
+fn unused_warning(warning: Warning) -> List<Text> {
+  if warning.count == 0 { return [] }
   heading = "Warning: {warning.count.with_noun("rule", "rules")} would be unused:"
-  counted_section(heading, warning.named, warning.count, unused_entry)
+  [heading] + sections.lines(warning.named.map(unused_entry), warning.count - warning.named.size)
 }
 
 fn unused_entry(rule: UnusedRule) -> Text {
@@ -76,29 +81,17 @@ fn unused_entry(rule: UnusedRule) -> Text {
   "line {rule.source.line_number}: {quoted(rule.source.written)} {reason}"
 }
 
-fn unowned_refusal(unowned: [RawPath]) -> Text {
+fn unowned_refusal(unowned: [RawPath]) -> List<Text> {
+  if unowned.is_empty() { return [] }
   reason = "{unowned.size.with_noun("file", "files")} would have no owner"
-  section("Can't save, because {reason}:", unowned, path => printable(path))
+  ["Can't save, because {reason}:"] + sections.entries(unowned, printable)
 }
 
-fn mistakes_refusal(mistakes: [Mistake]) -> Text {
+fn mistakes_refusal(mistakes: [Mistake]) -> List<Text> {
+  if mistakes.is_empty() { return [] }
   reason = mistakes.size.with_noun("line has a mistake", "lines have mistakes")
-  section("Can't save, because {reason}:", mistakes, mistake_entry)
+  ["Can't save, because {reason}:"] + sections.entries(mistakes, mistake_entry)
 }
-
-// Names only the first few items, so that it doesn't push the list of changes off the screen.
-fn section<T>(heading: Str, items: [T], entry: fn(T) -> Text) -> Text {
-  counted_section(heading, items.first_items(entries_shown), items.size, entry)
-}
-
-fn counted_section<T>(heading: Str, named: [T], count: Int, entry: fn(T) -> Text) -> Text {
-  var text = copy heading
-  for item in named { text.add("\n  {entry(item)}") }
-  if count > named.size { text.add("\n  {and_more(count - named.size)}") }
-  text
-}
-
-fn and_more(count: Int) -> Text { "and {count.with_commas()} more" }
 
 fn mistake_entry(mistake: Mistake) -> Text {
   problem = match mistake.problem {

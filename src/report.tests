@@ -21,17 +21,17 @@ test "different names are printed differently" {
 
 test "a refusal names ten files, and counts the rest" {
   paths = List.filled_by(11, index => concat(["f{index}"]))
-  expect unowned_refusal(paths[..1]) == "Can't save, because 1 file would have no owner:\n  f0"
-  expect unowned_refusal(paths[..10]).ends_with("\n  f8\n  f9")
-  expect unowned_refusal(paths).ends_with("\n  f9\n  and 1 more")
+  expect unowned_refusal(paths[..1]) == ["Can't save, because 1 file would have no owner:", "  f0"]
+  expect unowned_refusal(paths[..10])[9..] == ["  f8", "  f9"]
+  expect unowned_refusal(paths)[10..] == ["  f9", "  and 1 more"]
 }
 
 test "a refusal names ten lines with mistakes, and counts the rest" {
   mistakes =
     List.filled_by(1010, index => Mistake { line_number: 1000 + index, problem: :not_utf8 })
-  last_entry = "\n  line 1009: has text that isn't UTF-8"
-  expect mistakes_refusal(mistakes[..10]).ends_with(last_entry)
-  expect mistakes_refusal(mistakes).ends_with("{last_entry}\n  and 1,000 more")
+  last_entry = "  line 1009: has text that isn't UTF-8"
+  expect mistakes_refusal(mistakes[..10])[10..] == [last_entry]
+  expect mistakes_refusal(mistakes)[10..] == [last_entry, "  and 1,000 more"]
 }
 
 test "a bad word is shown in printable ASCII" {
@@ -84,7 +84,7 @@ test "a long path and a long list of owners are printed whole" {
 fn cause_entries(files: [Text], old_text: Str, new_text: Str) -> List<Text> {
   preview =
     Preview.of(files.map(path => concat([path])), rules.parse(old_text), rules.parse(new_text))
-  summary(preview).lines()[1..].map(line => "{line.trim_start()}")
+  cause_lines(preview.changes).map(line => "{line.trim_start()}")
 }
 
 test "the cause with the most files is first, and ties go by kind and then by line" {
@@ -122,7 +122,7 @@ test "a cause's line and pattern are written as a mistake's line and word are" {
 
 test "a warning writes a file as the list does, and a pattern as a mistake does" {
   edited = "\n".repeat(1000) + "é/*\né\n**\n" + "gone\n".repeat(1008)
-  lines = unused_warning(Preview.of(["é/a\nb"], [], rules.parse(edited)).warning).lines()
+  lines = unused_warning(Preview.of(["é/a\nb"], [], rules.parse(edited)).warning)
   expect lines[..3] == [
     "Warning: 1,010 rules would be unused:",
     `  line 1001: "\xc3\xa9/*" is always overridden, as for é/a\x0ab by line 1003`,

@@ -3,9 +3,8 @@ import ./deciders { Deciders }
 import ./interruption { fail_if_canceled }
 import ./patterns { Pattern }
 import ./rules { Likeness, Rule, Source, deciding_rule, likeness_tells_alike }
+import ./sections { max_named }
 import ./tree { RawPath }
-
-const max_named = 10
 
 // Checking for a signal costs more than trying most patterns on one file.
 const files_per_check = 64
