@@ -1,19 +1,16 @@
 // Opens a rules file in the maintainer's editor, and previews whose ownership the edit changes.
 import cli
-import error
-import file_changes
 import io
 import sockets
-import system
-import terminal
 import user
 import ./backups { Backup }
+import ./editor { EditLeft }
 import ./origins { Origin }
 import ./output
-import ./preview { Preview }
 import ./question
-import ./report { Footer }
-import ./rules { Mistake, Rule }
+import ./review
+import ./rules { Rule }
+import ./saving { save }
 import ./tree { RawPath }
 
 // How long a run has, after a signal, to close the editor and name the edit. Restoring a terminal
@@ -33,22 +30,22 @@ Options is cli.Cli { resume as "--resume FILE", rules as "RULES", tree as "TREE"
 
 // The question always follows the list for the latest edit and the latest listing of the tree.
 claim before question.ask {
-  last open_editor returned draft
+  last editor.open returned draft
     and last tree.list_files returned files
-    and last show(shown) returned _
-    and any io.read_text returned original {
-      shown.is_of(files, rules.parse(original), rules.parse(draft))
+    and last review.show(shown) returned _
+    and any io.read_text returned saved {
+      shown.is_of(files, rules.parse(saved), rules.parse(draft))
     }
 }
 
 // What's saved is what that list was about.
-claim before save(_, original, draft) {
+claim before save(_, saved, draft) {
   last tree.list_files returned files
-    and last show(shown) returned _
-    and shown.is_of(files, rules.parse(original), rules.parse(draft))
+    and last review.show(shown) returned _
+    and shown.is_of(files, rules.parse(saved), rules.parse(draft))
 }
 
-claim never uses output.print_list except [show]
+claim never uses output.print_list except [review.show]
 
 // The rules are saved only on request, and only if every file in the latest listing has an owner.
 claim before save(_, _, draft) {
@@ -79,12 +76,12 @@ claim before save {
 }
 
 // A save replaces the rules that were read at the start, with what the editor last saved.
-claim before io.read_text { open_editor never called and io.read_text never called }
+claim before io.read_text { editor.open never called and io.read_text never called }
 
-claim before save(rules_path, original, draft) {
+claim before save(rules_path, saved, draft) {
   last io.read_text(from) returned text
     and from == rules_path
-    and text == original
+    and text == saved
     and last user.any_editor returned :saved(edited)
     and edited == draft
     and any cli.read<Options>(_, _, _, _, _) returned options { rules_path == options.rules.path() }
@@ -92,11 +89,11 @@ claim before save(rules_path, original, draft) {
 
 // The editor first opens on just the kept text, or on the saved rules if nothing is resumed.
 claim before user.any_editor(text, _, _) {
-  open_editor returned _ or any cli.read<Options>(_, _, _, _, _) returned options {
+  editor.open returned _ or any cli.read<Options>(_, _, _, _, _) returned options {
     if options.resume is some(file) {
       any io.read(path, _) returned bytes { path == file.path() and text == bytes.utf8_lossy() }
     } else {
-      any io.read_text returned original { text == original }
+      any io.read_text returned saved { text == saved }
     }
   }
 }
@@ -114,19 +111,19 @@ claim before io.rename_new(from, _, _) {
 
 // A resumed edit is saved only if its name says that it began from these rules, or it was kept with
 // the very text that the rules have now.
-claim before save(_, original, _) {
+claim before save(_, saved, _) {
   any cli.read<Options>(_, _, _, _, _) returned options {
     if options.resume is some(file) {
-      origins.named_in(file.path()) == Origin.of(original) or any io.read(path, _) returned bytes {
-        path == file.path() and bytes.utf8_lossy() == original
+      origins.named_in(file.path()) == Origin.of(saved) or any io.read(path, _) returned bytes {
+        path == file.path() and bytes.utf8_lossy() == saved
       }
     }
   }
 }
 
 // The latest edit has gone to the backup before any of its preview is worked out or printed.
-claim before review(_, original, _, _) {
-  after open_editor returned edited { edited == original or Backup.write(_, edited) called }
+claim before review.decide(_, saved, _, _) {
+  after editor.open returned edited { edited == saved or Backup.write(_, edited) called }
 }
 
 // Nothing else writes, apart from this run's temporary files and the maintainer's own programs.
@@ -142,15 +139,6 @@ claim never uses files except [
 
 spec fn owns_all(new_rules: [Rule], files: [RawPath]) -> Bool {
   every path in files { not rules.owners_of(new_rules, path).is_empty() }
-}
-
-// The editor saved a change and then failed, so its own file has the newest edit.
-type EditLeft { path: Path }
-
-EditLeft is Shown {
-  fn text(self) -> LogLine {
-    "the editor failed, and left your edit in {system.unquoted_line(@path.display())}"
-  }
 }
 
 // The text that the editor first opens on, and the saved rules that it's an edit of, if they're
@@ -172,86 +160,16 @@ Unsavable is Shown {
   fn text(self) -> LogLine { "this edit can't be saved, because {@reason}" }
 }
 
-fn Start.why_unsavable(self, original: Str) -> Unsavable? {
+fn Start.why_unsavable(self, saved: Str) -> Unsavable? {
   origin = @origin else return :unknown_origin
-  if origin == Origin.of(original) { none } else { :out_of_date }
-}
-
-fn run_editor(text: Str) -> user.EditResult { user.any_editor(text, io.temp_folder(), ".txt") }
-
-fn open_editor(text: Str) -> Text {
-  // The editor draws on the terminal, even if the list goes to a file or a pipe.
-  outcome = terminal.take_over_output(() => run_editor(text)) catch terminal.NoTerminal(_) {
-    run_editor(text)
-  }
-
-  match outcome {
-    :saved(edited) => edited
-    :no_editor => fail error.other("set VISUAL or EDITOR to your editor")
-    :failed(_) => fail error.other("the editor failed")
-    :draft_left(path, _) => fail EditLeft { path }
-  }
-}
-
-fn show(preview: Preview, mistakes: [Mistake]) {
-  claim if succeeds { output.print_list returned _ }
-  claim before output.print_list(lines, _) {
-    lines == preview.changes.map(report.change_line) and output.print_list never called
-  }
-
-  footer = Footer.of(preview, mistakes)
-  output.print_list(preview.changes.map(report.change_line), footer)
-  io.print_error(footer.joined())
-}
-
-// Previews the draft until the maintainer makes a choice that's allowed.
-fn review(top: Path, original: Str, draft: Str, backup: Backup) -> question.Choice {
-  (old_rules, new_rules) = (rules.parse(original), rules.parse(draft))
-  mistakes = rules.find_mistakes(draft)
-  var shown = Preview.of(tree.list_files(top, backup.name), old_rules, new_rules)
-  show(shown, mistakes)
-  loop {
-    invariant last show(latest) returned _ and identical(latest, shown)
-    invariant last tree.list_files returned files and shown.is_of(files, old_rules, new_rules)
-
-    choice = question.ask()
-    if choice is not :save { return choice }
-
-    // The question may have waited for hours, so look at the tree again.
-    current = Preview.of(tree.list_files(top, backup.name), old_rules, new_rules)
-    if current != shown {
-      io.print_error("Not saved yet, because the tree has changed since that preview.")
-      shown = current
-      show(shown, mistakes)
-    } else if mistakes.is_empty() and current.unowned.is_empty() {
-      return :save
-    } else {
-      io.print_error(report.refusals(mistakes, current.unowned).join("\n"))
-    }
-  }
-}
-
-// Fails if someone else has changed the file, since the preview didn't show their change undone.
-fn save(rules_path: Path, original: Str, draft: Str) {
-  claim before file_changes.Snapshot.replace_if_unchanged(expected, path, contents) {
-    expected.bytes is some(bytes)
-      and bytes == original.bytes
-      and contents == draft.bytes
-      and path == rules_path
-  }
-
-  claim if succeeds { file_changes.Snapshot.replace_if_unchanged returned _ }
-
-  claim never uses files except [file_changes.Snapshot.replace_if_unchanged]
-
-  file_changes.Snapshot { bytes: original.bytes }.replace_if_unchanged(rules_path, draft)
+  if origin == Origin.of(saved) { none } else { :out_of_date }
 }
 
 // Returns whether the edit was saved. The editor only ever gets a copy of the text to start from.
 fn edit_rules(
   rules_path: Path,
   top: Path,
-  original: Str,
+  saved: Str,
   start: Start,
   backup: Backup,
   edit previewed: Text?,
@@ -261,22 +179,22 @@ fn edit_rules(
   }
 
   loop {
-    draft = open_editor(previewed else start.text)
+    draft = editor.open(previewed else start.text)
     previewed = draft
 
     // If it can't be written, a run that fails tries again, and then prints the edit.
-    if draft == original {
+    if draft == saved {
       backup.remove()
     } else {
       backup.write(draft) catch _ {}
     }
 
-    match review(top, original, draft, backup) {
+    match review.decide(top, saved, draft, backup.name) {
       :edit_again => {}
       :discard => return false
       :save => {
-        if start.why_unsavable(original) is some(unsavable) { fail unsavable }
-        save(rules_path, original, draft)
+        if start.why_unsavable(saved) is some(unsavable) { fail unsavable }
+        save(rules_path, saved, draft)
         return true
       }
     }
@@ -310,31 +228,31 @@ ResumingRules is Shown {
   fn text(self) -> LogLine { "can't resume from {@path}, because it's the rules file" }
 }
 
-fn read_kept(path: Path, rules_path: Path, original: Str) -> Start {
+fn read_kept(path: Path, rules_path: Path, saved: Str) -> Start {
   text = io.read(path).utf8_lossy()
   if io.is_same_file(path, rules_path) { fail ResumingRules { path } }
 
-  Start { text, origin: origins.of_kept(origins.named_in(path), text, original) }
+  Start { text, origin: origins.of_kept(origins.named_in(path), text, saved) }
 }
 
 fn report_failure(reason: any Shown) -> u8 { io.report(2, "ownership-preview: {reason}") }
 
 // Returns the exit code.
-fn edit_and_report(rules_path: Path, top: Path, original: Str, start: Start) -> u8 {
+fn edit_and_report(rules_path: Path, top: Path, saved: Str, start: Start) -> u8 {
   claim (result == 0) == save returned _
   claim if result == 1 { save never called }
 
   backup = Backup(start.origin)
   var previewed: Text? = none
-  is_saved = edit_rules(rules_path, top, original, start, backup, edit previewed) catch e {
+  is_saved = edit_rules(rules_path, top, saved, start, backup, edit previewed) catch e {
     // Every file is in place before the first message, which may never be read.
     (draft, label) = if e is EditLeft(_) {
-      (previewed else original, "The edit that you last previewed")
+      (previewed else saved, "The edit that you last previewed")
     } else {
       (previewed else start.text, "Your edit")
     }
 
-    whereabouts = if draft == original { none } else { keep_draft(backup, draft, label) }
+    whereabouts = if draft == saved { none } else { keep_draft(backup, draft, label) }
     if e is EditLeft(left) {
       path = as_cleanup(() => record_origin(left.path, start.origin))
       _ = report_failure(EditLeft { path })
@@ -351,31 +269,31 @@ fn edit_and_report(rules_path: Path, top: Path, original: Str, start: Start) -> 
 }
 
 fn main() -> u8 {
-  claim if open_editor called { (result == 0) == save returned _ }
+  claim if editor.open called { (result == 0) == save returned _ }
   claim if result == 1 { save never called }
 
   options = cli.read<Options>("ownership-preview") catch e { return cli.report(e) }
   (rules_path, top) = (options.rules.path(), options.tree.path())
 
   // A mistyped argument is reported before any work goes into an edit.
-  original = io.read_text(rules_path) catch e { return report_failure(e) }
+  saved = io.read_text(rules_path) catch e { return report_failure(e) }
   _ = io.list_names(top) catch e { return report_failure(e) }
   start = if options.resume is some(file) {
-    read_kept(file.path(), rules_path, original) catch e {
+    read_kept(file.path(), rules_path, saved) catch e {
       return io.report(2, "ownership-preview: {e}")
     }
   } else {
-    Start { text: original, origin: Origin.of(original) }
+    Start { text: saved, origin: Origin.of(saved) }
   }
 
-  if start.why_unsavable(original) is some(unsavable) {
+  if start.why_unsavable(saved) is some(unsavable) {
     io.print_error("Warning: {unsavable}.")
     io.print_error("You can preview it. To save it, {way_out(unsavable)} and paste your lines in.")
   }
 
   // A signal makes the step in hand fail, so the edit is kept as it is after any other failure.
   (exit_code, received) = sockets.until_signal([:int, :term, :hup], cleanup_time, () => {
-    edit_and_report(rules_path, top, original, start)
+    edit_and_report(rules_path, top, saved, start)
   })
 
   if received is some(signal) { Signals.exit_with_signal(signal) }
