@@ -5,9 +5,11 @@ import sockets
 import user
 import ./backups { Backup }
 import ./editor { EditLeft }
+import ./failures
 import ./origins { Origin }
 import ./output
 import ./question
+import ./resuming { Start }
 import ./review
 import ./rules { Rule }
 import ./saving { save }
@@ -141,35 +143,10 @@ spec fn owns_all(new_rules: [Rule], files: [RawPath]) -> Bool {
   every path in files { not rules.owners_of(new_rules, path).is_empty() }
 }
 
-// The text that the editor first opens on, and the saved rules that it's an edit of, if they're
-// known.
-data Start { text: Text, origin: Origin? }
-
-// Why saving a resumed edit could wipe out what a colleague has changed since it began.
-table Unsavable  | reason: LogLine {
-  out_of_date    | "the rules have changed since it began"
-  unknown_origin | "its file's name doesn't say which rules it began from"
-}
-
-table way_out(unsavable: Unsavable) -> Str {
-  :out_of_date    => "run without --resume"
-  :unknown_origin => "resume under the name it was kept with, or run without --resume"
-}
-
-Unsavable is Shown {
-  fn text(self) -> LogLine { "this edit can't be saved, because {@reason}" }
-}
-
-fn Start.why_unsavable(self, saved: Str) -> Unsavable? {
-  origin = @origin else return :unknown_origin
-  if origin == Origin.of(saved) { none } else { :out_of_date }
-}
-
 // Returns whether the edit was saved. The editor only ever gets a copy of the text to start from.
 fn edit_rules(
   rules_path: Path,
   top: Path,
-  saved: Str,
   start: Start,
   backup: Backup,
   edit previewed: Text?,
@@ -183,18 +160,18 @@ fn edit_rules(
     previewed = draft
 
     // If it can't be written, a run that fails tries again, and then prints the edit.
-    if draft == saved {
+    if draft == start.saved {
       backup.remove()
     } else {
       backup.write(draft) catch _ {}
     }
 
-    match review.decide(top, saved, draft, backup.name) {
+    match review.decide(top, start.saved, draft, backup.name) {
       :edit_again => {}
       :discard => return false
       :save => {
-        if start.why_unsavable(saved) is some(unsavable) { fail unsavable }
-        save(rules_path, saved, draft)
+        start.fail_if_unsavable()
+        save(rules_path, start.saved, draft)
         return true
       }
     }
@@ -221,43 +198,27 @@ fn keep_draft(backup: Backup, draft: Str, label: Str) -> Text {
   "{label} is kept in {backup.path()}"
 }
 
-// A save would change the kept file, if that were the rules file too.
-type ResumingRules { path: Path }
-
-ResumingRules is Shown {
-  fn text(self) -> LogLine { "can't resume from {@path}, because it's the rules file" }
-}
-
-fn read_kept(path: Path, rules_path: Path, saved: Str) -> Start {
-  text = io.read(path).utf8_lossy()
-  if io.is_same_file(path, rules_path) { fail ResumingRules { path } }
-
-  Start { text, origin: origins.of_kept(origins.named_in(path), text, saved) }
-}
-
-fn report_failure(reason: any Shown) -> u8 { io.report(2, "ownership-preview: {reason}") }
-
 // Returns the exit code.
-fn edit_and_report(rules_path: Path, top: Path, saved: Str, start: Start) -> u8 {
+fn edit_and_report(rules_path: Path, top: Path, start: Start) -> u8 {
   claim (result == 0) == save returned _
   claim if result == 1 { save never called }
 
   backup = Backup(start.origin)
   var previewed: Text? = none
-  is_saved = edit_rules(rules_path, top, saved, start, backup, edit previewed) catch e {
+  is_saved = edit_rules(rules_path, top, start, backup, edit previewed) catch e {
     // Every file is in place before the first message, which may never be read.
     (draft, label) = if e is EditLeft(_) {
-      (previewed else saved, "The edit that you last previewed")
+      (previewed else start.saved, "The edit that you last previewed")
     } else {
       (previewed else start.text, "Your edit")
     }
 
-    whereabouts = if draft == saved { none } else { keep_draft(backup, draft, label) }
+    whereabouts = if draft == start.saved { none } else { keep_draft(backup, draft, label) }
     if e is EditLeft(left) {
       path = as_cleanup(() => record_origin(left.path, start.origin))
-      _ = report_failure(EditLeft { path })
+      _ = failures.report("{EditLeft { path }}")
     } else {
-      _ = io.report(2, "ownership-preview: {e}")
+      _ = failures.report("{e}")
     }
 
     if whereabouts is some(message) { io.print_error(message) }
@@ -276,24 +237,19 @@ fn main() -> u8 {
   (rules_path, top) = (options.rules.path(), options.tree.path())
 
   // A mistyped argument is reported before any work goes into an edit.
-  saved = io.read_text(rules_path) catch e { return report_failure(e) }
-  _ = io.list_names(top) catch e { return report_failure(e) }
+  saved = io.read_text(rules_path) catch e { return failures.report("{e}") }
+  _ = io.list_names(top) catch e { return failures.report("{e}") }
   start = if options.resume is some(file) {
-    read_kept(file.path(), rules_path, saved) catch e {
-      return io.report(2, "ownership-preview: {e}")
-    }
+    Start.resumed(file.path(), rules_path, saved) catch e { return failures.report("{e}") }
   } else {
-    Start { text: saved, origin: Origin.of(saved) }
+    Start.fresh(saved)
   }
 
-  if start.why_unsavable(saved) is some(unsavable) {
-    io.print_error("Warning: {unsavable}.")
-    io.print_error("You can preview it. To save it, {way_out(unsavable)} and paste your lines in.")
-  }
+  start.warn_if_unsavable()
 
   // A signal makes the step in hand fail, so the edit is kept as it is after any other failure.
   (exit_code, received) = sockets.until_signal([:int, :term, :hup], cleanup_time, () => {
-    edit_and_report(rules_path, top, saved, start)
+    edit_and_report(rules_path, top, start)
   })
 
   if received is some(signal) { Signals.exit_with_signal(signal) }

@@ -22,12 +22,6 @@ pub fn named_in(path: Path) -> Origin? {
   if bytes.size == fingerprint_bytes { Origin { fingerprint } } else { none }
 }
 
-// Returns the origin of an edit that's resumed, or none if there's no telling. It's
-// `Origin.of(saved)` only if saving the edit can't wipe out a change made since it began.
-pub fn of_kept(named: Origin?, kept: Str, saved: Str) -> Origin? {
-  if kept == saved { Origin.of(saved) } else { named }  // Such a text already has every change.
-}
-
 // A later version has to read the names that this one gives.
 expect Origin.of("abc").added_to("edit") == "edit.from-ba7816bf8f01cfea"
 expect named_in("/tmp/edit.from-ba7816bf8f01cfea") == Origin.of("abc")
