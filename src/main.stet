@@ -3,9 +3,9 @@ import cli
 import io
 import sockets
 import user
-import ./backups { Backup }
-import ./editor { EditLeft }
+import ./editor
 import ./failures
+import ./keeping { Keeper }
 import ./origins { Origin }
 import ./output
 import ./question
@@ -13,6 +13,7 @@ import ./resuming { Start }
 import ./review
 import ./rules { Rule }
 import ./saving { save }
+import ./session
 import ./tree { RawPath }
 
 // How long a run has, after a signal, to close the editor and name the edit. Restoring a terminal
@@ -68,9 +69,9 @@ claim before tree.list_files(top) {
   any cli.read<Options>(_, _, _, _, _) returned options { top == options.tree.path() }
 }
 
-// The only file that it's told to leave out is this run's copy of the edit.
+// The only file that it's told to leave out is this run's kept file.
 claim before tree.list_files(_, left_out) {
-  any Backup.new returned backup { left_out == backup.name }
+  any Keeper.new returned keeper { left_out == keeper.file_name }
 }
 
 claim before save {
@@ -89,7 +90,7 @@ claim before save(rules_path, saved, draft) {
     and any cli.read<Options>(_, _, _, _, _) returned options { rules_path == options.rules.path() }
 }
 
-// The editor first opens on just the kept text, or on the saved rules if nothing is resumed.
+// The editor first opens on just the resumed text, or on the saved rules if nothing is resumed.
 claim before user.any_editor(text, _, _) {
   editor.open returned _ or any cli.read<Options>(_, _, _, _, _) returned options {
     if options.resume is some(file) {
@@ -100,7 +101,7 @@ claim before user.any_editor(text, _, _) {
   }
 }
 
-// A save never goes to the kept file, and only the file that this run's editor left is renamed.
+// A save never goes to the resumed file, and only the file that this run's editor left is renamed.
 claim before save(rules_path, _, _) {
   any cli.read<Options>(_, _, _, _, _) returned options {
     if options.resume is some(file) { io.is_same_file(file.path(), rules_path) returned false }
@@ -123,110 +124,24 @@ claim before save(_, saved, _) {
   }
 }
 
-// The latest edit has gone to the backup before any of its preview is worked out or printed.
+// The latest edit has gone to the kept file before any of its preview is worked out or printed.
 claim before review.decide(_, saved, _, _) {
-  after editor.open returned edited { edited == saved or Backup.write(_, edited) called }
+  after editor.open returned edited { edited == saved or Keeper.write_file(_, edited) called }
 }
 
 // Nothing else writes, apart from this run's temporary files and the maintainer's own programs.
 claim never uses files except [
   files.read,
   save,
-  Backup.write,
-  Backup.remove,
-  record_origin,
+  Keeper.write_file,
+  Keeper.remove_file,
+  keeping.add_origin,
   user.any_editor,
   user.any_pager,
 ]
 
 spec fn owns_all(new_rules: [Rule], files: [RawPath]) -> Bool {
   every path in files { not rules.owners_of(new_rules, path).is_empty() }
-}
-
-// Returns whether the edit was saved. The editor only ever gets a copy of the text to start from.
-fn edit_rules(
-  rules_path: Path,
-  top: Path,
-  start: Start,
-  backup: Backup,
-  edit previewed: Text?,
-) -> Bool {
-  claim if succeeds {
-    if result { save returned _ } else { save never called }
-  }
-
-  loop {
-    draft = editor.open(previewed else start.text)
-    previewed = draft
-
-    // If it can't be written, a run that fails tries again, and then prints the edit.
-    if draft == start.saved {
-      backup.remove()
-    } else {
-      backup.write(draft) catch _ {}
-    }
-
-    match review.decide(top, start.saved, draft, backup.name) {
-      :edit_again => {}
-      :discard => return false
-      :save => {
-        start.fail_if_unsavable()
-        save(rules_path, start.saved, draft)
-        return true
-      }
-    }
-  }
-}
-
-// Puts the origin in the name of the file that the editor left, and returns where it is then.
-fn record_origin(path: Path, origin: Origin?) -> Path {
-  claim never uses files except [io.rename_new]
-
-  known = origin else return path
-  name = path.name() else panic("a temporary file has a name")
-  renamed: Path = "{io.temp_folder()}/{known.added_to("{name}")}"
-  io.rename_new(path, renamed, durable: false) catch _ { return path }  // The edit is still there.
-  renamed
-}
-
-// Keeps an edit that the maintainer didn't choose to lose, and returns a message on where it is.
-fn keep_draft(backup: Backup, draft: Str, label: Str) -> Text {
-  backup.write(draft) catch e {
-    return "{label} couldn't be kept ({e}), so here it is:\n{draft}"
-  }
-
-  "{label} is kept in {backup.path()}"
-}
-
-// Returns the exit code.
-fn edit_and_report(rules_path: Path, top: Path, start: Start) -> u8 {
-  claim (result == 0) == save returned _
-  claim if result == 1 { save never called }
-
-  backup = Backup(start.origin)
-  var previewed: Text? = none
-  is_saved = edit_rules(rules_path, top, start, backup, edit previewed) catch e {
-    // Every file is in place before the first message, which may never be read.
-    (draft, label) = if e is EditLeft(_) {
-      (previewed else start.saved, "The edit that you last previewed")
-    } else {
-      (previewed else start.text, "Your edit")
-    }
-
-    whereabouts = if draft == start.saved { none } else { keep_draft(backup, draft, label) }
-    if e is EditLeft(left) {
-      path = as_cleanup(() => record_origin(left.path, start.origin))
-      _ = failures.report("{EditLeft { path }}")
-    } else {
-      _ = failures.report("{e}")
-    }
-
-    if whereabouts is some(message) { io.print_error(message) }
-    return 2
-  }
-
-  backup.remove()
-  if is_saved { io.report(0, "Saved.") } else { io.report(1, "Discarded.") }
 }
 
 fn main() -> u8 {
@@ -245,11 +160,12 @@ fn main() -> u8 {
     Start.fresh(saved)
   }
 
+  prove identical(start.saved, saved)
   start.warn_if_unsavable()
 
   // A signal makes the step in hand fail, so the edit is kept as it is after any other failure.
   (exit_code, received) = sockets.until_signal([:int, :term, :hup], cleanup_time, () => {
-    edit_and_report(rules_path, top, start)
+    session.run(rules_path, top, start)
   })
 
   if received is some(signal) { Signals.exit_with_signal(signal) }

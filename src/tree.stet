@@ -8,11 +8,11 @@ pub type RawPath = List<u8>
 
 // Returns the path of everything below `top` that isn't a folder, sorted. Links aren't followed.
 // Fails if a folder can't be read, since it might hold a file with no owner. The temporary folder
-// may be in the tree, so the file that keeps the edit is left out, by its name.
-pub fn list_files(top: Path, backup_name: Str) -> List<RawPath> {
+// may be in the tree, so this run's kept file is left out, by its name.
+pub fn list_files(top: Path, kept_name: Str) -> List<RawPath> {
   claim if succeeds {
     io.walk.calls.size == 1 and any io.walk(folder) returned entries {
-      folder == top and result == files_among(entries, backup_name)
+      folder == top and result == files_among(entries, kept_name)
     }
   }
 
@@ -26,10 +26,10 @@ pub fn list_files(top: Path, backup_name: Str) -> List<RawPath> {
 
   var files = List<RawPath>()
   for at, entry in entries {
-    invariant files == files_among(entries[..at], backup_name)
+    invariant files == files_among(entries[..at], kept_name)
 
     // In a submodule or a worktree, .git is a file.
-    is_left_out = is_named(entry.name, ".git") or is_named(entry.name, backup_name)
+    is_left_out = is_named(entry.name, ".git") or is_named(entry.name, kept_name)
     if entry.stat.kind is not :folder and not is_left_out {
       files.push(system.raw_name_bytes(entry.name))
     }
@@ -38,10 +38,10 @@ pub fn list_files(top: Path, backup_name: Str) -> List<RawPath> {
   files
 }
 
-spec fn files_among(entries: [io.WalkEntry], backup_name: Str) -> [RawPath] {
+spec fn files_among(entries: [io.WalkEntry], kept_name: Str) -> [RawPath] {
   entries
     .filter(entry => entry.stat.kind is not :folder and last_name(entry.name) != ".git")
-    .filter(entry => last_name(entry.name) != backup_name.bytes)
+    .filter(entry => last_name(entry.name) != kept_name.bytes)
     .map(entry => system.unescaped_name(entry.name))
 }
 

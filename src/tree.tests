@@ -8,10 +8,10 @@ fn add_files(paths: [Text]) {
 }
 
 fn listing() -> List<Text> {
-  list_files("repo", backup_name: "edit-1").map(path => system.decode_file_name(path))
+  list_files("repo", kept_name: "edit-1").map(path => system.decode_file_name(path))
 }
 
-test "the file that keeps the edit is left out, but not one that's named like it" {
+test "this run's kept file is left out, but not one that's named like it" {
   add_files(["edit-1", "tmp/edit-1", "tmp/edit-12", "tmp/my-edit-1"])
   expect listing() == ["tmp/edit-12", "tmp/my-edit-1"]
 }

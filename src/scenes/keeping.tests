@@ -130,19 +130,19 @@ test "an edit that's undone leaves no file behind, even if the run fails" with s
   })
 }
 
-test "runs at the same time neither replace nor remove each other's copies" with scenarios {
+test "runs at the same time neither replace nor remove each other's kept files" with scenarios {
   with_three_files([docs_edit, docs_edit, unowned_edit], () => {
     (keeping, saving, discarding) = (start_until_asked(), start_until_asked(), start_until_asked())
     saving.type_text("s\r")
     discarding.type_text("d\r")
     expect (saving.wait_for_exit(10s), discarding.wait_for_exit(10s)) == (0, 1)
 
-    keeping.signal(:kill)  // So that it can't write its copy again.
+    keeping.signal(:kill)  // So that it can't write its file again.
     expect names_in("/tmp").map(name => read_file("/tmp/{name}")) == [docs_edit]
   })
 }
 
-test "the temporary folder can be in the tree, and the edit's copy isn't one of its files"
+test "the temporary folder can be in the tree, and the run's kept file isn't one of its files"
     with scenarios {
   edited = "OWNERS @all\n*/a.* @all\n"
   with_three_files([edited], () => {
