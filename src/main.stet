@@ -31,6 +31,37 @@ data Options {
 
 Options is cli.Cli { resume as "--resume FILE", rules as "RULES", tree as "TREE" }
 
+fn main() -> u8 {
+  claim if editor.open called { (result == 0) == save returned _ }
+  claim if result == 1 { save never called }
+
+  options = cli.read<Options>("ownership-preview") catch e { return cli.report(e) }
+  (rules_path, top) = (options.rules.path(), options.tree.path())
+
+  // A mistyped argument is reported before any work goes into an edit.
+  saved = io.read_text(rules_path) catch e { return failures.report("{e}") }
+  _ = io.list_names(top) catch e { return failures.report("{e}") }
+  start = if options.resume is some(file) {
+    Start.resumed(file.path(), rules_path, saved) catch e { return failures.report("{e}") }
+  } else {
+    Start.fresh(saved)
+  }
+
+  prove identical(start.saved, saved)
+  start.warn_if_unsavable()
+
+  // A signal makes the step in hand fail, so the edit is kept as it is after any other failure.
+  (exit_code, received) = sockets.until_signal([:int, :term, :hup], cleanup_time, () => {
+    session.run(rules_path, top, start)
+  })
+
+  if received is some(signal) { Signals.exit_with_signal(signal) }
+  exit_code
+}
+
+// The rest of this file has the claims about a whole run, which Stet requires to be here. They're
+// about the list, then saving, and then keeping and resuming.
+
 // The question always follows the list for the latest edit and the latest listing of the tree.
 claim before question.ask {
   last editor.open returned draft
@@ -41,30 +72,10 @@ claim before question.ask {
     }
 }
 
-// What's saved is what that list was about.
-claim before save(_, saved, draft) {
-  last tree.list_files returned files
-    and last review.show(shown) returned _
-    and shown.is_of(files, rules.parse(saved), rules.parse(draft))
-}
-
+// Nothing else prints a list.
 claim never uses output.print_list except [review.show]
 
-// The rules are saved only on request, and only if every file in the latest listing has an owner.
-claim before save(_, _, draft) {
-  last question.ask returned :save
-    and last tree.list_files returned files
-    and owns_all(rules.parse(draft), files)
-}
-
-// Nor are they saved while any line has a mistake.
-claim before save(_, _, draft) { draft.lines().all(rules.lists_only_names) }
-
-// Bytes that aren't UTF-8 come from the editor as U+FFFD, so a text with none is just what it
-// wrote.
-claim before save(_, _, draft) { not draft.chars.any(char => char == '\u{fffd}') }
-
-// That listing is of the tree that was named, and is made after the last answer.
+// Each listing is of the tree that was named.
 claim before tree.list_files(top) {
   any cli.read<Options>(_, _, _, _, _) returned options { top == options.tree.path() }
 }
@@ -74,9 +85,35 @@ claim before tree.list_files(_, left_out) {
   any Keeper.new returned keeper { left_out == keeper.file_name }
 }
 
+// The rules are saved only on request, and only if every file in the latest listing has an owner.
+claim before save(_, _, draft) {
+  last question.ask returned :save
+    and last tree.list_files returned files
+    and owns_all(rules.parse(draft), files)
+}
+
+spec fn owns_all(new_rules: [Rule], files: [RawPath]) -> Bool {
+  every path in files { not rules.owners_of(new_rules, path).is_empty() }
+}
+
+// That listing is made after the last answer.
 claim before save {
   after question.ask returned _ { tree.list_files returned _ }
 }
+
+// What's saved is what the latest list was about.
+claim before save(_, saved, draft) {
+  last tree.list_files returned files
+    and last review.show(shown) returned _
+    and shown.is_of(files, rules.parse(saved), rules.parse(draft))
+}
+
+// The rules aren't saved while any line has a mistake.
+claim before save(_, _, draft) { draft.lines().all(rules.lists_only_names) }
+
+// Bytes that aren't UTF-8 come from the editor as U+FFFD, so a text with none is just what it
+// wrote.
+claim before save(_, _, draft) { not draft.chars.any(char => char == '\u{fffd}') }
 
 // A save replaces the rules that were read at the start, with what the editor last saved.
 claim before io.read_text { editor.open never called and io.read_text never called }
@@ -88,6 +125,11 @@ claim before save(rules_path, saved, draft) {
     and last user.any_editor returned :saved(edited)
     and edited == draft
     and any cli.read<Options>(_, _, _, _, _) returned options { rules_path == options.rules.path() }
+}
+
+// The latest edit has gone to the kept file before any of its preview is worked out or printed.
+claim before review.decide(_, saved, _, _) {
+  after editor.open returned edited { edited == saved or Keeper.write_file(_, edited) called }
 }
 
 // The editor first opens on just the resumed text, or on the saved rules if nothing is resumed.
@@ -124,11 +166,6 @@ claim before save(_, saved, _) {
   }
 }
 
-// The latest edit has gone to the kept file before any of its preview is worked out or printed.
-claim before review.decide(_, saved, _, _) {
-  after editor.open returned edited { edited == saved or Keeper.write_file(_, edited) called }
-}
-
 // Nothing else writes, apart from this run's temporary files and the maintainer's own programs.
 claim never uses files except [
   files.read,
@@ -139,35 +176,3 @@ claim never uses files except [
   user.any_editor,
   user.any_pager,
 ]
-
-spec fn owns_all(new_rules: [Rule], files: [RawPath]) -> Bool {
-  every path in files { not rules.owners_of(new_rules, path).is_empty() }
-}
-
-fn main() -> u8 {
-  claim if editor.open called { (result == 0) == save returned _ }
-  claim if result == 1 { save never called }
-
-  options = cli.read<Options>("ownership-preview") catch e { return cli.report(e) }
-  (rules_path, top) = (options.rules.path(), options.tree.path())
-
-  // A mistyped argument is reported before any work goes into an edit.
-  saved = io.read_text(rules_path) catch e { return failures.report("{e}") }
-  _ = io.list_names(top) catch e { return failures.report("{e}") }
-  start = if options.resume is some(file) {
-    Start.resumed(file.path(), rules_path, saved) catch e { return failures.report("{e}") }
-  } else {
-    Start.fresh(saved)
-  }
-
-  prove identical(start.saved, saved)
-  start.warn_if_unsavable()
-
-  // A signal makes the step in hand fail, so the edit is kept as it is after any other failure.
-  (exit_code, received) = sockets.until_signal([:int, :term, :hup], cleanup_time, () => {
-    session.run(rules_path, top, start)
-  })
-
-  if received is some(signal) { Signals.exit_with_signal(signal) }
-  exit_code
-}
