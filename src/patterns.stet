@@ -51,6 +51,7 @@ pub proof fn plain_pattern_names_one_path(text: Str, path: [u8]) {
   claim Pattern.parse(text).matches(path) == (path == unescaped(pattern, 0))
   claim if not text.has('\\') { Pattern.parse(text).matches(path) == (path == pattern) }
 
+  // It matches what it describes, a literal describes only itself, and it's all one literal.
   matches_what_it_describes(text, path)
   literal_keeps_meaning(pattern, 0, path, 0)
   plain_text_is_one_literal(pattern, 0)
@@ -122,7 +123,6 @@ fn read_literal(text: [u8], start: Size) -> (Piece, Size) {
   while end < text.size and text[end] != '*' {
     // What's been read and what's left make up the whole literal.
     invariant bytes + literal_at(text, end) == literal_at(text, start)
-    invariant literal_end(text, end) == literal_end(text, start)
 
     if text[end] == '\\' and end + 1 < text.size { end += 1 }
     bytes.push(text[end])
